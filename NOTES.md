@@ -1,0 +1,43 @@
+# Notes
+
+## Open questions
+- **Who may see "who would have to compromise"?** The brief also hides names until confirmation. So the planner sees names, and a label sees only kilos and favorites, beside "Another label".
+- **May a label take back its commitment?** Yes, until the batch is confirmed.
+- **Which minimum counts if it changes during an invitation?** The one in force when the planner confirms.
+- **Does a vat have a maximum?** The brief gives none, so there is none. A batch of exactly the minimum is full.
+- **May anyone join as a label?** Yes. share/joining.stet can make it by invitation only.
+
+## Rules that always hold
+1. A request's kilos are committed to one batch at most, however many shades or invitations it counts toward.
+2. No batch is confirmed with fewer committed kilos than its shade's minimum.
+3. Nobody's kilos are in a batch of a shade that they didn't accept.
+4. A shade's name and color never change, so it stays the shade that people accepted.
+5. Only a label can commit its kilos, and only while it has an open invitation.
+6. A committed request can't be changed or removed.
+7. A batch that has been confirmed or called off stays so, and nobody joins or leaves a confirmed one.
+8. A label learns another's name and contact details only from a confirmed batch that both are in.
+9. What a request's yarn is for is seen only by its label and the mill.
+10. Only the mill lists shades, invites, confirms and calls off.
+
+### Who may see and do what
+| Person | Sees | Does |
+|-|-|-|
+| A visitor | The sign-in screen | Joins as a label |
+| A designer, whose account is one label | The board without names, their own requests, and the batches that they're invited to | Posts, edits and removes their requests. Commits, declines and withdraws |
+| A planner | Every request and batch, with names | Keeps the shades. Invites, extends, confirms and calls off. Takes down an uncommitted request. Invites and disables designers |
+| An admin | The same | The same, and gives roles |
+
+## Other rules
+- Kilos are whole numbers from 1 to 5,000, and a request is never split between batches.
+- A request names one favorite and up to 30 other shades. A label can have 25 uncommitted requests before it's refused another.
+- The mill's own people can't post requests, and a label that has requests can't be given a role at the mill.
+- No two shades share a name, whatever its capitals. A shade that no request or batch names can be removed. Any other can be retired, unless it has an open invitation.
+- A retired shade leaves the board and can't be added to a request, but a request that already has it may keep it.
+- The suggested group is everyone whose favorite the shade is, and then the fewest other requests that fill the vat, largest first and then oldest. The planner may choose another group.
+- A shade has one open invitation at a time, and its first group has to be able to fill the vat. More requests can be invited later.
+- An invitation is open for 3, 7 or 14 days. After that nobody can commit, unless the planner gives another week, but commitments stand and the batch can still be confirmed.
+- A label that has declined or withdrawn can still commit while the invitation is open. Meanwhile its kilos don't count toward that shade.
+- Confirming takes only the committed requests. Calling off frees them all.
+- Every invited label reads the planner's terms, so the planner has to keep names out of them.
+- Labels get an email when they're invited, and when a batch that they committed to is confirmed or called off. No email names a label.
+- Disabling a label leaves its requests and commitments in place.
