@@ -31,3 +31,9 @@ fieldset[name=code] { display: contents }
   background: var(--shade);
   box-shadow: var(--yarn-edge);
 }
+
+/* A form whose fields are side by side. */
+.fields { display: flex; flex-wrap: wrap; gap: 1rem; align-items: start }
+.fields > div { flex: 1 1 8rem }
+.fields > div:first-child { flex: 3 1 14rem }
+.fields input[type=color] { width: 100% }

@@ -1,10 +1,13 @@
 // The mill's shade card, which everyone reads and only a planner changes.
+import calls { Edit }
 import fields
-import server/backend { User }
-import ./rows
+import unicode
+import server/backend { Staff, Tx, User }
+import ./access
+import ./rows { HexColor, Kilos, ShadeName }
 import ./state { State }
 
-pub data Shade { key id: Text, name: Text, color: Text, minimum: rows.Kilos, is_retired: Bool }
+pub data Shade { key id: Text, name: Text, color: Text, minimum: Kilos, is_retired: Bool }
 
 pub Shade is fields.Fields
 
@@ -17,3 +20,41 @@ pub fn Shade.new(id: Str, saved: rows.Shade) -> Shade {
 export query list(_user: User, db: State) -> List<Shade> {
   db.shades.all().map(row => Shade(row.key(), row.value()))
 }
+
+export mutation add(
+  _: Staff,
+  edit db: State,
+  edit tx: Tx,
+  name: ShadeName,
+  color: HexColor,
+  minimum: Kilos,
+) -> Text {
+  name_key = unicode.name_key(name)
+  if db.shades.all().values().any(shade => unicode.name_key(shade.name) == name_key) {
+    fail calls.invalid("There's already a shade with that name.", field: "name")
+  }
+
+  id = tx.new_id()
+  db.shades.insert(id, rows.Shade { name, color, minimum })
+  id
+}
+
+export mutation set_minimum(
+  _: Staff,
+  edit db: State,
+  shade_id: Text,
+  minimum: Edit<Kilos>,
+) -> Kilos {
+  var shade = access.shade(db, shade_id)
+  shade.minimum = minimum.over(shade.minimum)
+  db.shades.put(shade_id, shade)
+  shade.minimum
+}
+
+export mutation set_retired(_: Staff, edit db: State, shade_id: Text, is_retired: Bool) {
+  shade = access.shade(db, shade_id)
+  db.shades.put(shade_id, rows.Shade { ..shade, is_retired })
+}
+
+// A name or a color can't be edited, so this is how a planner corrects one.
+export mutation remove(_: Staff, edit db: State, shade_id: Text) { db.shades.remove(shade_id) }

@@ -52,5 +52,13 @@ pub State is saved_state.Stored {
     mill_keeps_shades = shades.all_changes(before.shades, (_, _, _) => is_planner)
     kept_mill_keeps_shades = tx.keeps_rule("only the mill changes the shades", mill_keeps_shades)
     proved require kept_mill_keeps_shades
+
+    same_shade = shades.all_changes(before.shades, (_, old_shade, new_shade) => {
+      (some(was), some(now)) = (old_shade, new_shade) else return true
+      now.name == was.name and now.color == was.color
+    })
+
+    kept_same_shade = tx.keeps_rule("a shade's name and color never change", same_shade)
+    proved require kept_same_shade
   }
 }

@@ -29,3 +29,10 @@ test "only the mill changes the shades" {
   expect broken_by("ann", db => db.shades.put("ink", shade("Ink")))
     == "only the mill changes the shades"
 }
+
+test "a shade's name and color never change" {
+  expect broken_by("mill", db => db.shades.put("oat", shade("Oat", 50))) is none
+  other = each(shade("Moss"), Shade { ..shade("Oat"), color: "#000000" })
+  expect broken_by("mill", db => db.shades.put("oat", other))
+    == "a shade's name and color never change"
+}
