@@ -1,8 +1,28 @@
 // Who may see and do what. Queries and mutations get their rows from these functions, and don't
 // test the user themselves. An export that's only for planners says so by taking `Staff`.
 import calls
-import ./rows { Shade }
+import server/backend { User }
+import server/private_rows { Private }
+import ./roles { Role }
+import ./rows { Profile, Shade }
 import ./state { State }
+
+pub fn is_planner(user: User) -> Bool { user.role >= Role.planner.rank() }
+pub fn is_admin(user: User) -> Bool { user.role >= Role.admin.rank() }
+
+// Opens a private row for its owner or the mill.
+pub fn open<T>(user: User, stored: Private<T>) -> read T? {
+  from stored
+  claim (result is not none) == (stored.owner == user.id or user.role > Role.designer.rank())
+
+  if stored.owner != user.id and not is_planner(user) { return none }
+  stored.read(private_rows.read_as(stored.owner))
+}
+
+pub fn profile(db: State, user: User, account_id: Str) -> Profile? {
+  stored = try db.profiles.get(account_id)
+  open(user, stored)
+}
 
 // Everyone who is signed in may see every shade.
 pub fn shade(db: State, id: Str) -> Shade {

@@ -1,19 +1,35 @@
 // Joining, signing in, and a user's own account.
-import calls
+import calls { Edit }
 import server/backend { Password, Session, User }
+import server/private_rows { Private }
 import ../share/joining { anyone_may_join }
+import ./access
 import ./account_mail
-import ./roles { Role }
+import ./rows
 import ./state { database, State }
 
-pub type UserName = state.UserName
+pub type UserName = rows.UserName
+pub data Profile { name: UserName, contact: rows.Contact }
 
-pub fn name_of(db: State, user_id: Str) -> Text { db.names.get(user_id) else "" }
+export query my_profile(user: User, db: State) -> Profile { own_profile(db, user) }
 
-export query my_name(user: User, db: State) -> Text { name_of(db, user.id) }
+fn own_profile(db: State, user: User) -> Profile {
+  saved = access.profile(db, user, user.id) else panic("every account is made with a profile")
+  Profile { name: saved.name, contact: saved.contact }
+}
 
-export query is_planner(user: User) -> Bool { user.role >= Role.planner.rank() }
-export query is_admin(user: User) -> Bool { user.role >= Role.admin.rank() }
+export mutation update_profile(user: User, edit db: State, change: Edit<Profile>) -> Profile {
+  profile = change.over(own_profile(db, user))
+  db.profiles.put(user.id, Private(user.id, rows.Profile {
+    name: profile.name,
+    contact: profile.contact,
+  }))
+
+  profile
+}
+
+export query is_planner(user: User) -> Bool { access.is_planner(user) }
+export query is_admin(user: User) -> Bool { access.is_admin(user) }
 
 // The page calls this twice: the first call mails a code, and the second brings it. Without that, a
 // stranger could take someone's address, and be given their records by staff who go by it. The
@@ -31,7 +47,7 @@ export mutation join(
   if not anyone_may_join { fail calls.forbidden("You need an invitation to join.") }
   account_mail.check_can_send()
   backend.sign_up_with_code(edit session, email, password, code, database, (draft, user) => {
-    draft.state.names.insert(user.id, name)
+    draft.state.profiles.insert(user.id, Private(user.id, rows.Profile { name }))
   })
 }
 

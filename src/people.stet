@@ -4,14 +4,15 @@
 //
 // Nothing here sets a password or an address, since whoever can do that can sign in as anyone, and
 // read what's private to them. People choose their own passwords, by a link that's mailed to them.
-import server/backend { After, Staff, Tx }
+import server/backend { After, Staff, Tx, User }
 import server/members
 import server/password_reset
-import ./account
-import ./account { UserName }
+import server/private_rows { Private }
+import ./access
 import ./account_mail
 import ./roles
 import ./roles { Role }
+import ./rows { Profile, UserName }
 import ./state { database, State }
 
 // If the role went to whoever joined first, a stranger could take over a new server. If no admin
@@ -22,7 +23,9 @@ pub fn add_first_admin() {
     "ADMIN_PASSWORD",
     database,
     Role.admin.rank(),
-    (draft, admin) => { draft.state.names.insert(admin.id, "Admin") },
+    (draft, admin) => {
+      draft.state.profiles.insert(admin.id, Private(admin.id, Profile { name: "Admin" }))
+    },
   )
 }
 
@@ -39,7 +42,7 @@ pub data Person {
 export query list(staff: Staff) -> List<Person> {
   database.members().list().items.map(member => Person {
     id: member.id,
-    name: account.name_of(database.state(), member.id),
+    name: access.profile(database.state(), User.of_staff(staff), member.id)?.name else "",
     email: member.name,
     role: roles.with_rank(member.role),
     is_invited: member.invited,
@@ -64,14 +67,14 @@ Invitation is backend.Change {
     if @role is not :designer { roles.check_at_least(staff.role, :admin) }
     member = password_reset.invite(edit tx, @email, members.as_staff(staff), database)
     members.set_role(edit tx, member.id, @role.rank(), members.as_staff(staff), database)
-    db.names.put(member.id, @name)
+    db.profiles.put(member.id, Private(member.id, Profile { name: @name }))
   }
 }
 
 // Removes someone who hasn't accepted, which ends their link and frees their address.
 export mutation withdraw(staff: Staff, edit db: State, edit tx: Tx, id: Text) {
   members.withdraw_invitation(edit tx, id, members.as_staff(staff), database)
-  db.names.remove(id)
+  db.profiles.remove(id)
 }
 
 export mutation set_role(staff: Staff, edit _db: State, edit tx: Tx, id: Text, role: Role) {

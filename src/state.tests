@@ -18,10 +18,11 @@ fn broken_by(user_id: Str, before: State = sample_state(), make_edit: fn(edit St
   tx.broken_rule.map(rule => "{rule.text()}")
 }
 
-test "only staff can set someone else's name" {
-  expect broken_by(each("ann", "mill"), db => db.names.put("ann", "Ann")) is none
-  expect broken_by("bo", db => db.names.put("ann", "Ann"))
-    == "only staff can set someone else's name"
+test "only the mill can set someone else's name" {
+  anns = Private("ann", Profile { name: "Ann" })
+  expect broken_by(each("ann", "mill"), db => db.profiles.put("ann", anns)) is none
+  expect broken_by("bo", db => db.profiles.put("ann", anns))
+    == "only the mill can set someone else's name"
 }
 
 test "only the mill changes the shades" {

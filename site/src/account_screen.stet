@@ -1,12 +1,51 @@
 // A user's own account.
-import ../../src/account
+import editing { Draft }
+import widgets/toasts
+import ../../src/account { Profile }
 import ./layout { Field, Shell }
 
 view AccountScreen() at "/account" in Shell {
-  var is_changed = false
+  live profile = await Server.account.my_profile()
+  live is_planner = await Server.account.is_planner()
 
   <title>"Your account"</title>
   <h1>"Your account"</h1>
+  <div class="columns">
+    <ProfileForm profile={@profile} is_label={not @is_planner}/>
+    <PasswordForm/>
+  </div>
+}
+
+view ProfileForm(profile: Profile, is_label: Bool) {
+  var draft = Draft.of(profile)
+
+  <form
+    class="card"
+    edits={edit @draft}
+    key={1}
+    on.submit={
+      await Server.account.update_profile(form)
+      toasts.show("Saved", kind: :success)
+    }
+  >
+    <Field label="Name" value={edit @draft.name} required/>
+    if is_label {
+      <Field
+        label="Contact details for partners"
+        value={edit @draft.contact}
+        placeholder="An email address, a phone number or a website"
+      />
+      <p class="muted">
+        "The mill sees these. Another label sees them only once you're in a confirmed batch together."
+      </p>
+    }
+    <button class="primary">"Save"</button>
+  </form>
+}
+
+view PasswordForm() {
+  var is_changed = false
+
   <form
     class="card"
     on.submit={
@@ -30,7 +69,7 @@ view AccountScreen() at "/account" in Shell {
       required
       autocomplete="new-password"
     />
-    <button class="primary">"Change password"</button>
+    <button>"Change password"</button>
     <p role="status">
       if @is_changed { "Your password has been changed." }
     </p>

@@ -28,7 +28,7 @@ pub view Plain(children: view()) in Layout {
 
 // Goes around the screens that need an account.
 pub view Shell(children: view()) in Layout {
-  live name = await Server.account.my_name()
+  live profile = await Server.account.my_profile()
   live is_planner = await Server.account.is_planner()
 
   task live { await Server.follow_changes() }
@@ -44,8 +44,8 @@ pub view Shell(children: view()) in Layout {
       </nav>
       <div class="row">
         <a class="account" href="/account" aria-label="Your account">
-          <Avatar name={@name}/>
-          <span class="wide-only">{@name}</span>
+          <Avatar name={@profile.name}/>
+          <span class="wide-only">{@profile.name}</span>
         </a>
         <button class="ghost small" on.click={Server.sign_out("/")}>"Sign out"</button>
       </div>
