@@ -4,7 +4,7 @@ import calls
 import server/backend { User }
 import server/private_rows { Private }
 import ./roles { Role }
-import ./rows { Profile, Shade }
+import ./rows { Profile, Request, Shade }
 import ./state { State }
 
 pub fn is_planner(user: User) -> Bool { user.role >= Role.planner.rank() }
@@ -28,3 +28,27 @@ pub fn profile(db: State, user: User, account_id: Str) -> Profile? {
 pub fn shade(db: State, id: Str) -> Shade {
   db.shades.get(id) else fail calls.not_found("The mill doesn't list that shade.")
 }
+
+// ## Requests
+
+// The mill's people see every label's name, so they can't be labels too.
+pub fn check_is_label(user: User) {
+  if is_planner(user) { fail calls.forbidden("Only a label can post a request.") }
+}
+
+// Gives each with its id, oldest first.
+pub fn own_requests(db: State, user: User) -> List<(Text, Request)> {
+  db.requests.all_with_key(it => it.label, user.id).to_list()
+}
+
+pub fn own_request(db: State, user: User, id: Str) -> Request {
+  if db.requests.get(id) is some(request) and request.label_id == user.id { return request }
+  fail calls.not_found(no_such_request)
+}
+
+pub fn request_to_remove(db: State, user: User, id: Str) -> Request {
+  if not is_planner(user) { return own_request(db, user, id) }
+  db.requests.get(id) else fail calls.not_found(no_such_request)
+}
+
+const no_such_request = "That request can't be found. It may have been removed."

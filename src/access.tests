@@ -4,6 +4,8 @@ import server/two_worlds
 import ./account { joined, signed_in }
 import ./main { play }
 import ./people { invited }
+import ./requests { posted }
+import ./shades { listed }
 
 // This fails if a user can see or change what's another's, or use what's only for staff. It finds
 // each export by itself, so keep it when you replace the example. If the app is meant to share
@@ -14,6 +16,8 @@ test "each route keeps users apart" with scenarios {
     :shared("/_calls/account/join"),
     :shared("/_calls/reset/*"),
     :shared("/_calls/shades/list"),
+    :shared_input("/_calls/requests/*", "favorite"),
+    :shared_input("/_calls/requests/*", "alternatives"),
   ])
 }
 
@@ -46,6 +50,7 @@ fn set_up_users(name: Str) -> Customer {
   expect signed_out.post("/_calls/sign_out", "").status() == 204
   ((clerk, _), (leaver, leaver_id)) =
     (invited("clerk-{name}", :planner), invited("left-{name}", :planner))
+  _ = posted(user, 12, listed(admin, "Shade {name.first_bytes(1)}"), purpose: "{name}'s scarves")
   Customer {
     people: [user],
     staff: [copy admin, copy clerk],  // They may see every user's data.

@@ -1,4 +1,6 @@
 // The rows that the server saves. A form shows the message that follows each `where`.
+import server/private_rows { Private }
+import server/store
 
 pub type Kilos = Int where 1 <= it <= 5_000, "Enter a whole number of kilos, from 1 to 5,000."
 
@@ -17,3 +19,34 @@ pub type HexColor = Text
   where it.size == 7 and it.strip_prefix("#")?.parse_digits(16) is not none, "Choose a color."
 
 pub data Shade { name: ShadeName, color: HexColor, minimum: Kilos, is_retired: Bool = false }
+
+pub type Purpose = Text
+  where not it.is_blank() and it.char_count() <= 80, "Say what it's for, in up to 80 characters."
+
+pub type Alternatives = List<Text> where it.size <= 30, "Choose up to 30 other shades."
+
+// `favorite` and `alternatives` are shades' ids. The purpose is private, since it could give its
+// label away.
+pub data Request {
+  label_id: Text,
+  purpose: Private<Purpose>,
+  kilos: Kilos,
+  favorite: Text,
+  alternatives: Alternatives,
+}
+
+pub fn Request.accepts(self, shade_id: Str) -> Bool {
+  claim result == (@favorite == shade_id or any other in @alternatives { other == shade_id })
+
+  @favorite == shade_id or @alternatives.has(shade_id)
+}
+
+// Both are by label id.
+pub data RequestIndexes { label: store.Index<Text>, uncommitted: store.Index<Text> }
+
+pub RequestIndexes is store.Indexes<Text, Request> {
+  fn add_keys(edit self, _id: Text, request: Request) {
+    @label.add(request.label_id)
+    @uncommitted.add(request.label_id)
+  }
+}

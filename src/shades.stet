@@ -57,4 +57,10 @@ export mutation set_retired(_: Staff, edit db: State, shade_id: Text, is_retired
 }
 
 // A name or a color can't be edited, so this is how a planner corrects one.
-export mutation remove(_: Staff, edit db: State, shade_id: Text) { db.shades.remove(shade_id) }
+export mutation remove(_: Staff, edit db: State, shade_id: Text) {
+  if db.requests.all().values().any(request => request.accepts(shade_id)) {
+    fail calls.invalid("Labels have asked for that shade. Retire it instead.")
+  }
+
+  db.shades.remove(shade_id)
+}

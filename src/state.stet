@@ -5,11 +5,13 @@ import server/private_rows { Private }
 import server/saved_state
 import server/store
 import ./roles { Role }
-import ./rows { Profile, Shade }
+import ./rows { Profile, Request, RequestIndexes, Shade }
+import ./rules
 
 pub type State {
   pub profiles: store.Table<Text, Private<Profile>> = store.Table(),  // by account id
-  pub shades: store.Table<Text, Shade> = store.Table(),               // by id
+  pub shades: store.Table<Text, Shade> = store.Table(),
+  pub requests: store.Table<Text, Request, store.InMemory, RequestIndexes> = store.Table(),
 }
 
 pub State is store.Tables
@@ -36,7 +38,7 @@ pub State is saved_state.Stored {
   // nothing is saved. To add a rule, copy one of these, and test it in state.tests.
   fn rules(before: State, after: State, edit tx: saved_state.Tx) {
     // A new table won't compile until it's listed here. Give it a rule, or write `name: _`.
-    State { profiles, shades } = after
+    State { profiles, shades, requests: _ } = after
 
     only_own_name =
       profiles.all_changes(before.profiles, (member_id, _, _) => member_id == tx.user_id)
@@ -50,12 +52,13 @@ pub State is saved_state.Stored {
     kept_mill_keeps_shades = tx.keeps_rule("only the mill changes the shades", mill_keeps_shades)
     proved require kept_mill_keeps_shades
 
-    same_shade = shades.all_changes(before.shades, (_, old_shade, new_shade) => {
-      (some(was), some(now)) = (old_shade, new_shade) else return true
-      now.name == was.name and now.color == was.color
-    })
+    same_shade = rules.shades_keep_their_looks(before, after)
 
     kept_same_shade = tx.keeps_rule("a shade's name and color never change", same_shade)
     proved require kept_same_shade
+
+    own_requests = rules.labels_write_their_requests(before, after, tx.user_id, is_planner)
+    kept_own_requests = tx.keeps_rule("only a label says what it wants", own_requests)
+    proved require kept_own_requests
   }
 }

@@ -3,9 +3,20 @@
 
 fn shade(name: Str, minimum: Int = 30) -> Shade { Shade { name, color: "#aabbcc", minimum } }
 
+fn request(label_id: Str, kilos: Int) -> Request {
+  Request {
+    label_id,
+    purpose: Private<rows.Purpose>(label_id, "Scarves"),
+    kilos,
+    favorite: "oat",
+    alternatives: [],
+  }
+}
+
 fn sample_state() -> State {
   var sample = State {}
   sample.shades.put("oat", shade("Oat"))
+  sample.requests.put("anns", request("ann", 20))
   sample
 }
 
@@ -36,4 +47,14 @@ test "a shade's name and color never change" {
   other = each(shade("Moss"), Shade { ..shade("Oat"), color: "#000000" })
   expect broken_by("mill", db => db.shades.put("oat", other))
     == "a shade's name and color never change"
+}
+
+test "only a label says what it wants" {
+  rule = "only a label says what it wants"
+  expect broken_by("ann", db => db.requests.put("anns", request("ann", 5))) is none
+  expect broken_by("mill", db => db.requests.remove("anns")) is none
+  expect broken_by("bo", db => db.requests.remove("anns")) == rule
+  expect broken_by("bo", db => db.requests.put("anns", request("bo", 20))) == rule
+  id = each("anns", "new")
+  expect broken_by(each("bo", "mill"), db => db.requests.put(id, request("ann", 5))) == rule
 }

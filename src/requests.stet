@@ -1,0 +1,103 @@
+// What each label asks for: how many kilos, and in which shades.
+import calls { Edit, Seen }
+import server/backend { Tx, User }
+import server/private_rows { Private }
+import ./access
+import ./rows { Alternatives, Kilos, Purpose }
+import ./state { State }
+
+// Anyone can join, so this keeps one account from flooding the board.
+const max_uncommitted = 25
+
+pub type Favorite = Text where not it.is_empty(), "Choose your favorite shade."
+
+pub data Details {
+  purpose: Purpose,
+  kilos: Kilos,
+  favorite: Favorite,
+  alternatives: Alternatives = [],
+}
+
+pub data Request { key id: Text, details: Details }
+
+pub fn Request.new(user: User, id: Str, saved: rows.Request) -> Request {
+  rows.Request { kilos, favorite, alternatives, .. } = saved
+  purpose = access.open(user, saved.purpose) else panic("access gave out someone else's request")
+  Request { id, details: Details { purpose, kilos, favorite, alternatives } }
+}
+
+// Gives the newest first.
+export query mine(user: User, db: State) -> List<Request> {
+  access.own_requests(db, user).reversed().map(((id, saved)) => Request(user, id, saved))
+}
+
+export query one(user: User, db: State, request_id: Text) -> Request {
+  Request(user, request_id, access.own_request(db, user, request_id))
+}
+
+export mutation post(user: User, edit db: State, edit tx: Tx, details: Details) -> Text {
+  access.check_is_label(user)
+  if db.requests.count_by(it => it.uncommitted, user.id) >= max_uncommitted {
+    fail calls.invalid(
+      "You already have {max_uncommitted} requests on the board. Remove one first."
+    )
+  }
+
+  Details { purpose, kilos, favorite, alternatives } = checked(db, details, previous: none)
+  id = tx.new_id()
+  db.requests.insert(id, rows.Request {
+    label_id: user.id,
+    purpose: Private(user.id, purpose),
+    kilos,
+    favorite,
+    alternatives,
+  })
+
+  id
+}
+
+export mutation update(
+  user: User,
+  edit db: State,
+  request_id: Text,
+  change: Edit<Details>,
+) -> Details {
+  saved = access.own_request(db, user, request_id)
+  details = checked(db, change.over(Request(user, request_id, saved).details), previous: saved)
+  Details { purpose, kilos, favorite, alternatives } = details
+  db.requests.put(request_id, rows.Request {
+    ..saved,
+    purpose: Private(user.id, purpose),
+    kilos,
+    favorite,
+    alternatives,
+  })
+
+  details
+}
+
+export mutation remove(user: User, edit db: State, seen: Seen<Request>) {
+  id = seen.value.id
+  saved = access.request_to_remove(db, user, id)
+  seen.check_unchanged(Request(user, id, saved))
+  db.requests.remove(id)
+}
+
+// Drops any shade that's named twice, and refuses one that the mill doesn't offer, unless the
+// request already had it.
+fn checked(db: State, details: Details, previous: rows.Request?) -> Details {
+  var alternatives = List<Text>()
+  for id in details.alternatives {
+    if id != details.favorite and not alternatives.has(id) { alternatives.push(id) }
+  }
+
+  for id in alternatives + [details.favorite] {
+    shade =
+      db.shades.get(id) else fail calls.invalid("The mill no longer lists one of those shades.")
+    if shade.is_retired and previous?.accepts(id) != true {
+      fail calls.invalid("The mill no longer offers {shade.name}.")
+    }
+  }
+
+  Details { ..details, alternatives }
+}

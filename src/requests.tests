@@ -1,0 +1,80 @@
+import server/scenarios { TestClient, anonymous }
+import ./account { joined, signed_in }
+import ./main { play }
+import ./people { invited }
+import ./shades { listed }
+
+with scenarios
+
+pub fn posted(
+  label: TestClient,
+  kilos: Int,
+  favorite: Str,
+  alternatives: List<Text> = [],
+  purpose: Str = "Scarves",
+) -> Text {
+  label.send(Server.requests.post(Details { purpose, kilos, favorite, alternatives }))
+}
+
+pub fn edit_request(label: TestClient, id: Str, change: fn(edit Details)) {
+  was = label.send(Server.requests.one(id)).details
+  var now = copy was
+  change(edit now)
+  _ = label.send(Server.requests.update(id, Edit.of(was, now)))
+}
+
+test "a shade that's named twice is kept once" {
+  play(() => {
+    (mill, ann) = (signed_in("admin"), joined("ann"))
+    (oat, ink) = (listed(mill, "Oat"), listed(mill, "Ink"))
+    id = posted(ann, 12, oat, [ink, oat, ink])
+    expect ann.send(Server.requests.one(id)).details.alternatives == [ink]
+  })
+}
+
+test "a retired shade can be kept in a request, but not added to one" {
+  play(() => {
+    (mill, ann) = (signed_in("admin"), joined("ann"))
+    (oat, ink) = (listed(mill, "Oat"), listed(mill, "Ink"))
+    (has_ink, lacks_ink) = (posted(ann, 12, oat, [ink]), posted(ann, 5, oat))
+    expect mill.send(Server.shades.remove(ink)) fails e and e.message.contains("Retire it instead")
+    mill.send(Server.shades.set_retired(ink, true))
+
+    edit_request(ann, has_ink, details => { details.kilos = 14 })
+    expect edit_request(ann, lacks_ink, details => { details.alternatives = [ink] }) fails e
+      and e.message == "The mill no longer offers Ink."
+    expect posted(ann, 5, ink) fails e and e.message == "The mill no longer offers Ink."
+    expect posted(ann, 5, "mauve") fails e and e.message.contains("no longer lists")
+  })
+}
+
+test "only its label opens or edits a request, though the mill can take it down" {
+  play(() => {
+    (mill, ann, bo) = (signed_in("admin"), joined("ann"), joined("bo"))
+    oat = listed(mill, "Oat")
+    request = ann.send(Server.requests.one(posted(ann, 12, oat)))
+    editing = Server.requests.update(request.id, Edit.of(request.details, request.details))
+
+    expect anonymous().send(Server.requests.mine()) fails e and e.kind is :signed_out
+    expect bo.send(Server.requests.mine()).is_empty()
+    expect bo.send(Server.requests.one(request.id)) fails e and e.kind is :not_found
+    expect bo.send(editing) fails e and e.kind is :not_found
+    expect bo.send(Server.requests.remove(Seen.of(request))) fails e and e.kind is :not_found
+    expect mill.send(editing) fails e and e.kind is :not_found
+    expect posted(mill, 5, oat) fails e and e.kind is :forbidden
+
+    mill.send(Server.requests.remove(Seen.of(request)))
+    expect ann.send(Server.requests.mine()).is_empty()
+  })
+}
+
+test "a label can't flood the board, or join the mill's staff while it has requests" {
+  play(() => {
+    (mill, (ann, ann_id)) = (signed_in("admin"), invited("ann"))
+    oat = listed(mill, "Oat")
+    for _ in 0..25 { _ = posted(ann, 1, oat) }
+    expect posted(ann, 1, oat) fails e and e.message.contains("already have 25 requests")
+    expect mill.send(Server.people.set_role(ann_id, :planner)) fails e
+      and e.message.contains("has requests")
+  })
+}
