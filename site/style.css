@@ -32,6 +32,9 @@ fieldset[name=code] { display: contents }
   box-shadow: var(--yarn-edge);
 }
 
+/* A knitted swatch: the shade, under rows of stitches. */
+.knit { display: block; background: url(/stitch.svg) 0 0 / 14px 10px, var(--shade) }
+
 /* A form whose fields are side by side. */
 .fields { display: flex; flex-wrap: wrap; gap: 1rem; align-items: start }
 .fields > div { flex: 1 1 8rem }

@@ -1,4 +1,5 @@
-import server/scenarios { TestClient, anonymous }
+import test_tabs { css }
+import server/scenarios { TestClient, anonymous, wait }
 import ./account { joined, signed_in }
 import ./main { play }
 import ./people { invited }
@@ -76,5 +77,51 @@ test "a label can't flood the board, or join the mill's staff while it has reque
     expect posted(ann, 1, oat) fails e and e.message.contains("already have 25 requests")
     expect mill.send(Server.people.set_role(ann_id, :planner)) fails e
       and e.message.contains("has requests")
+  })
+}
+
+// ## Through the page
+
+test "a label posts a request, edits it and removes it" with test_tabs {
+  play(() => {
+    mill = signed_in("admin")
+    for name in ["Oat", "Ink", "Moss"] { _ = listed(mill, name) }
+    tab = joined("ann").open_tab("/requests")
+    tab.click("Post a request")
+    tab.type("What's it for?", "Scarves")
+    tab.type("Kilos", "12")
+    tab.click("Would accept Ink")
+    tab.click("Post request")
+    expect tab.is_visible("Choose your favorite shade.")
+    tab.click("Favorite: Oat")
+    tab.click("Post request")
+    expect tab.texts(css("article h2")) == ["Scarves · 12 kg"]
+    expect tab.texts(css("article .shade-tag")) == ["Oat", "Ink"]
+
+    tab.click("Edit Scarves")
+    tab.type("Kilos", "15")
+    tab.click("Favorite: Ink")
+    tab.click("Would accept Moss")
+    tab.click("Save")
+    expect tab.texts(css("article h2")) == ["Scarves · 15 kg"]
+    expect tab.texts(css("article .shade-tag")) == ["Ink", "Moss"]
+
+    tab.click("Remove Scarves")
+    tab.click("Remove request")
+    expect tab.is_visible("You haven't asked for any yarn yet.")
+  })
+}
+
+test "a request is posted once, whatever the network does" with test_tabs {
+  play(() => {
+    (_, ann) = (listed(signed_in("admin"), "Oat"), joined("ann"))
+    tab = ann.open_tab("/requests/new")
+    tab.type("What's it for?", "Scarves")
+    tab.type("Kilos", "12")
+    tab.click("Favorite: Oat")
+    tab.set_network(each(:lost_request(1), :lost_reply(1), :repeat(5s)))
+    tab.click("Post request")
+    wait(45s)
+    expect ann.send(Server.requests.mine()).size == 1
   })
 }

@@ -4,7 +4,9 @@ import calls { CallError }
 import site
 import ./layout { Layout }
 import ./account_screen
+import ./my_requests_screen
 import ./people_screen
+import ./request_form
 import ./reset_screens
 import ./shades_screen
 import ./welcome { Welcome }

@@ -40,6 +40,10 @@ pub view Shell(children: view()) in Layout {
         <a href="/" aria-current={current("")}><Icon name={icons.swatch_book}/>"Shades"</a>
         if @is_planner {
           <a href="/people" aria-current={current("people")}><Icon name={icons.users}/>"People"</a>
+        } else {
+          <a href="/requests" aria-current={current("requests")}>
+            <Icon name={icons.spool}/>"My requests"
+          </a>
         }
       </nav>
       <div class="row">

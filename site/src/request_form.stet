@@ -1,0 +1,124 @@
+// The screens where a label posts a request, or edits one.
+import editing { Draft }
+import locale
+import router
+import ../../src/requests { Details }
+import ../../src/shades { Shade }
+import ./layout { Field, Shell }
+import ./yarn { Dyed, kg }
+
+view NewRequest() at "/requests/new" in Shell {
+  live card = await Server.shades.list()
+  var draft = Draft<Details>.blank()
+
+  <title>"Post a request"</title>
+  <h1>"Post a request"</h1>
+  <form
+    edits={edit @draft}
+    key={1}
+    on.submit={
+      _ = await Server.requests.post(form)
+      form.reset()
+      router.push("/requests")
+    }
+  >
+    <RequestFields draft={edit @draft} card={@card}/>
+    <Buttons save="Post request"/>
+  </form>
+}
+
+view EditRequest(id: Text) at "/requests/{id}/edit" in Shell {
+  live request = await Server.requests.one(id)
+  live card = await Server.shades.list()
+  var draft = Draft.of(@request.details)
+
+  <title>"Edit a request"</title>
+  <h1>"Edit a request"</h1>
+  <form
+    edits={edit @draft}
+    key={id}
+    on.submit={
+      await Server.requests.update(id, form)
+      router.push("/requests")
+    }
+  >
+    <RequestFields
+      draft={edit @draft}
+      card={@card}
+      kept={@request.details.alternatives + [@request.details.favorite]}
+    />
+    <Buttons save="Save"/>
+  </form>
+}
+
+view Buttons(save: Str) {
+  <div class="row">
+    <button class="primary">{save}</button>
+    <button type="button" class="ghost" on.click={router.push("/requests")}>"Cancel"</button>
+  </div>
+}
+
+// `kept` has the shades that the request already names, which are shown even if they're retired.
+view RequestFields(edit draft: Draft<Details>, card: List<Shade>, kept: List<Text> = []) {
+  live offered = by_name(card.filter(shade => not shade.is_retired or kept.has(shade.id)))
+
+  <div class="fields">
+    <Field
+      label="What's it for?"
+      placeholder="Only you and the mill see this"
+      value={edit @draft.purpose}
+      required
+    />
+    <Field label="Kilos" inputmode="numeric" value={edit @draft.kilos} required/>
+  </div>
+  <hgroup>
+    <h2>"Shades"</h2>
+    <p>
+      "Pick one favorite, and tick any others that you'd accept. Nothing is dyed until you commit."
+    </p>
+  </hgroup>
+  if @offered.is_empty() {
+    <p class="empty">"The mill hasn't listed any shades yet."</p>
+  }
+  <div class="choices">
+    for shade in @offered { <ShadeChoice draft={edit @draft} shade={shade}/> }
+  </div>
+}
+
+fn by_name(take card: List<Shade>) -> List<Shade> {
+  locale.sort_by(edit card, shade => shade.name)
+  card
+}
+
+view ShadeChoice(edit draft: Draft<Details>, shade: Shade) {
+  live is_favorite = @draft.favorite.text() == shade.id
+
+  <div class="choice" class.favorite={@is_favorite}>
+    <Dyed shade={shade} class="knit"/>
+    <div>
+      <strong>{shade.name}</strong>
+      <small class="muted">
+        if shade.is_retired { "No longer offered" } else { "Minimum {kg(shade.minimum)}" }
+      </small>
+      <label>
+        <input
+          type="radio"
+          aria-label="Favorite: {shade.name}"
+          value={shade.id}
+          checked={edit @draft.favorite}
+        />
+        "Favorite"
+      </label>
+      <label>
+        <input
+          type="checkbox"
+          aria-label="Would accept {shade.name}"
+          value={shade.id}
+          checked={edit @draft.alternatives}
+          disabled={@is_favorite}
+        />
+        "Would accept"
+      </label>
+    </div>
+  </div>
+}
