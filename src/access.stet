@@ -29,7 +29,27 @@ pub fn shade(db: State, id: Str) -> Shade {
   db.shades.get(id) else fail calls.not_found("The mill doesn't list that shade.")
 }
 
+pub fn offered_shade(db: State, id: Str) -> Shade {
+  found = shade(db, id)
+  if found.is_retired {
+    fail calls.not_found("The mill no longer offers {found.name}.")
+  }
+
+  found
+}
+
 // ## Requests
+
+pub fn is_own(user: User, request: Request) -> Bool { request.label_id == user.id }
+
+// Gives the requests that count toward a shade, each with its id, oldest first. Anyone may see
+// their kilos and shades. The index has them by label, which would show which belong together.
+pub fn requests_toward(db: State, shade_id: Str) -> List<(Text, Request)> {
+  var found = db.requests.all_by(it => it.uncommitted).to_list()
+  found.retain(((_, request)) => request.accepts(shade_id))
+  found.sort_by(((id, _)) => copy id)
+  found
+}
 
 // The mill's people see every label's name, so they can't be labels too.
 pub fn check_is_label(user: User) {
@@ -42,7 +62,7 @@ pub fn own_requests(db: State, user: User) -> List<(Text, Request)> {
 }
 
 pub fn own_request(db: State, user: User, id: Str) -> Request {
-  if db.requests.get(id) is some(request) and request.label_id == user.id { return request }
+  if db.requests.get(id) is some(request) and is_own(user, request) { return request }
   fail calls.not_found(no_such_request)
 }
 

@@ -16,6 +16,7 @@ test "each route keeps users apart" with scenarios {
     :shared("/_calls/account/join"),
     :shared("/_calls/reset/*"),
     :shared("/_calls/shades/list"),
+    :shared("/_calls/board/*"),
     :shared_input("/_calls/requests/*", "favorite"),
     :shared_input("/_calls/requests/*", "alternatives"),
   ])

@@ -18,7 +18,7 @@ fn add_by_form(tab: BrowserTab, name: Str, minimum: Str) {
 
 test "a new mill has no shades" with test_tabs {
   play(() => {
-    tab = open_tab("/")
+    tab = open_tab("/shades")
     join_by_form(tab, "ann")
     expect tab.is_visible("The mill hasn't listed any shades yet.")
   })
@@ -26,7 +26,7 @@ test "a new mill has no shades" with test_tabs {
 
 test "a planner lists a shade, changes its minimum, retires it and removes it" with test_tabs {
   play(() => {
-    tab = signed_in("admin").open_tab("/")
+    tab = signed_in("admin").open_tab("/shades")
     add_by_form(tab, "Ink", "40")
     expect tab.is_visible("Ink") and tab.is_visible("40 kg")
     expect tab.attribute(css(".shade-tag"), "style")?.contains("rgb(31 42 68)") == true
@@ -50,7 +50,7 @@ test "a planner lists a shade, changes its minimum, retires it and removes it" w
 
 test "a name that's taken, or a minimum of nothing, is explained" with test_tabs {
   play(() => {
-    tab = signed_in("admin").open_tab("/")
+    tab = signed_in("admin").open_tab("/shades")
     add_by_form(tab, "Écru", "40")
     add_by_form(tab, " écru", "40")
     expect tab.is_visible("There's already a shade with that name.")

@@ -37,8 +37,11 @@ pub view Shell(children: view()) in Layout {
     <header>
       <a class="brand" href="/"><Icon name={icons.blend}/>"Dye Lot Partners"</a>
       <nav>
-        <a href="/" aria-current={current("")}><Icon name={icons.swatch_book}/>"Shades"</a>
+        <a href="/" aria-current={current("")}><Icon name={icons.layout_grid}/>"Board"</a>
         if @is_planner {
+          <a href="/shades" aria-current={current("shades")}>
+            <Icon name={icons.swatch_book}/>"Shades"
+          </a>
           <a href="/people" aria-current={current("people")}><Icon name={icons.users}/>"People"</a>
         } else {
           <a href="/requests" aria-current={current("requests")}>

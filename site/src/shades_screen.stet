@@ -9,7 +9,7 @@ import ./layout { Field, Shell }
 import ./yarn { kg, ShadeTag }
 import ../../src/account
 
-view ShadesScreen() at "/" in Shell {
+view ShadesScreen() at "/shades" in Shell {
   live card = await Server.shades.list()
   live is_planner = await Server.account.is_planner()
   live columns = [

@@ -1,0 +1,84 @@
+// The board: how near each shade is to a full batch, and who would have to compromise.
+import server/backend { User }
+import ./access
+import ./matching { Candidate }
+import ./rows { Kilos, Request }
+import ./shades { Shade }
+import ./state { State }
+
+// One request's part in a vat or a batch. `who` is none if the user may not know.
+pub data Share { who: Who?, kilos: Kilos, prefers: Shade?, is_suggested: Bool = false }
+
+pub data Who { request_id: Text, label: Text, purpose: Text, is_mine: Bool }
+
+// These are in the board's order.
+pub type Outlook = fills(compromises: Int) | short(kilos: Int) | unwanted
+
+// `kilos` is the sum of the shares, which come favorites first and then largest first.
+pub data Vat { shade: Shade, outlook: Outlook, kilos: Int, shares: List<Share> }
+
+// Gives the shades that are nearest to a batch first.
+export query vats(user: User, db: State) -> List<Vat> {
+  offered = shades.list(user, db).filter(shade => not shade.is_retired)
+  offered.map(shade => Vat(db, user, shade)).sorted_by(vat => vat.outlook.rank())
+}
+
+export query vat(user: User, db: State, shade_id: Text) -> Vat {
+  Vat(db, user, Shade(shade_id, access.offered_shade(db, shade_id)))
+}
+
+fn Vat.new(db: State, user: User, shade: Shade) -> Vat {
+  requests = access.requests_toward(db, shade.id)
+  candidates = requests.map(((id, request)) => Candidate {
+    id,
+    kilos: request.kilos,
+    is_compromise: request.favorite != shade.id,
+  })
+
+  group = matching.suggest_group(candidates, shade.minimum)
+  kilos = matching.total(candidates)
+
+  var shares = requests.map(((id, request)) => Share {
+    ..Share(db, user, id, request, shade.id),
+    is_suggested: group?.any(member => member.id == id) else false,
+  })
+
+  shares.sort_by(share => (share.prefers is not none, -share.kilos))
+
+  outlook: Outlook = match group {
+    some(members) => :fills(members.count(member => member.is_compromise))
+    none if kilos == 0 => :unwanted
+    none => :short(shade.minimum - kilos)
+  }
+
+  Vat { shade, outlook, kilos, shares }
+}
+
+fn Share.new(db: State, user: User, id: Str, request: Request, shade_id: Str) -> Share {
+  Share {
+    who: who(db, user, id, request),
+    kilos: request.kilos,
+    prefers: preference(db, request, shade_id),
+  }
+}
+
+// Another label gets no id either, since that would let it follow a request from shade to shade.
+fn who(db: State, user: User, request_id: Str, request: Request) -> Who? {
+  purpose = try access.open(user, request.purpose)
+  profile = try access.profile(db, user, request.label_id)
+  Who { request_id, label: profile.name, purpose, is_mine: access.is_own(user, request) }
+}
+
+// Returns the shade that a request would rather have, or none if this one is its favorite.
+pub fn preference(db: State, request: Request, shade_id: Str) -> Shade? {
+  if request.favorite == shade_id { return none }
+  Shade(request.favorite, db.shades.get(request.favorite) else panic("a favorite isn't removed"))
+}
+
+fn Outlook.rank(self) -> (Int, Int) {
+  match self {
+    :fills(compromises) => (1, compromises)
+    :short(kilos) => (2, kilos)
+    :unwanted => (3, 0)
+  }
+}

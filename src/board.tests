@@ -1,0 +1,65 @@
+import test_tabs { css }
+import server/scenarios { becomes_true }
+import ./account { joined, signed_in }
+import ./main { play }
+import ./requests { posted }
+import ./season { Season }
+
+with scenarios
+
+test "the board shows how near each shade is to a batch, nearest first" with test_tabs {
+  play(() => {
+    tab = Season().ann.client.open_tab("/")
+    expect tab.texts(css(".vat-card h3")) == ["Ink", "Oat", "Moss", "Rust"]
+    expect tab.texts(css(".vat-card .weight"))
+      == ["48 of 25 kg", "35 of 30 kg", "17 of 40 kg", "0 of 20 kg"]
+    expect tab.texts(css(".vat-card .status"))
+      == ["Fills on favorites", "Fills with 1 compromise", "23 kg short", "No requests yet"]
+    expect tab.texts(css(".vat-card .makeup")) == [
+      "25 kg favorite, 23 kg would accept",
+      "18 kg favorite, 17 kg would accept",
+      "17 kg favorite, 0 kg would accept",
+    ]
+    expect tab.texts(css(".vat-card .badge")) == ["Your 18 kg", "Your 18 kg"]
+    expect tab.texts(css("#short h3")) == ["Moss", "Rust"]
+  })
+}
+
+test "a vat is drawn with a layer for each request, under a line at its minimum" with test_tabs {
+  play(() => {
+    tab = Season().mill.open_tab("/")
+    expect tab.count(css("#full .layer")) == 6 and tab.count(css("#full .layer.compromise")) == 4
+
+    // Moss's vat has room for 50 kg, and its minimum is 40. Bo wants 12 and Di 5.
+    expect tab.attribute(css("#short li:first-child .line"), "style")?.contains("80%") == true
+    expect tab.attribute(css("#short .layer:nth-child(1)"), "style")?.contains("24%") == true
+    expect tab.attribute(css("#short .layer:nth-child(2)"), "style")?.contains("10%") == true
+  })
+}
+
+test "an open board follows new requests, and drops a retired shade" with test_tabs {
+  play(() => {
+    Season { mill, ann, cy, moss, ink, .. } = Season()
+    tab = ann.client.open_tab("/")
+    _ = posted(cy.client, 23, moss)
+    mill.send(Server.shades.set_retired(ink, true))
+    expect becomes_true(15s, () => tab.texts(css("#full h3")) == ["Moss", "Oat"])
+  })
+}
+
+test "an empty board says what has to happen first" with test_tabs {
+  play(() => {
+    expect signed_in("admin").open_tab("/").is_visible("List your first shade")
+    expect joined("ann").open_tab("/").is_visible("The mill hasn't listed any shades yet.")
+  })
+}
+
+test "the planner is told whose each share is, and a label only its own" {
+  play(() => {
+    Season { mill, bo, oat, .. } = Season()
+    expect mill.send(Server.board.vat(oat)).shares.map(share => share.who?.label else "?")
+      == ["ann", "bo", "di"]
+    expect bo.client.send(Server.board.vat(oat)).shares.map(share => share.who?.label else "?")
+      == ["?", "bo", "?"]
+  })
+}
