@@ -33,6 +33,7 @@ pub data Request {
   kilos: Kilos,
   favorite: Text,
   alternatives: Alternatives,
+  batch_id: Text? = none,  // The one batch that its kilos are committed to.
 }
 
 pub fn Request.accepts(self, shade_id: Str) -> Bool {
@@ -41,12 +42,53 @@ pub fn Request.accepts(self, shade_id: Str) -> Bool {
   @favorite == shade_id or @alternatives.has(shade_id)
 }
 
-// Both are by label id.
-pub data RequestIndexes { label: store.Index<Text>, uncommitted: store.Index<Text> }
+// `label` and `uncommitted` are by label id.
+pub data RequestIndexes {
+  label: store.Index<Text>,
+  uncommitted: store.Index<Text>,
+  batch: store.Index<Text>,
+}
 
 pub RequestIndexes is store.Indexes<Text, Request> {
   fn add_keys(edit self, _id: Text, request: Request) {
     @label.add(request.label_id)
-    @uncommitted.add(request.label_id)
+    if request.batch_id is some(batch_id) {
+      @batch.add(batch_id)
+    } else {
+      @uncommitted.add(request.label_id)
+    }
   }
+}
+
+pub type Terms = Text where it.char_count() <= 500, "Keep the terms to 500 characters."
+
+// A confirmed batch remembers the minimum that it met, since its shade's may change later.
+pub type Status = gathering | confirmed(at: Moment, minimum: Kilos) | called_off
+
+// `kilos` is the sum of the requests that are committed to it, and `lot` is what people call it by.
+pub data Batch {
+  lot: Int,
+  shade_id: Text,
+  terms: Terms,
+  reply_by: Moment,
+  kilos: Int = 0,
+  status: Status = :gathering,
+}
+
+// This is by shade id, so a shade has one open invitation at most.
+pub data BatchIndexes { gathering: store.Index<Text> }
+
+pub BatchIndexes is store.Indexes<Text, Batch> {
+  fn add_keys(edit self, _id: Text, batch: Batch) {
+    if batch.status is :gathering { @gathering.add_unique(batch.shade_id) }
+  }
+}
+
+// A request can have any number of these. Its key is the batch's id and the request's.
+pub data Invitation { is_declined: Bool = false }
+
+pub data InvitationIndexes { request: store.Index<Text> }
+
+pub InvitationIndexes is store.Indexes<(Text, Text), Invitation> {
+  fn add_keys(edit self, ids: (Text, Text), _invitation: Invitation) { @request.add(ids.1) }
 }

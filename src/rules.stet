@@ -1,6 +1,26 @@
 // The rules about saved data. Each function is given the State before and after a change, and says
 // whether that change kept its rule. state.stet runs them all.
+import ./rows { Batch, Request }
 import ./state { State }
+
+// ## What a designer can't do
+
+pub fn changes_only_own_profile(before: State, after: State, user_id: Str) -> Bool {
+  after.profiles.all_changes(before.profiles, (account_id, _, _) => account_id == user_id)
+}
+
+// An answer to an invitation moves a batch's kilos, but nothing else about it.
+pub fn leaves_planning_alone(before: State, after: State) -> Bool {
+  after.shades.all_changes(before.shades, (_, _, _) => false)
+    and after.invitations.all_changes(
+      before.invitations,
+      (_, old_invitation, _) => old_invitation is not none,
+    )
+    and after.batches.all_changes(before.batches, (_, old_batch, new_batch) => {
+      (some(was), some(now)) = (old_batch, new_batch) else return false
+      now == Batch { ..was, kilos: now.kilos }
+    })
+}
 
 // ## Shades
 
@@ -13,7 +33,7 @@ pub fn shades_keep_their_looks(before: State, after: State) -> Bool {
 
 // ## Requests
 
-// The mill can take a request down, but can't write one.
+// The mill can take a request down or free it from a batch, but can't write one.
 pub fn labels_write_their_requests(
   before: State,
   after: State,
@@ -24,9 +44,69 @@ pub fn labels_write_their_requests(
     before.requests,
     (_, old_request, new_request) => match (old_request, new_request) {
       (none, some(now)) => now.label_id == user_id
-      (some(was), some(now)) => was.label_id == user_id and now.label_id == user_id
+      (some(was), some(now)) => (was.label_id == user_id and now.label_id == user_id)
+        or (is_planner and now == Request { ..was, batch_id: none })
       (some(was), none) => was.label_id == user_id or is_planner
       (none, none) => true
     },
+  )
+}
+
+// ## Commitments
+
+pub fn commitments_were_invited(before: State, after: State, now: Moment) -> Bool {
+  after.requests.all_changes(before.requests, (id, _, request) => {
+    batch_id = request?.batch_id else return true
+    batch = before.batches.get(batch_id) else return false
+    batch.status is :gathering and now < batch.reply_by and before.invitations.has((batch_id, id))
+  })
+}
+
+// All that can happen to a committed request is to be freed from a batch that's still gathering. So
+// it can't be edited, removed, or moved to a second batch.
+pub fn commitments_stand(before: State, after: State) -> Bool {
+  after.requests.all_changes(before.requests, (_, old_request, new_request) => {
+    was = old_request else return true
+    batch_id = was.batch_id else return true
+    before.batches.get(batch_id)?.status == :gathering
+      and new_request == Request { ..was, batch_id: none }
+  })
+}
+
+pub fn shades_were_accepted(before: State, after: State) -> Bool {
+  after.requests.all_changes(before.requests, (_, _, new_request) => {
+    request = new_request else return true
+    batch_id = request.batch_id else return true
+    after.batches.get(batch_id) is some(batch) and request.accepts(batch.shade_id)
+  })
+}
+
+// ## Batches
+
+// A batch is never removed, only one that's gathering can change, and its shade and terms can't.
+pub fn batches_stay_as_agreed(before: State, after: State) -> Bool {
+  after.batches.all_changes(before.batches, (_, old_batch, new_batch) => {
+    was = old_batch else return true
+    now = new_batch else return false
+    was.status is :gathering and now.shade_id == was.shade_id and now.terms == was.terms
+  })
+}
+
+pub fn confirmed_batches_are_full(before: State, after: State) -> Bool {
+  after.batches.all_changes(before.batches, (_, _, new_batch) => {
+    batch = new_batch else return true
+    :confirmed(_, minimum) = batch.status else return true
+    before.shades.get(batch.shade_id)?.minimum == minimum and batch.kilos >= minimum
+  })
+}
+
+pub fn kilos_add_up(before: State, after: State) -> Bool {
+  after.requests.totals_match(
+    before.requests,
+    key: request => request.batch_id else "",
+    amount: request => if request.batch_id is none { 0 } else { request.kilos },
+    totals: after.batches,
+    totals_before: before.batches,
+    total: batch => batch.kilos,
   )
 }

@@ -5,13 +5,18 @@ import server/private_rows { Private }
 import server/saved_state
 import server/store
 import ./roles { Role }
-import ./rows { Profile, Request, RequestIndexes, Shade }
+import ./rows {
+  Batch, BatchIndexes, Invitation, InvitationIndexes, Profile, Request, RequestIndexes, Shade,
+}
 import ./rules
 
 pub type State {
   pub profiles: store.Table<Text, Private<Profile>> = store.Table(),  // by account id
   pub shades: store.Table<Text, Shade> = store.Table(),
   pub requests: store.Table<Text, Request, store.InMemory, RequestIndexes> = store.Table(),
+  pub batches: store.Table<Text, Batch, store.InMemory, BatchIndexes> = store.Table(),
+  pub invitations: store.Table<(Text, Text), Invitation, store.InMemory, InvitationIndexes> =
+    store.Table(),
 }
 
 pub State is store.Tables
@@ -23,8 +28,7 @@ pub const store_options: saved_state.Options = saved_state.Options {
   members: members.Options {
     token_transport: :cookie,
     names: :confirmed_emails,
-    // So that an admin who leaves can be removed by another. Any admin can then demote or disable
-    // the rest, so say that in your README.
+    // So that an admin who leaves can be removed by another.
     top_role: Role.admin.rank(),
   },
 }
@@ -35,30 +39,64 @@ pub State is saved_state.Stored {
   staff_role = Role.planner.rank()  // The lowest rank for an export that takes `Staff`.
 
   // This runs after every change, whichever mutation, job or sign-up made it. If a rule is broken,
-  // nothing is saved. To add a rule, copy one of these, and test it in state.tests.
+  // nothing is saved. Each `proved require` has `stet prove` show that none can be.
   fn rules(before: State, after: State, edit tx: saved_state.Tx) {
-    // A new table won't compile until it's listed here. Give it a rule, or write `name: _`.
-    State { profiles, shades, requests: _ } = after
-
-    only_own_name =
-      profiles.all_changes(before.profiles, (member_id, _, _) => member_id == tx.user_id)
-    tx.guard_rule(
-      "only the mill can set someone else's name",
-      only_own_name or tx.role >= Role.planner.rank(),
-    )
-
+    // A new table won't compile until it's listed here, as a reminder to give it a rule.
+    State { profiles: _, shades: _, requests: _, batches: _, invitations: _ } = after
     is_planner = tx.role >= Role.planner.rank()
-    mill_keeps_shades = shades.all_changes(before.shades, (_, _, _) => is_planner)
-    kept_mill_keeps_shades = tx.keeps_rule("only the mill changes the shades", mill_keeps_shades)
-    proved require kept_mill_keeps_shades
 
-    same_shade = rules.shades_keep_their_looks(before, after)
+    own_name = is_planner or rules.changes_only_own_profile(before, after, tx.user_id)
+    tx.guard_rule("only the mill can set someone else's name", own_name)
 
-    kept_same_shade = tx.keeps_rule("a shade's name and color never change", same_shade)
-    proved require kept_same_shade
+    kept_planning = tx.keeps_rule(
+      "only the mill plans shades and batches",
+      is_planner or rules.leaves_planning_alone(before, after),
+    )
+    proved require kept_planning
 
-    own_requests = rules.labels_write_their_requests(before, after, tx.user_id, is_planner)
-    kept_own_requests = tx.keeps_rule("only a label says what it wants", own_requests)
-    proved require kept_own_requests
+    kept_looks = tx.keeps_rule(
+      "a shade's name and color never change",
+      rules.shades_keep_their_looks(before, after),
+    )
+    proved require kept_looks
+
+    kept_requests = tx.keeps_rule(
+      "only a label says what it wants",
+      rules.labels_write_their_requests(before, after, tx.user_id, is_planner),
+    )
+    proved require kept_requests
+
+    kept_invited = tx.keeps_rule(
+      "a commitment needs an open invitation",
+      rules.commitments_were_invited(before, after, tx.now),
+    )
+    proved require kept_invited
+
+    kept_commitments =
+      tx.keeps_rule("committed kilos stay in their batch", rules.commitments_stand(before, after))
+    proved require kept_commitments
+
+    kept_batches =
+      tx.keeps_rule("a batch stays what was agreed", rules.batches_stay_as_agreed(before, after))
+    proved require kept_batches
+
+    kept_minimum = tx.keeps_rule(
+      "no batch is confirmed below its minimum",
+      rules.confirmed_batches_are_full(before, after),
+    )
+    proved require kept_minimum
+  }
+
+  // These are proved too, and a release tests them on the rows that it starts with.
+  fn invariants(before: State, after: State, edit checks: saved_state.Checks) {
+    kept_totals =
+      checks.keeps_rule("a batch weighs what's committed to it", rules.kilos_add_up(before, after))
+    proved require kept_totals
+
+    kept_shades = checks.keeps_rule(
+      "nobody is in a shade that they didn't accept",
+      rules.shades_were_accepted(before, after),
+    )
+    proved require kept_shades
   }
 }

@@ -13,11 +13,46 @@ fn request(label_id: Str, kilos: Int) -> Request {
   }
 }
 
+fn batch(shade_id: Str) -> Batch {
+  Batch { lot: 1, shade_id, terms: "", reply_by: Moment.epoch() + 1h }
+}
+
+// Ann wants 20 kg of Oat, whose minimum is 30, and has been invited to its batch.
 fn sample_state() -> State {
   var sample = State {}
   sample.shades.put("oat", shade("Oat"))
   sample.requests.put("anns", request("ann", 20))
+  sample.batches.put("first", batch("oat"))
+  sample.invitations.put(("first", "anns"), Invitation {})
   sample
+}
+
+fn sample_after(make_edit: fn(edit State)) -> State {
+  var sample = sample_state()
+  make_edit(edit sample)
+  sample
+}
+
+// Moves Ann's request and its kilos, with none of a mutation's checks.
+fn move_ann(edit db: State, to: Text?) {
+  anns = db.requests.get("anns") else panic("she has a request")
+  if anns.batch_id is some(id) {
+    _ = db.batches.update(id, it => { it.kilos -= 20 })
+  }
+
+  if to is some(id) {
+    _ = db.batches.update(id, it => { it.kilos += 20 })
+  }
+
+  db.requests.put("anns", Request { ..anns, batch_id: to })
+}
+
+fn set_status(edit db: State, status: rows.Status) {
+  _ = db.batches.update("first", it => { it.status = status })
+}
+
+fn confirm(edit db: State, minimum: Int) {
+  set_status(edit db, :confirmed(Moment.epoch(), minimum))
 }
 
 // Returns the rule that stops someone from making this edit, if any does. "mill" is the planner.
@@ -36,10 +71,10 @@ test "only the mill can set someone else's name" {
     == "only the mill can set someone else's name"
 }
 
-test "only the mill changes the shades" {
+test "only the mill plans shades and batches" {
   expect broken_by("mill", db => db.shades.put("ink", shade("Ink"))) is none
   expect broken_by("ann", db => db.shades.put("ink", shade("Ink")))
-    == "only the mill changes the shades"
+    == "only the mill plans shades and batches"
 }
 
 test "a shade's name and color never change" {
@@ -57,4 +92,70 @@ test "only a label says what it wants" {
   expect broken_by("bo", db => db.requests.put("anns", request("bo", 20))) == rule
   id = each("anns", "new")
   expect broken_by(each("bo", "mill"), db => db.requests.put(id, request("ann", 5))) == rule
+}
+
+test "a designer can't start or end a batch, or invite themselves" {
+  rule = "only the mill plans shades and batches"
+  expect broken_by("ann", db => db.batches.put("second", batch("ink"))) == rule
+  expect broken_by("ann", db => set_status(edit db, :called_off)) == rule
+  expect broken_by("bo", db => db.invitations.put(("first", "bos"), Invitation {})) == rule
+}
+
+test "only its label commits a request, and only with an open invitation" {
+  expect broken_by("ann", db => move_ann(edit db, "first")) is none
+  expect broken_by("mill", db => move_ann(edit db, "first")) == "only a label says what it wants"
+
+  before = each(
+    sample_after(db => db.invitations.remove(("first", "anns"))),
+    sample_after(db => db.batches.put("first", Batch { ..batch("oat"), reply_by: Moment.epoch() })),
+    sample_after(db => set_status(edit db, :called_off)),
+  )
+  expect broken_by("ann", before, db => move_ann(edit db, "first"))
+    == "a commitment needs an open invitation"
+}
+
+test "committed kilos stay in their batch" {
+  rule = "committed kilos stay in their batch"
+  var before = sample_after(db => move_ann(edit db, "first"))
+  before.batches.put("second", batch("ink"))
+  before.invitations.put(("second", "anns"), Invitation {})
+  expect broken_by("ann", before, db => move_ann(edit db, none)) is none
+  expect broken_by("ann", before, db => move_ann(edit db, "second")) == rule
+  expect broken_by("ann", before, db => db.requests.remove("anns")) == rule
+  expect broken_by("ann", before, db => {
+    _ = db.requests.update("anns", it => { it.kilos = 1 })
+  }) == rule
+
+  confirm(edit before, 20)
+  expect broken_by(each("ann", "mill"), before, db => move_ann(edit db, none)) == rule
+}
+
+test "a batch stays what was agreed" {
+  rule = "a batch stays what was agreed"
+  expect broken_by("mill", db => db.batches.remove("first")) == rule
+  other = each(batch("ink"), Batch { ..batch("oat"), terms: "Twice the price" })
+  expect broken_by("mill", db => db.batches.put("first", other)) == rule
+  confirmed = sample_after(db => confirm(edit db, 30))
+  expect broken_by("mill", confirmed, db => set_status(edit db, :gathering)) == rule
+}
+
+test "no batch is confirmed below its minimum" {
+  var before = sample_after(db => move_ann(edit db, "first"))
+  before.shades.put("oat", shade("Oat", 21))
+  minimum = each(20, 21)
+  expect broken_by("mill", before, db => confirm(edit db, minimum))
+    == "no batch is confirmed below its minimum"
+  before.shades.put("oat", shade("Oat", 20))
+  expect broken_by("mill", before, db => confirm(edit db, 20)) is none
+}
+
+test "a batch weighs what's committed to it" {
+  expect broken_by("mill", db => db.batches.put("first", Batch { ..batch("oat"), kilos: 30 }))
+    == "a batch weighs what's committed to it"
+}
+
+test "nobody is in a shade that they didn't accept" {
+  before = sample_after(db => db.batches.put("first", batch("ink")))
+  expect broken_by("ann", before, db => move_ann(edit db, "first"))
+    == "nobody is in a shade that they didn't accept"
 }
