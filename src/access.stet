@@ -4,7 +4,7 @@ import calls
 import server/backend { User }
 import server/private_rows { Private }
 import ./roles { Role }
-import ./rows { Profile, Request, Shade }
+import ./rows { Batch, Profile, Request, Shade }
 import ./state { State }
 
 pub fn is_planner(user: User) -> Bool { user.role >= Role.planner.rank() }
@@ -72,3 +72,41 @@ pub fn request_to_remove(db: State, user: User, id: Str) -> Request {
 }
 
 const no_such_request = "That request can't be found. It may have been removed."
+
+// ## Batches
+// A planner sees them all, and a label those that it has been invited to.
+
+// Gives each with its id, oldest first.
+pub fn batches(db: State, user: User) -> List<(Text, Batch)> {
+  if is_planner(user) { return db.batches.all().to_list() }
+  var ids = List<Text>()
+  for (request_id, _) in own_requests(db, user) {
+    for (batch_id, _) in db.invitations_for(request_id) {
+      if not ids.has(batch_id) { ids.push(batch_id) }
+    }
+  }
+
+  db.batches.get_all(ids.sorted())
+}
+
+pub fn may_see_batch(db: State, user: User, id: Str) -> Bool {
+  is_planner(user)
+    or own_requests(db, user).any(((request_id, _)) => db.invitations.has((id, request_id)))
+}
+
+pub fn batch(db: State, user: User, id: Str) -> Batch {
+  if db.batches.get(id) is some(found) and may_see_batch(db, user, id) { return found }
+  fail calls.not_found(no_such_batch)
+}
+
+// Returns a batch that can still change.
+pub fn gathering_batch(db: State, user: User, id: Str) -> Batch {
+  found = batch(db, user, id)
+  match found.status {
+    :gathering => found
+    :confirmed(_, _) => fail calls.invalid("That batch has already been confirmed.")
+    :called_off => fail calls.invalid("That batch has been called off.")
+  }
+}
+
+const no_such_batch = "That batch can't be found."

@@ -63,7 +63,7 @@ fn Share.new(db: State, user: User, id: Str, request: Request, shade_id: Str) ->
 }
 
 // Another label gets no id either, since that would let it follow a request from shade to shade.
-fn who(db: State, user: User, request_id: Str, request: Request) -> Who? {
+pub fn who(db: State, user: User, request_id: Str, request: Request) -> Who? {
   purpose = try access.open(user, request.purpose)
   profile = try access.profile(db, user, request.label_id)
   Who { request_id, label: profile.name, purpose, is_mine: access.is_own(user, request) }
@@ -71,8 +71,7 @@ fn who(db: State, user: User, request_id: Str, request: Request) -> Who? {
 
 // Returns the shade that a request would rather have, or none if this one is its favorite.
 pub fn preference(db: State, request: Request, shade_id: Str) -> Shade? {
-  if request.favorite == shade_id { return none }
-  Shade(request.favorite, db.shades.get(request.favorite) else panic("a favorite isn't removed"))
+  if request.favorite == shade_id { none } else { Shade.with_id(db, request.favorite) }
 }
 
 fn Outlook.rank(self) -> (Int, Int) {

@@ -81,6 +81,7 @@ export mutation remove(user: User, edit db: State, seen: Seen<Request>) {
   saved = access.request_to_remove(db, user, id)
   seen.check_unchanged(Request(user, id, saved))
   db.requests.remove(id)
+  for key in db.invitations_for(id) { db.invitations.remove(key) }
 }
 
 // Drops any shade that's named twice, and refuses one that the mill doesn't offer, unless the

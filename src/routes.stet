@@ -3,8 +3,10 @@ import server/backend
 import server/http
 import ./account
 import ./account_mail
+import ./batches
 import ./board
 import ./people
+import ./planning
 import ./requests
 import ./reset
 import ./shades
@@ -20,8 +22,10 @@ pub fn config() -> http.Config {
 // A file's add_routes serves its queries and mutations.
 pub fn add(edit router: backend.Router) {
   account.add_routes(edit router)
+  batches.add_routes(edit router)
   board.add_routes(edit router)
   people.add_routes(edit router)
+  planning.add_routes(edit router)
   requests.add_routes(edit router)
   reset.add_routes(edit router)
   shades.add_routes(edit router)

@@ -9,6 +9,7 @@ import server/scenarios { TestClient }
 import ./account { joined, signed_in }
 import ./requests { posted }
 import ./shades { listed }
+import ./planning
 
 pub data Label { client: TestClient, request: Text }
 
@@ -45,4 +46,11 @@ pub fn Label.new(
   client = joined(name)
   request = posted(client, kilos, favorite, alternatives, purpose)
   Label { client, request }
+}
+
+// Invites the labels' requests for a week, and returns the batch's id.
+pub fn Season.invite(self, shade: Str, labels: [Label]) -> Text {
+  @mill.send(
+    Server.planning.invite(shade, labels.map(label => copy label.request), 7, "£120 a kilo")
+  )
 }

@@ -16,6 +16,11 @@ pub fn Shade.new(id: Str, saved: rows.Shade) -> Shade {
   Shade { id, name, color, minimum, is_retired }
 }
 
+// This is for an id from a saved row.
+pub fn Shade.with_id(db: State, id: Str) -> Shade {
+  Shade(id, db.shades.get(id) else panic("a shade that a row names isn't removed"))
+}
+
 // Gives the shades in the order that they were added.
 export query list(_user: User, db: State) -> List<Shade> {
   db.shades.all().map(row => Shade(row.key(), row.value()))
@@ -53,12 +58,17 @@ export mutation set_minimum(
 
 export mutation set_retired(_: Staff, edit db: State, shade_id: Text, is_retired: Bool) {
   shade = access.shade(db, shade_id)
+  if is_retired and db.gathering_batch(shade_id) is not none {
+    fail calls.invalid("{shade.name} has an open invitation. Confirm it or call it off first.")
+  }
+
   db.shades.put(shade_id, rows.Shade { ..shade, is_retired })
 }
 
 // A name or a color can't be edited, so this is how a planner corrects one.
 export mutation remove(_: Staff, edit db: State, shade_id: Text) {
-  if db.requests.all().values().any(request => request.accepts(shade_id)) {
+  is_wanted = db.requests.all().values().any(request => request.accepts(shade_id))
+  if is_wanted or db.batches.all().values().any(batch => batch.shade_id == shade_id) {
     fail calls.invalid("Labels have asked for that shade. Retire it instead.")
   }
 

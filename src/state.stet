@@ -100,3 +100,24 @@ pub State is saved_state.Stored {
     proved require kept_shades
   }
 }
+
+// ## Finding rows
+
+pub fn State.gathering_batch(self, shade_id: Str) -> (Text, Batch)? {
+  @batches.find(it => it.gathering, shade_id)
+}
+
+// Gives each request with its id, oldest first.
+pub fn State.invited_to(self, batch_id: Str) -> List<(Text, Request)> {
+  @requests.get_all(
+    @invitations.all().under(batch_id).keys().map(((_, request_id)) => copy request_id)
+  )
+}
+
+pub fn State.invitations_for(self, request_id: Str) -> List<(Text, Text)> {
+  @invitations.all_with_key(it => it.request, request_id).keys()
+}
+
+pub fn State.has_declined(self, batch_id: Str, request_id: Str) -> Bool {
+  @invitations.get((batch_id, request_id))?.is_declined else false
+}
