@@ -66,6 +66,12 @@ pub fn own_request(db: State, user: User, id: Str) -> Request {
   fail calls.not_found(no_such_request)
 }
 
+pub fn invited_request(db: State, user: User, batch_id: Str, request_id: Str) -> Request {
+  request = own_request(db, user, request_id)
+  if not db.invitations.has((batch_id, request_id)) { fail calls.not_found(no_such_batch) }
+  request
+}
+
 pub fn request_to_remove(db: State, user: User, id: Str) -> Request {
   if not is_planner(user) { return own_request(db, user, id) }
   db.requests.get(id) else fail calls.not_found(no_such_request)

@@ -2,15 +2,13 @@
 import fields
 import server/backend { Now, User }
 import ./access
+import ./answers { Answer, Offer }
 import ./board { Who }
 import ./rows
 import ./shades { Shade }
 import ./state { State }
 
 pub type Stage = gathering | full | overdue | confirmed | called_off
-
-// A batch lists its places in this order.
-pub type Answer = committed | waiting | declined | committed_elsewhere | dropped_shade
 
 // `kilos` have been committed so far, and `is_open` says whether more still can be.
 pub data Summary {
@@ -26,8 +24,9 @@ pub data Summary {
 
 pub Summary is fields.Fields
 
-// An invited request. `who` is none if it's another label's.
-pub data Place { who: Who?, kilos: Int, prefers: Shade?, answer: Answer }
+// An invited request. `who` is none if it's another label's, and `offer` is there if it's the
+// user's to answer.
+pub data Place { who: Who?, kilos: Int, prefers: Shade?, answer: Answer, offer: Offer? }
 
 pub data Batch { summary: Summary, terms: Text, places: List<Place> }
 
@@ -72,26 +71,18 @@ table stage(status: rows.Status, is_full: Bool, is_open: Bool) -> Stage {
 
 // Once a batch has ended, it has only those who are in it, since the other requests have moved on.
 fn places(db: State, user: User, batch_id: Str, saved: rows.Batch) -> List<Place> {
-  var found = db.invited_to(batch_id).map(((id, request)) => Place {
-    who: board.who(db, user, id, request),
-    kilos: request.kilos,
-    prefers: board.preference(db, request, saved.shade_id),
-    answer: answer(db, batch_id, saved.shade_id, id, request),
-  })
+  var found = List<Place>()
+  for (request_id, request) in db.invited_to(batch_id) {
+    offer = Offer(db, batch_id, saved.shade_id, request_id, request)
+    if saved.status is not :gathering and offer.answer is not :committed { continue }
+    found.push(Place {
+      who: board.who(db, user, request_id, request),
+      kilos: request.kilos,
+      prefers: board.preference(db, request, saved.shade_id),
+      answer: offer.answer,
+      offer: if access.is_own(user, request) and saved.status is :gathering { offer } else { none },
+    })
+  }
 
-  found.retain(place => saved.status is :gathering or place.answer is :committed)
   found.sorted_by(place => (Int(place.answer), -place.kilos))
-}
-
-pub fn answer(
-  db: State,
-  batch_id: Str,
-  shade_id: Str,
-  request_id: Str,
-  request: rows.Request,
-) -> Answer {
-  if request.batch_id == batch_id { return :committed }
-  if request.batch_id is not none { return :committed_elsewhere }
-  if not request.accepts(shade_id) { return :dropped_shade }
-  if db.has_declined(batch_id, request_id) { :declined } else { :waiting }
 }

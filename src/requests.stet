@@ -18,12 +18,12 @@ pub data Details {
   alternatives: Alternatives = [],
 }
 
-pub data Request { key id: Text, details: Details }
+pub data Request { key id: Text, details: Details, batch_id: Text? }
 
 pub fn Request.new(user: User, id: Str, saved: rows.Request) -> Request {
-  rows.Request { kilos, favorite, alternatives, .. } = saved
+  rows.Request { kilos, favorite, alternatives, batch_id, .. } = saved
   purpose = access.open(user, saved.purpose) else panic("access gave out someone else's request")
-  Request { id, details: Details { purpose, kilos, favorite, alternatives } }
+  Request { id, details: Details { purpose, kilos, favorite, alternatives }, batch_id }
 }
 
 // Gives the newest first.
@@ -63,6 +63,7 @@ export mutation update(
   change: Edit<Details>,
 ) -> Details {
   saved = access.own_request(db, user, request_id)
+  check_uncommitted(saved)
   details = checked(db, change.over(Request(user, request_id, saved).details), previous: saved)
   Details { purpose, kilos, favorite, alternatives } = details
   db.requests.put(request_id, rows.Request {
@@ -79,9 +80,16 @@ export mutation update(
 export mutation remove(user: User, edit db: State, seen: Seen<Request>) {
   id = seen.value.id
   saved = access.request_to_remove(db, user, id)
+  check_uncommitted(saved)
   seen.check_unchanged(Request(user, id, saved))
   db.requests.remove(id)
   for key in db.invitations_for(id) { db.invitations.remove(key) }
+}
+
+fn check_uncommitted(saved: rows.Request) {
+  if saved.batch_id is not none {
+    fail calls.invalid("That request can't be changed while it's committed to a batch.")
+  }
 }
 
 // Drops any shade that's named twice, and refuses one that the mill doesn't offer, unless the

@@ -5,11 +5,14 @@
 //   bo     12     Moss      Oat               Ink    25
 //   cy     25     Ink                         Moss   40
 //   di      5     Moss      Oat, Ink          Rust   20
+import calls { Seen }
 import server/scenarios { TestClient }
 import ./account { joined, signed_in }
 import ./requests { posted }
 import ./shades { listed }
+import ./answers { Offer }
 import ./planning
+import ./batches
 
 pub data Label { client: TestClient, request: Text }
 
@@ -54,3 +57,16 @@ pub fn Season.invite(self, shade: Str, labels: [Label]) -> Text {
     Server.planning.invite(shade, labels.map(label => copy label.request), 7, "£120 a kilo")
   )
 }
+
+pub fn Season.kilos_in(self, batch: Str) -> Int {
+  @mill.send(Server.batches.one(batch)).summary.kilos
+}
+
+// Returns the label's invitation as it is now.
+pub fn Label.offer(self, batch: Str) -> Seen<Offer> {
+  offers = @client.send(Server.batches.one(batch)).places.filter_map(place => copy place.offer)
+  Seen.of(offers.first_where(offer => offer.request_id == @request) else panic("not invited"))
+}
+
+pub fn Label.commit(self, batch: Str) { @client.send(Server.answers.commit(@offer(batch))) }
+pub fn Label.decline(self, batch: Str) { @client.send(Server.answers.decline(@offer(batch))) }

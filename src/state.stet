@@ -121,3 +121,14 @@ pub fn State.invitations_for(self, request_id: Str) -> List<(Text, Text)> {
 pub fn State.has_declined(self, batch_id: Str, request_id: Str) -> Bool {
   @invitations.get((batch_id, request_id))?.is_declined else false
 }
+
+// ## Changing rows
+
+// Frees a request from a batch, if it's committed to that one.
+pub fn State.release(edit self, batch_id: Str, request_id: Str) {
+  request = @requests.get(request_id) else return
+  if request.batch_id != batch_id { return }
+  batch = @batches.get(batch_id) else panic("a batch is never removed")
+  @batches.put(batch_id, Batch { ..batch, kilos: batch.kilos - request.kilos })
+  @requests.put(request_id, Request { ..request, batch_id: none })
+}
