@@ -116,3 +116,27 @@ pub fn gathering_batch(db: State, user: User, id: Str) -> Batch {
 }
 
 const no_such_batch = "That batch can't be found."
+
+// Returns the label behind a request, if that's in a confirmed batch with one of the user's own. It
+// goes by request, so that meeting a label once doesn't uncover its other requests.
+pub fn partner(db: State, user: User, request: Request) -> Profile? {
+  claim if result is not none {
+    request.batch_id is some(shared)
+      and db.batches.row(shared)?.status is some(:confirmed(_, _))
+      and any id: Text {
+        db.requests.row(id) is some(own) and own.label_id == user.id and own.batch_id == shared
+      }
+  }
+
+  batch_id = try request.batch_id
+  if db.batches.get(batch_id)?.status is not some(:confirmed(_, _)) { return none }
+  for request_id in db.committed_to(batch_id) {
+    member = db.requests.get(request_id) else continue
+    if is_own(user, member) {
+      stored = try db.profiles.get(request.label_id)
+      return stored.read(private_rows.read_as(request.label_id))
+    }
+  }
+
+  none
+}

@@ -11,11 +11,14 @@ import ./state { database, State }
 pub type UserName = rows.UserName
 pub data Profile { name: UserName, contact: rows.Contact }
 
+pub fn Profile.new(saved: rows.Profile) -> Profile {
+  Profile { name: saved.name, contact: saved.contact }
+}
+
 export query my_profile(user: User, db: State) -> Profile { own_profile(db, user) }
 
 fn own_profile(db: State, user: User) -> Profile {
-  saved = access.profile(db, user, user.id) else panic("every account is made with a profile")
-  Profile { name: saved.name, contact: saved.contact }
+  Profile(access.profile(db, user, user.id) else panic("every account is made with a profile"))
 }
 
 export mutation update_profile(user: User, edit db: State, change: Edit<Profile>) -> Profile {

@@ -2,8 +2,10 @@
 import fields
 import server/backend { Now, User }
 import ./access
+import ./account { Profile }
 import ./answers { Answer, Offer }
 import ./board { Who }
+import ./planning { Tally }
 import ./rows
 import ./shades { Shade }
 import ./state { State }
@@ -20,15 +22,24 @@ pub data Summary {
   minimum: Int,
   reply_by: Moment,
   is_open: Bool,
+  confirmed_at: Moment?,
 }
 
 pub Summary is fields.Fields
 
 // An invited request. `who` is none if it's another label's, and `offer` is there if it's the
 // user's to answer.
-pub data Place { who: Who?, kilos: Int, prefers: Shade?, answer: Answer, offer: Offer? }
+pub data Place {
+  who: Who?,
+  partner: Profile?,
+  kilos: Int,
+  prefers: Shade?,
+  answer: Answer,
+  offer: Offer?,
+}
 
-pub data Batch { summary: Summary, terms: Text, places: List<Place> }
+// `tally` is there if the user can confirm the batch or call it off.
+pub data Batch { summary: Summary, terms: Text, places: List<Place>, tally: Tally? }
 
 // Gives the newest first.
 export query list(user: User, db: State, now: Now) -> List<Summary> {
@@ -37,10 +48,12 @@ export query list(user: User, db: State, now: Now) -> List<Summary> {
 
 export query one(user: User, db: State, now: Now, batch_id: Text) -> Batch {
   saved = access.batch(db, user, batch_id)
+  may_decide = access.is_planner(user) and saved.status is :gathering
   Batch {
     summary: Summary(db, batch_id, saved, now),
     terms: saved.terms,
     places: places(db, user, batch_id, saved),
+    tally: if may_decide { Tally(db, batch_id, saved) } else { none },
   }
 }
 
@@ -58,6 +71,7 @@ fn Summary.new(db: State, id: Str, saved: rows.Batch, now: Moment) -> Summary {
     minimum,
     reply_by,
     is_open,
+    confirmed_at: if status is :confirmed(at, _) { at } else { none },
   }
 }
 
@@ -77,6 +91,7 @@ fn places(db: State, user: User, batch_id: Str, saved: rows.Batch) -> List<Place
     if saved.status is not :gathering and offer.answer is not :committed { continue }
     found.push(Place {
       who: board.who(db, user, request_id, request),
+      partner: access.partner(db, user, request).map(profile => Profile(profile)),
       kilos: request.kilos,
       prefers: board.preference(db, request, saved.shade_id),
       answer: offer.answer,

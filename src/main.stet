@@ -18,7 +18,7 @@ import ./routes
 import ./state { database }
 
 // Only these can look inside a private row, such as a label's name. Each claims whom it reads for.
-claim never uses private_rows.read_as except [access.open]
+claim never uses private_rows.read_as except [access.open, access.partner]
 
 fn main() {
   system.private_file_modes()  // so that this machine's other users can't read what it saves

@@ -1,5 +1,5 @@
 // What a planner does with a batch.
-import calls
+import calls { Seen }
 import server/backend { Staff, Tx, User }
 import ./access
 import ./rows { Batch, Invitation, Terms }
@@ -7,6 +7,13 @@ import ./state { State }
 
 pub type Group = List<Text> where 1 <= it.size <= 500, "Tick the requests to invite."
 pub type ReplyDays = Int where it is 3 | 7 | 14, "Choose 3, 7 or 14 days."
+
+// Who was in a batch when a planner chose to confirm it or call it off.
+pub data Tally { batch_id: Text, kilos: Int, request_ids: List<Text> }
+
+pub fn Tally.new(db: State, batch_id: Str, batch: Batch) -> Tally {
+  Tally { batch_id, kilos: batch.kilos, request_ids: db.committed_to(batch_id) }
+}
 
 // Starts a batch, and returns its id.
 export mutation invite(
@@ -75,4 +82,32 @@ fn add_invitation(edit db: State, batch_id: Str, shade_id: Str, request_id: Str)
 
   db.invitations.insert((batch_id, request_id), Invitation {})
   request.kilos
+}
+
+export mutation give_another_week(staff: Staff, edit db: State, edit tx: Tx, batch_id: Text) {
+  batch = access.gathering_batch(db, User.of_staff(staff), batch_id)
+  if tx.now < batch.reply_by { fail calls.invalid("This invitation is still open.") }
+  db.batches.put(batch_id, Batch { ..batch, reply_by: tx.now + 24h * 7 })
+}
+
+export mutation confirm(staff: Staff, edit db: State, edit tx: Tx, seen: Seen<Tally>) {
+  batch_id = seen.value.batch_id
+  batch = access.gathering_batch(db, User.of_staff(staff), batch_id)
+  shade = access.shade(db, batch.shade_id)
+  if batch.kilos < shade.minimum {
+    fail calls.invalid(
+      "Only {batch.kilos} kg is committed, and {shade.name} needs {shade.minimum} kg."
+    )
+  }
+
+  seen.check_unchanged(Tally(db, batch_id, batch))
+  db.batches.put(batch_id, Batch { ..batch, status: :confirmed(tx.now, shade.minimum) })
+}
+
+export mutation call_off(staff: Staff, edit db: State, seen: Seen<Tally>) {
+  batch_id = seen.value.batch_id
+  batch = access.gathering_batch(db, User.of_staff(staff), batch_id)
+  seen.check_unchanged(Tally(db, batch_id, batch))
+  db.batches.put(batch_id, Batch { ..batch, status: :called_off })
+  for request_id in db.committed_to(batch_id) { db.release(batch_id, request_id) }
 }

@@ -1,8 +1,10 @@
+import tasks
 import server/scenarios { wait }
 import ./main { play }
 import ./season { Season }
 import ./batches
 import ./shades
+import ./answers
 
 with scenarios
 
@@ -52,5 +54,96 @@ test "a label sees a batch only once it's invited, which only a planner can do" 
 
     wait(24h * 7)
     expect mill.send(inviting_di) fails e and e.message.contains("has run out")
+  })
+}
+
+test "a batch is confirmed only at the minimum that's in force, which it then keeps" {
+  play(() => {
+    season = Season()
+    Season { mill, oat, .. } = season
+    batch = season.fill_oat()
+    _ = mill.send(Server.shades.set_minimum(oat, calls.Edit.of(30, 31)))
+    expect season.confirm(batch) fails e
+      and e.message == "Only 30 kg is committed, and Oat needs 31 kg."
+
+    _ = mill.send(Server.shades.set_minimum(oat, calls.Edit.of(31, 30)))
+    season.confirm(batch)
+    _ = mill.send(Server.shades.set_minimum(oat, calls.Edit.of(30, 99)))
+    expect mill.send(Server.batches.one(batch)).summary.minimum == 30
+  })
+}
+
+test "a planner can't decide on a group that has changed since they saw it" {
+  play(() => {
+    season = Season()
+    batch = season.fill_oat()
+    seen = season.tally(batch)
+    season.di.commit(batch)
+    for decision in [Server.planning.confirm(seen), Server.planning.call_off(seen)] {
+      expect season.mill.send(decision) fails e and e.code == "changed_elsewhere"
+      expect season.ann.client.send(decision) fails e and e.kind is :forbidden
+    }
+  })
+}
+
+test "nobody joins, leaves or calls off a confirmed batch" {
+  play(() => {
+    season = Season()
+    Season { mill, ann, di, .. } = season
+    batch = season.fill_oat()
+    late_calls = [
+      (copy ann.client, Server.answers.decline(ann.offer(batch))),
+      (copy di.client, Server.answers.commit(di.offer(batch))),
+      (copy mill, Server.planning.call_off(season.tally(batch))),
+      (copy mill, Server.planning.invite_more(batch, [di.request])),
+      (copy mill, Server.planning.give_another_week(batch)),
+    ]
+    season.confirm(batch)
+    for (client, call) in late_calls {
+      expect client.send(call) fails e and e.message == "That batch has already been confirmed."
+    }
+  })
+}
+
+test "if a label withdraws as the planner confirms, only one of them succeeds" {
+  play(() => {
+    season = Season()
+    batch = season.fill_oat()
+    both = [
+      season.mill.new_call(Server.planning.confirm(season.tally(batch))),
+      season.bo.client.new_call(Server.answers.decline(season.bo.offer(batch))),
+    ]
+    first = each(0, 1)
+    replies = simulate(only: [], () => tasks.map_index(2, i => both[(first + i) % 2].send()))
+    expect replies.count(reply => reply.status() == 200) == 1
+    summary = season.mill.send(Server.batches.one(batch)).summary
+    expect (summary.stage, summary.kilos) is (:confirmed, 30) | (:gathering, 18)
+  })
+}
+
+test "calling a batch off frees its requests, and its shade" {
+  play(() => {
+    season = Season()
+    first = season.fill_oat()
+    late_commit = Server.answers.commit(season.di.offer(first))
+    season.mill.send(Server.planning.call_off(season.tally(first)))
+    expect season.di.client.send(late_commit) fails e and e.message.contains("called off")
+    expect season.kilos_in(first) == 0 and season.kilos_in(season.fill_oat()) == 30
+  })
+}
+
+test "another week lets a late label commit" {
+  play(() => {
+    season = Season()
+    batch = season.fill_oat()
+    extending = Server.planning.give_another_week(batch)
+    expect season.mill.send(extending) fails e and e.message == "This invitation is still open."
+    wait(24h * 8)
+    season.mill.send(extending)
+    wait(24h * 7 - 1m)
+    season.di.commit(batch)
+    wait(1m)
+    expect not season.mill.send(Server.batches.one(batch)).summary.is_open
+    season.confirm(batch)
   })
 }

@@ -11,7 +11,7 @@ import ./account { joined, signed_in }
 import ./requests { posted }
 import ./shades { listed }
 import ./answers { Offer }
-import ./planning
+import ./planning { Tally }
 import ./batches
 
 pub data Label { client: TestClient, request: Text }
@@ -60,6 +60,20 @@ pub fn Season.invite(self, shade: Str, labels: [Label]) -> Text {
 
 pub fn Season.kilos_in(self, batch: Str) -> Int {
   @mill.send(Server.batches.one(batch)).summary.kilos
+}
+
+pub fn Season.tally(self, batch: Str) -> Seen<Tally> {
+  Seen.of(@mill.send(Server.batches.one(batch)).tally else panic("the batch has ended"))
+}
+
+pub fn Season.confirm(self, batch: Str) { @mill.send(Server.planning.confirm(@tally(batch))) }
+
+// Ann and Bo fill Oat exactly. Di is invited too, and hasn't answered.
+pub fn Season.fill_oat(self) -> Text {
+  batch = @invite(@oat, [@ann, @bo, @di])
+  @ann.commit(batch)
+  @bo.commit(batch)
+  batch
 }
 
 // Returns the label's invitation as it is now.

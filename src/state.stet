@@ -114,6 +114,11 @@ pub fn State.invited_to(self, batch_id: Str) -> List<(Text, Request)> {
   )
 }
 
+// Gives the requests' ids.
+pub fn State.committed_to(self, batch_id: Str) -> List<Text> {
+  @requests.all_with_key(it => it.batch, batch_id).keys()
+}
+
 pub fn State.invitations_for(self, request_id: Str) -> List<(Text, Text)> {
   @invitations.all_with_key(it => it.request, request_id).keys()
 }
