@@ -1,15 +1,18 @@
+import calls { Edit }
 import server/access_test { Customer }
-import server/scenarios { anonymous }
+import server/scenarios { Reply, TestClient, anonymous }
 import server/two_worlds
 import ./account { joined, signed_in }
 import ./main { play }
 import ./people { invited }
-import ./requests { posted }
+import ./requests { Details, posted }
+import ./season { Label, Season }
 import ./shades { listed }
+import ./planning
+import ./batches
 
 // This fails if a user can see or change what's another's, or use what's only for staff. It finds
-// each export by itself, so keep it when you replace the example. If the app is meant to share
-// something, list that here.
+// each export by itself, and what the app is meant to share is listed here.
 test "each route keeps users apart" with scenarios {
   set_time_limit(5m)
   access_test.run(play, set_up_users, [
@@ -23,8 +26,7 @@ test "each route keeps users apart" with scenarios {
 }
 
 // The test above lets a `:shared` route send anything. This one plays a scene twice, changing only
-// a secret, and fails if any route then sends an outsider something different. Copy it for each
-// thing that your app hides, such as a private title or a bid.
+// a secret, and fails if any route then sends an outsider something different.
 test "only staff can tell what a member's email address is" with scenarios {
   set_time_limit(5m)
   two_worlds.run(play, worlds => {
@@ -35,6 +37,85 @@ test "only staff can tell what a member's email address is" with scenarios {
       () => admin.post_call(Server.people.invite("Ann", "ann@example.com", :designer)),
       () => admin.post_call(Server.people.invite("Ann", "amy@example.com", :designer)),
     )
+  })
+}
+
+fn rename(label: Label, name: Str) -> Reply {
+  was = label.client.send(Server.account.my_profile())
+  label.client.post_call(Server.account.update_profile(Edit.of(was, account.Profile {
+    name,
+    contact: name,
+  })))
+}
+
+test "until a batch is confirmed, nothing tells its labels who the others are" with scenarios {
+  set_time_limit(5m)
+  is_called_off = each(false, true)
+  two_worlds.run(play, worlds => {
+    season = Season()
+    batch = season.fill_oat()
+    if is_called_off {
+      season.mill.send(Server.planning.call_off(season.tally(batch)))
+    }
+
+    _ = worlds.secretly_either(
+      owner: season.mill,
+      outsiders: [season.bo.client],
+      () => rename(season.ann, "Arran"),
+      () => rename(season.ann, "Ailsa"),
+    )
+    _ = posted(season.bo.client, 3, season.oat)
+  })
+}
+
+test "a label that was invited but didn't commit learns no names" with scenarios {
+  set_time_limit(5m)
+  two_worlds.run(play, worlds => {
+    season = Season()
+    season.confirm(season.fill_oat())
+    _ = worlds.secretly_either(
+      owner: season.bo.client,
+      outsiders: [season.di.client],
+      () => rename(season.ann, "Arran"),
+      () => rename(season.ann, "Ailsa"),
+    )
+    _ = posted(season.di.client, 3, season.oat)
+  })
+}
+
+test "not even a partner learns what a label's yarn is for" with scenarios {
+  set_time_limit(5m)
+  two_worlds.run(play, worlds => {
+    season = Season()
+    _ = worlds.secretly_either(
+      owner: season.mill,
+      outsiders: [season.bo.client],
+      () => set_purpose(season.ann, "Socks"),
+      () => set_purpose(season.ann, "Vests"),
+    )
+    season.confirm(season.fill_oat())
+    _ = posted(season.bo.client, 3, season.oat)
+  })
+}
+
+fn set_purpose(label: Label, purpose: Str) -> Reply {
+  was = label.client.send(Server.requests.one(label.request)).details
+  label.client.post_call(Server.requests.update(label.request, Edit.of(was, Details {
+    ..was,
+    purpose,
+  })))
+}
+
+test "partners in one batch are strangers in the next" with scenarios {
+  play(() => {
+    season = Season()
+    Season { rust, ann, bo, .. } = season
+    season.confirm(season.fill_oat())
+    again = [ann, bo].map(label => Label { ..label, request: posted(label.client, 10, rust) })
+    batch = season.invite(rust, again)
+    for label in again { label.commit(batch) }
+    anns = copy bo.client.send(Server.batches.one(batch)).places[0]
+    expect anns.who is none and anns.partner is none and anns.offer is none
   })
 }
 
@@ -51,12 +132,27 @@ fn set_up_users(name: Str) -> Customer {
   expect signed_out.post("/_calls/sign_out", "").status() == 204
   ((clerk, _), (leaver, leaver_id)) =
     (invited("clerk-{name}", :planner), invited("left-{name}", :planner))
-  _ = posted(user, 12, listed(admin, "Shade {name.first_bytes(1)}"), purpose: "{name}'s scarves")
+  set_up_batch(admin, user, name)
   Customer {
     people: [user],
     staff: [copy admin, copy clerk],  // They may see every user's data.
-    staff_only: ["/_calls/people/*", "/_calls/shades/* except /_calls/shades/list"],
+    staff_only: [
+      "/_calls/people/*",
+      "/_calls/planning/*",
+      "/_calls/shades/* except /_calls/shades/list",
+    ],
     refused: [(signed_out, "/_calls/account/my_profile"), (clerk, only_for_admins)],
     leavers: [(leaver, admin.new_call(Server.people.set_disabled(leaver_id, true)))],
   }
+}
+
+// Leaves the label with one request that's committed, and another that it has yet to answer for.
+fn set_up_batch(mill: TestClient, client: TestClient, name: Str) {
+  // Shades are public, so this one mustn't have the whole name that the test looks for.
+  shade = listed(mill, "Shade {name.first_bytes(1)}")
+  group = List.filled_by(2, _ => posted(client, 20, shade, purpose: "{name}'s scarves"))
+  batch = mill.send(Server.planning.invite(shade, group, 7, "Terms for {name}"))
+  label = Label { client, request: group[0] }
+  label.decline(batch)
+  label.commit(batch)
 }
