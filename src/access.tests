@@ -1,4 +1,4 @@
-import calls { Edit }
+import calls { Edit, Seen }
 import server/access_test { Customer }
 import server/scenarios { Reply, TestClient, anonymous }
 import server/two_worlds
@@ -146,13 +146,18 @@ fn set_up_users(name: Str) -> Customer {
   }
 }
 
-// Leaves the label with one request that's committed, and another that it has yet to answer for.
+// Leaves the label with a batch of each kind, to which it committed one of two requests.
 fn set_up_batch(mill: TestClient, client: TestClient, name: Str) {
   // Shades are public, so this one mustn't have the whole name that the test looks for.
   shade = listed(mill, "Shade {name.first_bytes(1)}")
-  group = List.filled_by(2, _ => posted(client, 20, shade, purpose: "{name}'s scarves"))
-  batch = mill.send(Server.planning.invite(shade, group, 7, "Terms for {name}"))
-  label = Label { client, request: group[0] }
-  label.decline(batch)
-  label.commit(batch)
+  for ending in ["confirmed", "called off", "still open"] {
+    group = List.filled_by(2, _ => posted(client, 30, shade, purpose: "{name}'s scarves"))
+    batch = mill.send(Server.planning.invite(shade, group, 7, "Terms for {name}"))
+    label = Label { client, request: group[0] }
+    label.decline(batch)
+    label.commit(batch)
+    tally = Seen.of(mill.send(Server.batches.one(batch)).tally else panic("it's still open"))
+    if ending == "confirmed" { mill.send(Server.planning.confirm(tally)) }
+    if ending == "called off" { mill.send(Server.planning.call_off(tally)) }
+  }
 }

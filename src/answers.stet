@@ -53,11 +53,16 @@ export mutation commit(user: User, edit db: State, edit tx: Tx, seen: Seen<Offer
 export mutation decline(user: User, edit db: State, seen: Seen<Offer>) {
   Offer { batch_id, request_id, .. } = seen.value
   request = access.invited_request(db, user, batch_id, request_id)
-  batch = access.gathering_batch(db, user, batch_id)
+  var batch = access.gathering_batch(db, user, batch_id)
   offer = Offer(db, batch_id, batch.shade_id, request_id, request)
   check_can_answer(offer.answer)
   seen.check_unchanged(offer)
-  db.release(batch_id, request_id)
+  if offer.answer is :committed {
+    batch.kilos -= request.kilos
+    db.batches.put(batch_id, batch)
+    db.requests.put(request_id, Request { ..request, batch_id: none })
+  }
+
   db.invitations.put((batch_id, request_id), Invitation { is_declined: true })
 }
 

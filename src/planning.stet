@@ -2,7 +2,8 @@
 import calls { Seen }
 import server/backend { Staff, Tx, User }
 import ./access
-import ./rows { Batch, Invitation, Terms }
+import ./rows { Batch, Invitation, Request, Terms }
+import ./rules
 import ./state { State }
 
 pub type Group = List<Text> where 1 <= it.size <= 500, "Tick the requests to invite."
@@ -108,6 +109,36 @@ export mutation call_off(staff: Staff, edit db: State, seen: Seen<Tally>) {
   batch_id = seen.value.batch_id
   batch = access.gathering_batch(db, User.of_staff(staff), batch_id)
   seen.check_unchanged(Tally(db, batch_id, batch))
-  db.batches.put(batch_id, Batch { ..batch, status: :called_off })
-  for request_id in db.committed_to(batch_id) { db.release(batch_id, request_id) }
+  freed = free_requests(edit db, batch_id)
+  db.batches.put(batch_id, Batch { ..batch, kilos: batch.kilos - freed, status: :called_off })
+}
+
+// Returns the kilos that it frees.
+fn free_requests(edit db: State, batch_id: Str) -> Int {
+  var freed = 0
+  for request_id in db.committed_to(batch_id) {
+    invariant every id: Text {
+      is_same_or_freed((old db.requests).row(id), db.requests.row(id), batch_id)
+    }
+
+    invariant every id: Text {
+      db.requests.sum_change(old db.requests, it => rules.kilos_in(it, id))
+        == if id == batch_id { -freed } else { 0 }
+    }
+
+    request = db.requests.get(request_id) else continue
+    if request.batch_id != batch_id { continue }
+    db.requests.put(request_id, Request { ..request, batch_id: none })
+    freed += request.kilos
+  }
+
+  freed
+}
+
+spec fn is_same_or_freed(before: Request?, after: Request?, batch_id: Str) -> Bool {
+  identical(before, after)
+    or (before is some(was)
+      and was.batch_id == batch_id
+      and after is some(now)
+      and identical(now, Request { ..was, batch_id: none }))
 }

@@ -83,7 +83,13 @@ export mutation remove(user: User, edit db: State, seen: Seen<Request>) {
   check_uncommitted(saved)
   seen.check_unchanged(Request(user, id, saved))
   db.requests.remove(id)
-  for key in db.invitations_for(id) { db.invitations.remove(key) }
+  for key in db.invitations_for(id) {
+    invariant every ids: (Text, Text) {
+      db.invitations.row(ids) is none or (old db.invitations).row(ids) is not none
+    }
+
+    db.invitations.remove(key)
+  }
 }
 
 fn check_uncommitted(saved: rows.Request) {

@@ -110,3 +110,15 @@ pub fn kilos_add_up(before: State, after: State) -> Bool {
     total: batch => batch.kilos,
   )
 }
+
+// This says the same as `kilos_add_up`, in a form that a proof can follow through a loop.
+pub spec fn kilos_move_together(before: State, after: State) -> Bool {
+  every id: Text {
+    after.requests.sum_change(before.requests, it => kilos_in(it, id))
+      == (after.batches.row(id)?.kilos else 0) - (before.batches.row(id)?.kilos else 0)
+  }
+}
+
+pub spec fn kilos_in(request: Request, batch_id: Str) -> Int {
+  if request.batch_id == batch_id { request.kilos } else { 0 }
+}

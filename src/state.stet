@@ -85,13 +85,16 @@ pub State is saved_state.Stored {
       rules.confirmed_batches_are_full(before, after),
     )
     proved require kept_minimum
+
+    // This is the proof of the first invariant below.
+    if not tx.skips_proof {
+      proved require rules.kilos_move_together(before, after)
+    }
   }
 
-  // These are proved too, and a release tests them on the rows that it starts with.
+  // These run after every change too, and a release tests them on the rows that it starts with.
   fn invariants(before: State, after: State, edit checks: saved_state.Checks) {
-    kept_totals =
-      checks.keeps_rule("a batch weighs what's committed to it", rules.kilos_add_up(before, after))
-    proved require kept_totals
+    checks.guard_rule("a batch weighs what's committed to it", rules.kilos_add_up(before, after))
 
     kept_shades = checks.keeps_rule(
       "nobody is in a shade that they didn't accept",
@@ -125,15 +128,4 @@ pub fn State.invitations_for(self, request_id: Str) -> List<(Text, Text)> {
 
 pub fn State.has_declined(self, batch_id: Str, request_id: Str) -> Bool {
   @invitations.get((batch_id, request_id))?.is_declined else false
-}
-
-// ## Changing rows
-
-// Frees a request from a batch, if it's committed to that one.
-pub fn State.release(edit self, batch_id: Str, request_id: Str) {
-  request = @requests.get(request_id) else return
-  if request.batch_id != batch_id { return }
-  batch = @batches.get(batch_id) else panic("a batch is never removed")
-  @batches.put(batch_id, Batch { ..batch, kilos: batch.kilos - request.kilos })
-  @requests.put(request_id, Request { ..request, batch_id: none })
 }
