@@ -40,3 +40,21 @@ fieldset[name=code] { display: contents }
 .fields > div { flex: 1 1 8rem }
 .fields > div:first-child { flex: 3 1 14rem }
 .fields input[type=color] { width: 100% }
+
+/* A screen about one vat: a strip of its shade, and then its drawing beside its requests. */
+.knit.banner { height: 3.75rem; border-radius: var(--radius); box-shadow: var(--yarn-edge) }
+.vat-screen { display: grid; grid-template-columns: 16rem minmax(0, 1fr); gap: 1.5rem 2.5rem; align-items: start }
+.vat-screen > aside { display: grid; gap: 1.5rem }
+.vat-screen > aside > .vat { max-width: 10rem; margin-inline: auto }
+.vat-screen > aside > div { display: grid; gap: 0.5rem; justify-items: start }
+
+@media (width < 48rem) {
+  .vat-screen { grid-template-columns: minmax(0, 1fr) }
+  .vat-screen > aside { grid-template-columns: 5rem 1fr; align-items: center }
+}
+
+/* The requests in a vat or a batch. */
+.shares .who { flex: 1 1 10rem; overflow-wrap: anywhere }
+.shares .preference { display: flex; flex: 0 1 13rem; gap: 0.4em; align-items: center }
+.shares .standing { flex: 0 0 9rem }
+.shares .number { min-width: 3.5rem; margin-inline-start: auto; font-weight: 600; text-align: end }

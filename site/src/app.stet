@@ -4,6 +4,8 @@ import calls { CallError }
 import site
 import ./layout { Layout }
 import ./account_screen
+import ./batch_screen
+import ./batches_screen
 import ./board_screen
 import ./my_requests_screen
 import ./people_screen

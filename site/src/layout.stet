@@ -38,6 +38,7 @@ pub view Shell(children: view()) in Layout {
       <a class="brand" href="/"><Icon name={icons.blend}/>"Dye Lot Partners"</a>
       <nav>
         <a href="/" aria-current={current("")}><Icon name={icons.layout_grid}/>"Board"</a>
+        <a href="/batches" aria-current={current("batches")}><Icon name={icons.droplets}/>"Batches"</a>
         if @is_planner {
           <a href="/shades" aria-current={current("shades")}>
             <Icon name={icons.swatch_book}/>"Shades"

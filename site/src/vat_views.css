@@ -18,7 +18,14 @@
   background: repeating-linear-gradient(135deg, #0000 0 4px, #fff8 4px 7px), var(--shade);
 }
 
-.line { position: absolute; inset-inline: -10px; border-top: 2px dashed var(--foreground) }
+.layer.awaited { opacity: 0.3 }
+
+.line {
+  position: absolute;
+  inset-inline: -10px;
+  border-top: 2px dashed var(--foreground);
+  background: var(--card);
+}
 
 .legend { --shade: #8c8078; display: flex; flex-wrap: wrap; gap: 0.25rem 1.25rem }
 .legend span { display: flex; gap: 0.4rem; align-items: center }

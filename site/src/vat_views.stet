@@ -1,23 +1,30 @@
 // The drawing of a vat, and the words that go with it.
-import ../../src/board { Outlook, Vat }
-import ./yarn { Dyed, kg }
+import ../../src/board { Outlook, Vat, Who }
+import ../../src/shades { Shade }
+import ./yarn { Dyed, kg, ShadeTag }
+
+pub type Look = solid | compromise | awaited
+
+pub data Layer { kilos: Int, look: Look }
+
+pub view VatDrawing(vat: Vat) {
+  live layers = vat.shares.map(share => Layer { kilos: share.kilos, look: if share.prefers is none { :solid } else { :compromise } })
+
+  <Layers shade={vat.shade} minimum={vat.shade.minimum} layers={@layers}/>
+}
 
 // Each request is a layer of dye, and the line is the minimum. The words beside it say the same, so
 // a screen reader skips it.
-pub view VatDrawing(vat: Vat) {
-  live room = max(F64(vat.kilos) * 1.05, F64(vat.shade.minimum) * 1.25)
+pub view Layers(shade: Shade, minimum: Int, layers: List<Layer>) {
+  live room = max(F64(layers.sum(layer => layer.kilos)) * 1.05, F64(minimum) * 1.25)
 
-  <Dyed shade={vat.shade} class="vat" aria-hidden="true">
+  <Dyed shade={shade} class="vat" aria-hidden="true">
     <span class="dye">
-      for i, share in vat.shares key i {
-        <span
-          class="layer"
-          class.compromise={share.prefers is not none}
-          style.height="{F64(share.kilos) * 100.0 / @room}%"
-        ></span>
+      for i, layer in layers key i {
+        <span class="layer {layer.look.name}" style.height="{F64(layer.kilos) * 100.0 / @room}%"></span>
       }
     </span>
-    <span class="line" style.bottom="{F64(vat.shade.minimum) * 100.0 / @room}%"></span>
+    <span class="line" style.bottom="{F64(minimum) * 100.0 / @room}%"></span>
   </Dyed>
 }
 
@@ -42,4 +49,21 @@ pub view OutlookStatus(outlook: Outlook) {
     :short(kilos) => <span class="status warning">"{kg(kilos)} short"</span>
     :unwanted => <span class="status">"No requests yet"</span>
   }
+}
+
+pub view WhoIs(who: Who?) {
+  <div class="who">
+    if who is some(known) {
+      <strong>if known.is_mine { "You" } else { {known.label} }</strong>
+      <small>{known.purpose}</small>
+    } else {
+      <strong class="muted">"Another label"</strong>
+    }
+  </div>
+}
+
+pub view Preference(prefers: Shade?) {
+  <span class="preference">
+    if prefers is some(shade) { <span class="muted">"Prefers "</span><ShadeTag shade={shade}/> } else { "Favorite shade" }
+  </span>
 }

@@ -1,0 +1,75 @@
+import calls { Edit }
+import test_tabs { css }
+import server/scenarios { becomes_true, wait }
+import ./main { play }
+import ./season { Season }
+
+with scenarios
+
+test "a label finds its invitation, commits, withdraws and changes its mind" with test_tabs {
+  play(() => {
+    season = Season()
+    Season { oat, ann, bo, di, .. } = season
+    ann.commit(season.invite(oat, [ann, bo, di]))
+    tab = bo.client.open_tab("/batches")
+    expect tab.texts(css("tbody td"))[..5]
+      == ["Oat", "1", "Gathering commitments", "18 kg", "30 kg"]
+    tab.click("Oat, lot 1")
+    expect tab.is_visible("£120 a kilo") and tab.has_text(css("aside"), "Answers close Mar 8, 2027")
+    expect tab.is_visible("18 of 30 kg") and tab.is_visible("17 kg yet to answer")
+    expect tab.texts(css(".who strong")) == ["Another label", "You", "Another label"]
+    expect tab.texts(css(".shares .number")) == ["18 kg", "12 kg", "5 kg"]
+    expect tab.texts(css(".preference")) == ["Favorite shade", "Prefers Moss", "Prefers Moss"]
+    expect tab.count(css(".layer.solid")) == 1 and tab.count(css(".layer.awaited")) == 2
+
+    tab.click("Commit 12 kg")
+    expect tab.is_visible("30 of 30 kg") and tab.is_visible("Ready to confirm")
+    tab.click("Withdraw")
+    tab.click("Take them back")
+    expect tab.texts(css(".standing")) == ["Committed", "No answer yet", "Declined"]
+    expect tab.is_visible("18 of 30 kg") and tab.is_visible("5 kg yet to answer")
+    tab.click("Commit 12 kg")
+    expect tab.is_visible("30 of 30 kg")
+  })
+}
+
+test "partners meet when the batch is confirmed, and nobody else does" with test_tabs {
+  play(() => {
+    season = Season()
+    Season { ann, bo, di, .. } = season
+    was = ann.client.send(Server.account.my_profile())
+    _ = ann.client.send(Server.account.update_profile(Edit.of(was, Profile {
+      name: "Arran",
+      contact: "arran.example",
+    })))
+
+    batch = season.fill_oat()
+    (partner, bystander) =
+      (bo.client.open_tab("/batches/{batch}"), di.client.open_tab("/batches/{batch}"))
+    expect not partner.screen().contains("rran")
+
+    season.confirm(batch)
+    wait(15s)
+    expect partner.texts(css(".who strong")) == ["Arran", "You"]
+      and partner.is_visible("arran.example")
+    expect not partner.is_visible("Withdraw")
+    expect bystander.texts(css(".who strong")) == ["Another label", "Another label"]
+  })
+}
+
+test "a commitment that's overtaken by one from another device is refused in words" with test_tabs {
+  play(() => {
+    season = Season()
+    Season { oat, ink, ann, bo, cy, .. } = season
+    (first, second) = (season.invite(oat, [ann, bo]), season.invite(ink, [ann, cy]))
+    tab = ann.client.open_tab("/batches/{first}")
+    tab.set_network(:late_request(2s))
+    tab.click("Commit 18 kg")
+    ann.commit(second)
+    expect becomes_true(
+      10s,
+      () => tab.is_visible("Those kilos are already committed to another batch."),
+    )
+    expect season.kilos_in(first) == 0
+  })
+}
