@@ -73,3 +73,38 @@ test "a commitment that's overtaken by one from another device is refused in wor
     expect season.kilos_in(first) == 0
   })
 }
+
+test "a planner can confirm once the vat is full" with test_tabs {
+  play(() => {
+    season = Season()
+    Season { mill, oat, ann, bo, .. } = season
+    batch = season.invite(oat, [ann, bo])
+    ann.commit(batch)
+    expect not ann.client.open_tab("/batches/{batch}").is_visible("Confirm batch")
+    tab = mill.open_tab("/batches/{batch}")
+    expect tab.is_disabled("Confirm batch") and tab.texts(css(".who strong")) == ["ann", "bo"]
+
+    bo.commit(batch)
+    tab.reload()
+    tab.click("Confirm batch")
+    expect tab.is_visible("Dye 30 kg of Oat?")
+    tab.click("Confirm")
+    expect tab.is_visible("Confirmed Mar 1, 2027") and not tab.is_visible("Call off")
+  })
+}
+
+test "a planner gives an overdue batch longer, and then calls it off" with test_tabs {
+  play(() => {
+    season = Season()
+    batch = season.invite(season.oat, [season.ann, season.bo])
+    wait(24h * 8)
+    expect not season.ann.client.open_tab("/batches/{batch}").is_visible("Commit 18 kg")
+    tab = season.mill.open_tab("/batches/{batch}")
+    expect tab.is_visible("Out of time")
+    tab.click("Give another week")
+    expect tab.has_text(css("aside"), "Answers close Mar 16, 2027")
+    tab.click("Call off")
+    tab.click("Call it off")
+    expect tab.is_visible("Called off")
+  })
+}

@@ -1,6 +1,7 @@
 // One batch, and who is in it.
 import ../../src/answers { Answer }
 import ../../src/batches { Batch, Place, Stage }
+import ./batch_decisions { BatchDecisions }
 import ./batches_screen { batch_title, StageStatus, timing }
 import ./layout { Shell }
 import ./offer_card { OfferCard }
@@ -18,6 +19,7 @@ view BatchScreen(id: Text) at "/batches/{id}" in Shell {
       <h1>{batch_title(@summary)}</h1>
       <p>{explanation(@summary.stage)}</p>
     </hgroup>
+    if @batch.tally is some(tally) { <BatchDecisions batch={@summary} tally={tally}/> }
   </header>
   <div class="vat-screen">
     <Progress batch={@batch}/>
