@@ -6,16 +6,24 @@ import ./rows { Kilos, Request }
 import ./shades { Shade }
 import ./state { State }
 
-// One request's part in a vat or a batch. `who` is none if the user may not know.
-pub data Share { who: Who?, kilos: Kilos, prefers: Shade?, is_suggested: Bool = false }
+// One request's part in a vat. `who` is none if the user may not know.
+pub data Share { who: Who?, kilos: Kilos, prefers: Shade?, standing: Standing }
+
+// A group is only suggested until one has been invited.
+pub type Standing = spare | suggested | invited | committed
 
 pub data Who { request_id: Text, label: Text, purpose: Text, is_mine: Bool }
 
 // These are in the board's order.
-pub type Outlook = fills(compromises: Int) | short(kilos: Int) | unwanted
+pub type Outlook =
+  | gathering(committed: Int)
+  | fills(compromises: Int)
+  | short(kilos: Int)
+  | unwanted
 
-// `kilos` is the sum of the shares, which come favorites first and then largest first.
-pub data Vat { shade: Shade, outlook: Outlook, kilos: Int, shares: List<Share> }
+// `kilos` is the sum of the shares, which come favorites first and then largest first. `batch_id`
+// is the batch that's gathering, if the user may see it.
+pub data Vat { shade: Shade, outlook: Outlook, kilos: Int, shares: List<Share>, batch_id: Text? }
 
 // Gives the shades that are nearest to a batch first.
 export query vats(user: User, db: State) -> List<Vat> {
@@ -37,28 +45,40 @@ fn Vat.new(db: State, user: User, shade: Shade) -> Vat {
 
   group = matching.suggest_group(candidates, shade.minimum)
   kilos = matching.total(candidates)
+  gathering = db.gathering_batch(shade.id)
+  batch_id = gathering.map(((id, _)) => copy id)
 
   var shares = requests.map(((id, request)) => Share {
-    ..Share(db, user, id, request, shade.id),
-    is_suggested: group?.any(member => member.id == id) else false,
+    who: who(db, user, id, request),
+    kilos: request.kilos,
+    prefers: preference(db, request, shade.id),
+    standing: standing(db, id, request, batch_id, group else []),
   })
 
   shares.sort_by(share => (share.prefers is not none, -share.kilos))
 
-  outlook: Outlook = match group {
-    some(members) => :fills(members.count(member => member.is_compromise))
-    none if kilos == 0 => :unwanted
-    none => :short(shade.minimum - kilos)
+  outlook: Outlook = match (gathering, group) {
+    (some((_, batch)), _) => :gathering(batch.kilos)
+    (none, some(members)) => :fills(members.count(member => member.is_compromise))
+    (none, none) => if kilos == 0 { :unwanted } else { :short(shade.minimum - kilos) }
   }
 
-  Vat { shade, outlook, kilos, shares }
+  may_open = batch_id is some(id) and access.may_see_batch(db, user, id)
+  Vat { shade, outlook, kilos, shares, batch_id: if may_open { batch_id } else { none } }
 }
 
-fn Share.new(db: State, user: User, id: Str, request: Request, shade_id: Str) -> Share {
-  Share {
-    who: who(db, user, id, request),
-    kilos: request.kilos,
-    prefers: preference(db, request, shade_id),
+fn standing(
+  db: State,
+  request_id: Str,
+  request: Request,
+  batch_id: Text?,
+  suggested: [Candidate],
+) -> Standing {
+  if request.batch_id is not none { return :committed }
+  match batch_id {
+    some(id) if db.invitations.has((id, request_id)) => :invited
+    none if suggested.any(member => member.id == request_id) => :suggested
+    else => :spare
   }
 }
 
@@ -76,6 +96,7 @@ pub fn preference(db: State, request: Request, shade_id: Str) -> Shade? {
 
 fn Outlook.rank(self) -> (Int, Int) {
   match self {
+    :gathering(_) => (0, 0)
     :fills(compromises) => (1, compromises)
     :short(kilos) => (2, kilos)
     :unwanted => (3, 0)

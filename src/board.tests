@@ -63,3 +63,23 @@ test "the planner is told whose each share is, and a label only its own" {
       == ["?", "bo", "?"]
   })
 }
+
+test "committed kilos count toward one shade, and leave the board once confirmed" with test_tabs {
+  play(() => {
+    season = Season()
+    batch = season.fill_oat()
+    tab = season.cy.client.open_tab("/")
+    expect tab.texts(css(".vat-card h3")) == ["Oat", "Ink", "Moss", "Rust"]
+    expect tab.texts(css(".weight strong")) == ["35", "30", "5", "0"]
+    expect tab.texts(css("#gathering .status")) == ["30 kg committed"]
+
+    // Di's kilos stop counting toward Oat only while that invitation lasts.
+    season.di.decline(batch)
+    tab.reload()
+    expect tab.texts(css(".weight strong")) == ["30", "30", "5", "0"]
+    season.confirm(batch)
+    tab.reload()
+    expect tab.texts(css(".vat-card h3")) == ["Ink", "Oat", "Moss", "Rust"]
+    expect tab.texts(css(".weight strong")) == ["30", "5", "5", "0"]
+  })
+}

@@ -28,6 +28,7 @@ view BoardScreen() at "/" in Shell {
   } else {
     <Legend/>
   }
+  <Shelf id="gathering" heading="Invitations are out" vats={@vats.filter(it => it.outlook is :gathering(_))}/>
   <Shelf id="full" heading="Could fill a vat" vats={@vats.filter(it => it.outlook is :fills(_))}/>
   <Shelf
     id="short"

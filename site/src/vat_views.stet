@@ -42,6 +42,7 @@ pub view Weight(kilos: Int, minimum: Int) {
 
 pub view OutlookStatus(outlook: Outlook) {
   match outlook {
+    :gathering(committed) => <span class="status primary">"{kg(committed)} committed"</span>
     :fills(0) => <span class="status success">"Fills on favorites"</span>
     :fills(count) => <span class="status success">
       "Fills with {count.with_noun("compromise", "compromises")}"
