@@ -83,3 +83,14 @@ test "committed kilos count toward one shade, and leave the board once confirmed
     expect tab.texts(css(".weight strong")) == ["30", "5", "5", "0"]
   })
 }
+
+test "a label sees who would have to compromise, but no names" with test_tabs {
+  play(() => {
+    Season { ann, oat, .. } = Season()
+    tab = ann.client.open_tab("/vats/{oat}")
+    expect tab.texts(css(".who strong")) == ["You", "Another label", "Another label"]
+    expect tab.texts(css(".shares .number")) == ["18 kg", "12 kg", "5 kg"]
+    expect tab.has_text(css(".shares li:nth-child(2)"), "Has to compromise")
+    expect not tab.is_visible("Send invitations")
+  })
+}

@@ -6,7 +6,6 @@ import ./rows { Batch, Invitation, Request, Terms }
 import ./rules
 import ./state { State }
 
-pub type Group = List<Text> where 1 <= it.size <= 500, "Tick the requests to invite."
 pub type ReplyDays = Int where it is 3 | 7 | 14, "Choose 3, 7 or 14 days."
 
 // Who was in a batch when a planner chose to confirm it or call it off.
@@ -16,13 +15,13 @@ pub fn Tally.new(db: State, batch_id: Str, batch: Batch) -> Tally {
   Tally { batch_id, kilos: batch.kilos, request_ids: db.committed_to(batch_id) }
 }
 
-// Starts a batch, and returns its id.
+// Starts a batch with the requests whose ids are in `group`, and returns its id.
 export mutation invite(
   _: Staff,
   edit db: State,
   edit tx: Tx,
   shade_id: Text,
-  group: Group,
+  group: List<Text>,
   days: ReplyDays,
   terms: Terms,
 ) -> Text {
@@ -56,7 +55,7 @@ export mutation invite_more(
   edit db: State,
   edit tx: Tx,
   batch_id: Text,
-  group: Group,
+  group: List<Text>,
 ) {
   batch = access.gathering_batch(db, User.of_staff(staff), batch_id)
   if tx.now >= batch.reply_by {

@@ -1,4 +1,5 @@
 import tasks
+import test_tabs { css }
 import server/scenarios { wait }
 import ./main { play }
 import ./season { Season }
@@ -145,5 +146,45 @@ test "another week lets a late label commit" {
     wait(1m)
     expect not season.mill.send(Server.batches.one(batch)).summary.is_open
     season.confirm(batch)
+  })
+}
+
+// ## Through the page
+
+test "a planner invites the suggested group, and then one more" with test_tabs {
+  play(() => {
+    Season { mill, oat, .. } = Season()
+    tab = mill.open_tab("/vats/{oat}")
+    expect tab.texts(css(".who strong")) == ["ann", "bo", "di"]
+    expect tab.count(css(".shares .badge")) == 1
+    expect tab.has_text(css(".shares li:nth-child(2)"), "Has to compromise")
+    expect tab.is_visible("30 kg chosen") and tab.count(css(".knock-on")) == 0
+
+    tab.click("Invite bo for Hats")
+    expect tab.is_visible("18 kg chosen, 12 kg short") and tab.is_disabled("Send invitations")
+    tab.click("Invite bo for Hats")
+    tab.type("Time to answer", "3 days")
+    tab.click("Send invitations")
+    expect tab.is_visible("30 kg yet to answer") and tab.has_text(css("aside"), "Mar 4, 2027")
+
+    tab.click("Invite more")
+    expect tab.is_disabled("Invite bo for Hats")
+    tab.click("Invite di for Gloves")
+    expect tab.is_visible("5 kg more chosen")
+    tab.click("Invite them too")
+    expect tab.is_visible("35 kg yet to answer")
+  })
+}
+
+test "a planner is warned when a group would leave another shade short" with test_tabs {
+  play(() => {
+    Season { mill, ink, .. } = Season()
+    tab = mill.open_tab("/vats/{ink}")
+
+    // Without Di, Oat has exactly its minimum, and Moss was short already.
+    tab.click("Invite di for Gloves")
+    expect tab.count(css(".knock-on")) == 0
+    tab.click("Invite ann for Scarves")
+    expect tab.texts(css(".knock-on")) == ["Oat 18 kg short"]
   })
 }

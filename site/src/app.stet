@@ -12,6 +12,7 @@ import ./people_screen
 import ./request_form
 import ./reset_screens
 import ./shades_screen
+import ./vat_screen
 import ./welcome { Welcome }
 
 // The page's settings, which an ordinary app leaves as they are.
