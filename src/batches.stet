@@ -46,6 +46,19 @@ export query list(user: User, db: State, now: Now) -> List<Summary> {
   access.batches(db, user).reversed().map(((id, saved)) => Summary(db, id, saved, now))
 }
 
+// Gives the batches that are waiting for the user: a planner to decide, or a label to answer.
+export query to_do(user: User, db: State, now: Now) -> List<Summary> {
+  summaries = list(user, db, now)
+  if access.is_planner(user) {
+    return summaries.filter(batch => batch.stage is :full | :overdue)
+  }
+
+  summaries.filter(
+    batch => batch.is_open
+      and one(user, db, now, batch.id).places.any(place => place.offer?.answer == :waiting)
+  )
+}
+
 export query one(user: User, db: State, now: Now, batch_id: Text) -> Batch {
   saved = access.batch(db, user, batch_id)
   may_decide = access.is_planner(user) and saved.status is :gathering

@@ -108,3 +108,29 @@ test "a planner gives an overdue batch longer, and then calls it off" with test_
     expect tab.is_visible("Called off")
   })
 }
+
+test "the board reminds each person of just what's waiting for them" with test_tabs {
+  play(() => {
+    season = Season()
+    Season { mill, ink, bo, cy, di, .. } = season
+    (_, _) = (season.fill_oat(), season.invite(ink, [cy, di]))
+    expect bo.client.open_tab("/").count(css(".reminder")) == 0
+    expect di.client.open_tab("/").texts(css("nav .badge")) == ["2"]
+    expect mill.send(Server.batches.to_do()).size == 1
+    tab = cy.client.open_tab("/")
+    tab.click("Open lot 2")
+    tab.click("Decline")
+    expect tab.count(css("nav .badge")) == 0
+  })
+}
+
+test "a batch that has run out of time waits for the planner, and not its labels" with test_tabs {
+  play(() => {
+    season = Season()
+    (_, _) = (season.fill_oat(), season.invite(season.ink, [season.cy]))
+    wait(24h * 8)
+    expect season.cy.client.send(Server.batches.to_do()).is_empty()
+    expect season.mill.open_tab("/").texts(css(".reminder p"))
+      == ["Lot 2 has run out of time, 25 kg short.", "Lot 1 is full, and ready to confirm."]
+  })
+}

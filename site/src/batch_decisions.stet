@@ -12,7 +12,11 @@ pub view BatchDecisions(batch: Summary, tally: Tally) {
     skip if running
 
     detail = "This can't be undone. The labels that have committed will see each other's names, and the rest are left out."
-    if await dialog.confirm("Dye {kg(tally.kilos)} of {batch.shade.name}?", detail: detail, accept: "Confirm") {
+    if await dialog.confirm(
+      "Dye {kg(tally.kilos)} of {batch.shade.name}?",
+      detail: detail,
+      accept: "Confirm",
+    ) {
       await Server.planning.confirm(@decision.seen)
     }
   }
@@ -21,7 +25,12 @@ pub view BatchDecisions(batch: Summary, tally: Tally) {
     skip if running
 
     detail = "Any committed kilos go back on the board."
-    if await dialog.confirm("Call off lot {batch.lot}?", detail: detail, accept: "Call it off", is_destructive: true) {
+    if await dialog.confirm(
+      "Call off lot {batch.lot}?",
+      detail: detail,
+      accept: "Call it off",
+      is_destructive: true,
+    ) {
       await Server.planning.call_off(@decision.seen)
     }
   }
@@ -31,8 +40,12 @@ pub view BatchDecisions(batch: Summary, tally: Tally) {
     if batch.is_open {
       <a class="button" href="/vats/{batch.shade.id}">"Invite more"</a>
     } else {
-      <button on.click={await Server.planning.give_another_week(batch.id)}>"Give another week"</button>
+      <button on.click={await Server.planning.give_another_week(batch.id)}>
+        "Give another week"
+      </button>
     }
-    <button class="primary" disabled={batch.stage is not :full} on.click={confirm()}>"Confirm batch"</button>
+    <button class="primary" disabled={batch.stage is not :full} on.click={confirm()}>
+      "Confirm batch"
+    </button>
   </div>
 }

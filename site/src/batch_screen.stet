@@ -28,12 +28,15 @@ view BatchScreen(id: Text) at "/batches/{id}" in Shell {
         <h2>"The mill's terms"</h2>
         <p class="terms">{@batch.terms}</p>
       }
-      for place in @batch.places.filter(it => it.offer is not none) key place.offer?.request_id else "" {
+      for place in @batch.places.filter(it => it.offer is not none)
+          key place.offer?.request_id else "" {
         offer = place.offer else continue
         <OfferCard offer={offer} purpose={place.who?.purpose else ""} batch={@summary}/>
       }
       if not @batch.places.is_empty() {
-        <h2>if @summary.stage is :confirmed { "Partners" } else { "Invited" }</h2>
+        <h2>
+          if @summary.stage is :confirmed { "Partners" } else { "Invited" }
+        </h2>
         <ul class="list shares">
           for i, place in @batch.places key i { <PlaceRow place={place}/> }
         </ul>
@@ -43,17 +46,22 @@ view BatchScreen(id: Text) at "/batches/{id}" in Shell {
 }
 
 table explanation(stage: Stage) -> Str {
-  :gathering => "Labels learn each other's names once the batch is confirmed."
-  :full => "The vat is full, and it's for the mill to confirm."
-  :overdue => "The time to answer has run out. The mill can give it longer, or call it off."
-  :confirmed => "This batch is going ahead. The labels in it can see each other's names."
+  :gathering  => "Labels learn each other's names once the batch is confirmed."
+  :full       => "The vat is full, and it's for the mill to confirm."
+  :overdue    => "The time to answer has run out. The mill can give it longer, or call it off."
+  :confirmed  => "This batch is going ahead. The labels in it can see each other's names."
   :called_off => "The mill called this batch off, and freed the kilos that were committed to it."
 }
 
 view Progress(batch: Batch) {
   live summary = batch.summary
   live awaited = batch.places.filter(place => place.answer is :waiting).sum(place => place.kilos)
-  live layers = batch.places.filter(place => place.answer is :committed | :waiting).map(place => Layer { kilos: place.kilos, look: if place.answer is :committed { :solid } else { :awaited } })
+  live layers = batch.places
+    .filter(place => place.answer is :committed | :waiting)
+    .map(place => Layer {
+      kilos: place.kilos,
+      look: if place.answer is :committed { :solid } else { :awaited },
+    })
 
   <aside class="card">
     <Layers shade={@summary.shade} minimum={@summary.minimum} layers={@layers}/>
@@ -74,21 +82,23 @@ view PlaceRow(place: Place) {
       <WhoIs who={place.who}/>
     }
     <Preference prefers={place.prefers}/>
-    <span class="standing"><span class="badge {tone(place.answer)}">{answer_name(place.answer)}</span></span>
+    <span class="standing">
+      <span class="badge {tone(place.answer)}">{answer_name(place.answer)}</span>
+    </span>
     <span class="number">{kg(place.kilos)}</span>
   </li>
 }
 
 table answer_name(answer: Answer) -> Str {
-  :committed => "Committed"
-  :waiting => "No answer yet"
-  :declined => "Declined"
+  :committed           => "Committed"
+  :waiting             => "No answer yet"
+  :declined            => "Declined"
   :committed_elsewhere => "In another batch"
-  :dropped_shade => "Dropped the shade"
+  :dropped_shade       => "Dropped the shade"
 }
 
 table tone(answer: Answer) -> Literal {
   :committed => "success"
-  :waiting => "warning"
-  else => "muted"
+  :waiting   => "warning"
+  else       => "muted"
 }

@@ -25,7 +25,13 @@ view BatchesScreen() at "/batches" in Shell {
   <data_table.Table table={@table} label="Batches" empty="There have been no invitations yet.">
     view cell(batch, field) {
       match field {
-        "shade.name" => <a class="row-link" href="/batches/{batch.id}" aria-label={batch_title(batch)}><ShadeTag shade={batch.shade}/></a>
+        "shade.name" => <a
+          class="row-link"
+          href="/batches/{batch.id}"
+          aria-label={batch_title(batch)}
+        >
+          <ShadeTag shade={batch.shade}/>
+        </a>
         "lot" => "{batch.lot}"
         "stage" => <StageStatus stage={batch.stage}/>
         "kilos" => "{kg(batch.kilos)}"

@@ -23,3 +23,4 @@
 .drawing { padding: 1rem 1.25rem 1.25rem }
 .facts { display: grid; gap: 0.35rem; align-content: start; padding: 1rem; padding-inline-start: 0 }
 h3 { font: 500 1.2rem var(--font-heading); overflow-wrap: anywhere }
+.reminder { padding-block: 0.75rem; border-color: var(--primary-text) }

@@ -1,14 +1,17 @@
 // The first screen, with a vat for each shade.
+import locale
 import ../../src/account
+import ../../src/batches { Summary }
 import ../../src/board { Vat }
 import ./layout { Shell }
 import ./my_requests_screen { PostLink }
 import ./vat_views { Legend, OutlookStatus, VatDrawing, Weight }
-import ./yarn { Dyed, kg }
+import ./yarn { Dyed, kg, ShadeTag }
 
 view BoardScreen() at "/" in Shell {
   live vats = await Server.board.vats()
   live is_planner = await Server.account.is_planner()
+  live to_do = await Server.batches.to_do()
 
   <title>"The board"</title>
   <header>
@@ -18,6 +21,7 @@ view BoardScreen() at "/" in Shell {
     </hgroup>
     if not @is_planner and not @vats.is_empty() { <PostLink/> }
   </header>
+  for batch in @to_do { <Reminder batch={batch} is_planner={@is_planner}/> }
   if @vats.is_empty() {
     <div class="empty">
       <p>"The mill hasn't listed any shades yet."</p>
@@ -28,13 +32,33 @@ view BoardScreen() at "/" in Shell {
   } else {
     <Legend/>
   }
-  <Shelf id="gathering" heading="Invitations are out" vats={@vats.filter(it => it.outlook is :gathering(_))}/>
+  <Shelf
+    id="gathering"
+    heading="Invitations are out"
+    vats={@vats.filter(it => it.outlook is :gathering(_))}
+  />
   <Shelf id="full" heading="Could fill a vat" vats={@vats.filter(it => it.outlook is :fills(_))}/>
   <Shelf
     id="short"
     heading="Still short"
     vats={@vats.filter(it => it.outlook is :short(_) | :unwanted)}
   />
+}
+
+view Reminder(batch: Summary, is_planner: Bool) {
+  <div class="card row reminder">
+    <strong><ShadeTag shade={batch.shade}/></strong>
+    <p>
+      if not is_planner {
+        "You're invited to lot {batch.lot}. Answer by {locale.date_time(batch.reply_by)}."
+      } else if batch.stage is :full {
+        "Lot {batch.lot} is full, and ready to confirm."
+      } else {
+        "Lot {batch.lot} has run out of time, {kg(batch.minimum - batch.kilos)} short."
+      }
+    </p>
+    <a class="button end" href="/batches/{batch.id}">"Open lot {batch.lot}"</a>
+  </div>
 }
 
 view Shelf(heading: Str, vats: List<Vat>, ...div) {

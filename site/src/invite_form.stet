@@ -46,20 +46,30 @@ pub view InviteForm(vat: Vat) {
 }
 
 fn can_invite(share: Share) -> Bool { share.standing is :suggested | :spare }
-fn is_among(share: Share, ids: [Text]) -> Bool { share.who is some(who) and ids.has(who.request_id) }
-fn request_ids(shares: [Share]) -> List<Text> { shares.filter_map(share => copy share.who?.request_id) }
+
+fn is_among(share: Share, ids: [Text]) -> Bool {
+  share.who is some(who) and ids.has(who.request_id)
+}
+
+fn request_ids(shares: [Share]) -> List<Text> {
+  shares.filter_map(share => copy share.who?.request_id)
+}
 
 // Warns of the other shades that can only fill a vat with some of these same requests.
 view KnockOn(shade: Shade, group: List<Text>) {
   live vats = Server.board.vats()
-  live rivals = (@vats else []).filter(vat => vat.shade.id != shade.id and vat.kilos >= vat.shade.minimum and shortfall(vat, group) > 0)
+  live rivals = (@vats else []).filter(
+    vat => vat.shade.id != shade.id and vat.kilos >= vat.shade.minimum and shortfall(vat, group) > 0
+  )
 
   if not @rivals.is_empty() {
     <div class="alert warning">
       <div class="row">
         "If they all commit here, that leaves"
         for vat in @rivals key vat.shade.id {
-          <span class="knock-on"><ShadeTag shade={vat.shade}/><strong>" {kg(shortfall(vat, group))} short"</strong></span>
+          <span class="knock-on">
+            <ShadeTag shade={vat.shade}/><strong>" {kg(shortfall(vat, group))} short"</strong>
+          </span>
         }
       </div>
     </div>
@@ -67,7 +77,8 @@ view KnockOn(shade: Shade, group: List<Text>) {
 }
 
 fn shortfall(vat: Vat, without: [Text]) -> Int {
-  vat.shade.minimum - vat.shares.filter(share => not is_among(share, without)).sum(share => share.kilos)
+  vat.shade.minimum
+    - vat.shares.filter(share => not is_among(share, without)).sum(share => share.kilos)
 }
 
 view FirstInvitation(shade: Shade, group: List<Text>, kilos: Int) {
@@ -81,7 +92,9 @@ view FirstInvitation(shade: Shade, group: List<Text>, kilos: Int) {
       <label>
         "Terms"
         <textarea name="terms" placeholder="Price, yarn count and delivery"></textarea>
-        <small>"Every invited label reads this, so leave out their names. It can't be changed later."</small>
+        <small>
+          "Every invited label reads this, so leave out their names. It can't be changed later."
+        </small>
       </label>
     </div>
     <label>

@@ -6,6 +6,7 @@ import widgets/dialog
 import widgets/toasts
 import ../../src/account
 import ./sign_in { SignInAgain }
+import ../../src/batches
 
 // Goes around every screen.
 pub view Layout(children: view()) {
@@ -30,6 +31,7 @@ pub view Plain(children: view()) in Layout {
 pub view Shell(children: view()) in Layout {
   live profile = await Server.account.my_profile()
   live is_planner = await Server.account.is_planner()
+  live to_do = await Server.batches.to_do()
 
   task live { await Server.follow_changes() }
 
@@ -38,7 +40,13 @@ pub view Shell(children: view()) in Layout {
       <a class="brand" href="/"><Icon name={icons.blend}/>"Dye Lot Partners"</a>
       <nav>
         <a href="/" aria-current={current("")}><Icon name={icons.layout_grid}/>"Board"</a>
-        <a href="/batches" aria-current={current("batches")}><Icon name={icons.droplets}/>"Batches"</a>
+        <a href="/batches" aria-current={current("batches")}>
+          <Icon name={icons.droplets}/>
+          "Batches"
+          if not @to_do.is_empty() {
+            <span class="badge primary" title="Waiting for you">{@to_do.size}</span>
+          }
+        </a>
         if @is_planner {
           <a href="/shades" aria-current={current("shades")}>
             <Icon name={icons.swatch_book}/>"Shades"

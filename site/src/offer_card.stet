@@ -13,7 +13,9 @@ pub view OfferCard(offer: Offer, purpose: Str, batch: Summary) {
     <p>{advice(offer.answer, batch.is_open)}</p>
     <div class="row">
       if batch.is_open and offer.answer is :waiting | :declined {
-        <button class="primary" on.click={await Server.answers.commit(@decision.seen)}>"Commit {kg(offer.kilos)}"</button>
+        <button class="primary" on.click={await Server.answers.commit(@decision.seen)}>
+          "Commit {kg(offer.kilos)}"
+        </button>
       }
       if offer.answer is :waiting {
         <button on.click={await Server.answers.decline(@decision.seen)}>"Decline"</button>
@@ -21,7 +23,11 @@ pub view OfferCard(offer: Offer, purpose: Str, batch: Summary) {
       if offer.answer is :committed {
         <button
           on.click={
-            if await dialog.confirm("Take back your {kg(offer.kilos)}?", detail: "The others may be left short of a batch.", accept: "Take them back") {
+            if await dialog.confirm(
+              "Take back your {kg(offer.kilos)}?",
+              detail: "The others may be left short of a batch.",
+              accept: "Take them back",
+            ) {
               await Server.answers.decline(@decision.seen)
             }
           }
@@ -34,10 +40,10 @@ pub view OfferCard(offer: Offer, purpose: Str, batch: Summary) {
 }
 
 table advice(answer: Answer, is_open: Bool) -> Str {
-  :committed | _ => "You've committed. You can withdraw until the mill confirms the batch."
-  :committed_elsewhere | _ => "These kilos are committed to another batch."
-  :dropped_shade | _ => "This request no longer accepts the shade."
-  _ | false => "It's too late to commit, unless the mill gives this batch longer."
-  :waiting | true => "If you commit, these kilos stop counting toward other shades. It's final once the mill confirms."
-  :declined | true => "You've declined, but you can still change your mind."
+  :committed           | _     => "You've committed. You can withdraw until the mill confirms the batch."
+  :committed_elsewhere | _     => "These kilos are committed to another batch."
+  :dropped_shade       | _     => "This request no longer accepts the shade."
+  _                    | false => "It's too late to commit, unless the mill gives this batch longer."
+  :waiting             | true  => "If you commit, these kilos stop counting toward other shades. It's final once the mill confirms."
+  :declined            | true  => "You've declined, but you can still change your mind."
 }

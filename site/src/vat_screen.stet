@@ -17,7 +17,9 @@ view VatScreen(id: Text) at "/vats/{id}" in Shell {
       <h1>{@vat.shade.name}</h1>
       <p>{explanation(@vat.outlook)}</p>
     </hgroup>
-    if @vat.batch_id is some(batch_id) { <a class="button" href="/batches/{batch_id}">"See the invitation"</a> }
+    if @vat.batch_id is some(batch_id) {
+      <a class="button" href="/batches/{batch_id}">"See the invitation"</a>
+    }
   </header>
   <div class="vat-screen">
     <aside class="card">
@@ -61,7 +63,9 @@ pub view ShareCells(share: Share) {
     match share.standing {
       :committed => <span class="badge success">"Committed"</span>
       :invited => <span class="badge">"Invited"</span>
-      :suggested if share.prefers is not none => <span class="badge warning">"Has to compromise"</span>
+      :suggested if share.prefers is not none => <span class="badge warning">
+        "Has to compromise"
+      </span>
       :suggested | :spare => {}
     }
   </span>

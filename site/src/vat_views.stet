@@ -8,7 +8,10 @@ pub type Look = solid | compromise | awaited
 pub data Layer { kilos: Int, look: Look }
 
 pub view VatDrawing(vat: Vat) {
-  live layers = vat.shares.map(share => Layer { kilos: share.kilos, look: if share.prefers is none { :solid } else { :compromise } })
+  live layers = vat.shares.map(share => Layer {
+    kilos: share.kilos,
+    look: if share.prefers is none { :solid } else { :compromise },
+  })
 
   <Layers shade={vat.shade} minimum={vat.shade.minimum} layers={@layers}/>
 }
@@ -21,7 +24,10 @@ pub view Layers(shade: Shade, minimum: Int, layers: List<Layer>) {
   <Dyed shade={shade} class="vat" aria-hidden="true">
     <span class="dye">
       for i, layer in layers key i {
-        <span class="layer {layer.look.name}" style.height="{F64(layer.kilos) * 100.0 / @room}%"></span>
+        <span
+          class="layer {layer.look.name}"
+          style.height="{F64(layer.kilos) * 100.0 / @room}%"
+        ></span>
       }
     </span>
     <span class="line" style.bottom="{F64(minimum) * 100.0 / @room}%"></span>
@@ -55,7 +61,9 @@ pub view OutlookStatus(outlook: Outlook) {
 pub view WhoIs(who: Who?) {
   <div class="who">
     if who is some(known) {
-      <strong>if known.is_mine { "You" } else { {known.label} }</strong>
+      <strong>
+        if known.is_mine { "You" } else { {known.label} }
+      </strong>
       <small>{known.purpose}</small>
     } else {
       <strong class="muted">"Another label"</strong>
@@ -65,6 +73,10 @@ pub view WhoIs(who: Who?) {
 
 pub view Preference(prefers: Shade?) {
   <span class="preference">
-    if prefers is some(shade) { <span class="muted">"Prefers "</span><ShadeTag shade={shade}/> } else { "Favorite shade" }
+    if prefers is some(shade) {
+      <span class="muted">"Prefers "</span><ShadeTag shade={shade}/>
+    } else {
+      "Favorite shade"
+    }
   </span>
 }
