@@ -3,6 +3,7 @@ import server/scenarios { TestClient, anonymous, wait }
 import ./account { joined, signed_in }
 import ./main { play }
 import ./people { invited }
+import ./season { Season }
 import ./shades { listed }
 
 with scenarios
@@ -123,5 +124,36 @@ test "a request is posted once, whatever the network does" with test_tabs {
     tab.click("Post request")
     wait(45s)
     expect ann.send(Server.requests.mine()).size == 1
+  })
+}
+
+test "the form says which shades these kilos would fill, and counts them once" with test_tabs {
+  play(() => {
+    bo = Season().bo
+    tab = bo.client.open_tab("/requests/{bo.request}/edit")
+    expect tab.texts(css(".choice strong")) == ["Ink", "Moss", "Oat", "Rust"]
+    expect tab.texts(css(".choice small")) == [
+      "Can already fill a vat",
+      "23 kg short, with yours",
+      "Your kilos would fill it",
+      "8 kg short, with yours",
+    ]
+    tab.type("Kilos", "6")
+    expect tab.texts(css(".choice small"))[2] == "1 kg short, with yours"
+    tab.type("Kilos", "7")
+    expect tab.texts(css(".choice small"))[2] == "Your kilos would fill it"
+    expect bo.client.open_tab("/requests/new").texts(css(".choice small"))[1] == "23 kg short"
+  })
+}
+
+test "a request shows how its shades are doing, until it's committed" with test_tabs {
+  play(() => {
+    season = Season()
+    tab = season.bo.client.open_tab("/requests")
+    expect tab.texts(css("article .status")) == ["23 kg short", "Fills with 1 compromise"]
+    _ = season.fill_oat()
+    tab.reload()
+    expect tab.texts(css("article .shade-tag")) == ["Oat"]
+    expect tab.has_text(css("article"), "Committed to lot 1") and not tab.is_visible("Edit Hats")
   })
 }

@@ -2,13 +2,15 @@
 import editing { Draft }
 import locale
 import router
-import ../../src/requests { Details }
+import ../../src/board { Vat }
+import ../../src/requests { Details, Request }
 import ../../src/shades { Shade }
 import ./layout { Field, Shell }
 import ./yarn { Dyed, kg }
 
 view NewRequest() at "/requests/new" in Shell {
   live card = await Server.shades.list()
+  live vats = await Server.board.vats()
   var draft = Draft<Details>.blank()
 
   <title>"Post a request"</title>
@@ -22,7 +24,7 @@ view NewRequest() at "/requests/new" in Shell {
       router.push("/requests")
     }
   >
-    <RequestFields draft={edit @draft} card={@card}/>
+    <RequestFields draft={edit @draft} card={@card} vats={@vats}/>
     <Buttons save="Post request"/>
   </form>
 }
@@ -30,6 +32,7 @@ view NewRequest() at "/requests/new" in Shell {
 view EditRequest(id: Text) at "/requests/{id}/edit" in Shell {
   live request = await Server.requests.one(id)
   live card = await Server.shades.list()
+  live vats = await Server.board.vats()
   var draft = Draft.of(@request.details)
 
   <title>"Edit a request"</title>
@@ -42,11 +45,7 @@ view EditRequest(id: Text) at "/requests/{id}/edit" in Shell {
       router.push("/requests")
     }
   >
-    <RequestFields
-      draft={edit @draft}
-      card={@card}
-      kept={@request.details.alternatives + [@request.details.favorite]}
-    />
+    <RequestFields draft={edit @draft} card={@card} vats={@vats} saved={@request}/>
     <Buttons save="Save"/>
   </form>
 }
@@ -58,9 +57,15 @@ view Buttons(save: Str) {
   </div>
 }
 
-// `kept` has the shades that the request already names, which are shown even if they're retired.
-view RequestFields(edit draft: Draft<Details>, card: List<Shade>, kept: List<Text> = []) {
-  live offered = by_name(card.filter(shade => not shade.is_retired or kept.has(shade.id)))
+view RequestFields(
+  edit draft: Draft<Details>,
+  card: List<Shade>,
+  vats: List<Vat>,
+  saved: Request? = none,
+) {
+  // The shades that a request already names are shown even if they're retired.
+  live kept = saved.map(it => it.details.alternatives + [it.details.favorite]) else []
+  live offered = by_name(card.filter(shade => not shade.is_retired or @kept.has(shade.id)))
 
   <div class="fields">
     <Field
@@ -81,7 +86,13 @@ view RequestFields(edit draft: Draft<Details>, card: List<Shade>, kept: List<Tex
     <p class="empty">"The mill hasn't listed any shades yet."</p>
   }
   <div class="choices">
-    for shade in @offered { <ShadeChoice draft={edit @draft} shade={shade}/> }
+    for shade in @offered {
+      <ShadeChoice
+        draft={edit @draft}
+        shade={shade}
+        others={wanted_by_others(vats, shade.id, saved)}
+      />
+    }
   </div>
 }
 
@@ -90,16 +101,20 @@ fn by_name(take card: List<Shade>) -> List<Shade> {
   card
 }
 
-view ShadeChoice(edit draft: Draft<Details>, shade: Shade) {
+fn wanted_by_others(vats: [Vat], shade_id: Str, saved: Request?) -> Int {
+  vat = vats.first_where(it => it.shade.id == shade_id) else return 0
+  request = saved else return vat.kilos
+  vat.shares.filter(share => share.who?.request_id != request.id).sum(share => share.kilos)
+}
+
+view ShadeChoice(edit draft: Draft<Details>, shade: Shade, others: Int) {
   live is_favorite = @draft.favorite.text() == shade.id
 
   <div class="choice" class.favorite={@is_favorite}>
     <Dyed shade={shade} class="knit"/>
     <div>
       <strong>{shade.name}</strong>
-      <small class="muted">
-        if shade.is_retired { "No longer offered" } else { "Minimum {kg(shade.minimum)}" }
-      </small>
+      <Chance shade={shade} others={others} kilos={@draft.kilos.value() else 0}/>
       <label>
         <input
           type="radio"
@@ -121,4 +136,22 @@ view ShadeChoice(edit draft: Draft<Details>, shade: Shade) {
       </label>
     </div>
   </div>
+}
+
+// Says what difference this request would make to a shade, for which `others` kilos are wanted.
+view Chance(shade: Shade, others: Int, kilos: Int) {
+  live missing = shade.minimum - others
+
+  if shade.is_retired {
+    <small class="muted">"No longer offered"</small>
+  } else if @missing <= 0 {
+    <small class="success">"Can already fill a vat"</small>
+  } else if kilos >= @missing {
+    <small class="success"><b>"Your kilos would fill it"</b></small>
+  } else {
+    <small class="muted">
+      "{kg(@missing - kilos)} short"
+      if kilos > 0 { ", with yours" }
+    </small>
+  }
 }
