@@ -139,6 +139,7 @@ fn set_up_users(name: Str) -> Customer {
     staff_only: [
       "/_calls/people/*",
       "/_calls/planning/*",
+      "/_calls/requests/uncommitted",
       "/_calls/shades/* except /_calls/shades/list",
     ],
     refused: [(signed_out, "/_calls/account/my_profile"), (clerk, only_for_admins)],

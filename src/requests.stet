@@ -1,6 +1,7 @@
 // What each label asks for: how many kilos, and in which shades.
 import calls { Edit, Seen }
-import server/backend { Tx, User }
+import fields
+import server/backend { Staff, Tx, User }
 import server/private_rows { Private }
 import ./access
 import ./rows { Alternatives, Kilos, Purpose }
@@ -20,6 +21,12 @@ pub data Details {
 
 pub data Request { key id: Text, details: Details, batch_id: Text? }
 
+pub data Posting { label: Text, request: Request }
+
+pub Details is fields.Fields
+pub Request is fields.Fields
+pub Posting is fields.Fields
+
 pub fn Request.new(user: User, id: Str, saved: rows.Request) -> Request {
   rows.Request { kilos, favorite, alternatives, batch_id, .. } = saved
   purpose = access.open(user, saved.purpose) else panic("access gave out someone else's request")
@@ -29,6 +36,14 @@ pub fn Request.new(user: User, id: Str, saved: rows.Request) -> Request {
 // Gives the newest first.
 export query mine(user: User, db: State) -> List<Request> {
   access.own_requests(db, user).reversed().map(((id, saved)) => Request(user, id, saved))
+}
+
+export query uncommitted(staff: Staff, db: State) -> List<Posting> {
+  planner = User.of_staff(staff)
+  db.requests.all_by(it => it.uncommitted).to_list().map(((id, saved)) => Posting {
+    label: access.profile(db, planner, saved.label_id)?.name else "",
+    request: Request(planner, id, saved),
+  })
 }
 
 export query one(user: User, db: State, request_id: Text) -> Request {

@@ -5,6 +5,7 @@ import ./main { play }
 import ./people { invited }
 import ./season { Season }
 import ./shades { listed }
+import ./batches
 
 with scenarios
 
@@ -155,5 +156,22 @@ test "a request shows how its shades are doing, until it's committed" with test_
     tab.reload()
     expect tab.texts(css("article .shade-tag")) == ["Oat"]
     expect tab.has_text(css("article"), "Committed to lot 1") and not tab.is_visible("Edit Hats")
+  })
+}
+
+test "a planner lists the uncommitted requests, and takes one down" with test_tabs {
+  play(() => {
+    season = Season()
+    batch = season.fill_oat()
+    expect season.di.client.send(Server.requests.uncommitted()) fails e and e.kind is :forbidden
+    tab = season.mill.open_tab("/all-requests")
+    expect tab.is_visible("30 kg is wanted and not yet committed.")
+    expect tab.texts(css("tbody td"))[..4] == ["cy", "Cardigans", "25", "Ink"]
+    expect tab.texts(css("tbody .shade-tag")) == ["Ink", "Moss", "Oat", "Ink"]
+
+    tab.click("Remove Gloves")
+    tab.click("Remove request")
+    expect tab.is_visible("25 kg is wanted and not yet committed.")
+    expect season.mill.send(Server.batches.one(batch)).places.size == 2
   })
 }

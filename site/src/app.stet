@@ -4,6 +4,7 @@ import calls { CallError }
 import site
 import ./layout { Layout }
 import ./account_screen
+import ./all_requests_screen
 import ./batch_screen
 import ./batches_screen
 import ./board_screen

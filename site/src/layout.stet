@@ -48,6 +48,9 @@ pub view Shell(children: view()) in Layout {
           }
         </a>
         if @is_planner {
+          <a href="/all-requests" aria-current={current("all-requests")}>
+            <Icon name={icons.spool}/>"Requests"
+          </a>
           <a href="/shades" aria-current={current("shades")}>
             <Icon name={icons.swatch_book}/>"Shades"
           </a>
