@@ -2,6 +2,7 @@
 import calls { Seen }
 import server/backend { Staff, Tx, User }
 import ./access
+import ./notices
 import ./rows { Batch, Invitation, Request, Terms }
 import ./rules
 import ./state { State }
@@ -47,6 +48,7 @@ export mutation invite(
     fail calls.invalid("That group comes to {kilos} kg, and {shade.name} needs {shade.minimum} kg.")
   }
 
+  notices.tell(db, edit tx, group, batch_id, :invited)
   batch_id
 }
 
@@ -62,7 +64,9 @@ export mutation invite_more(
     fail calls.invalid("The time to answer has run out. Give this batch another week first.")
   }
 
-  for request_id in group {
+  newcomers = group.filter(request_id => not db.invitations.has((batch_id, request_id)))
+  notices.tell(db, edit tx, newcomers, batch_id, :invited)
+  for request_id in newcomers {
     _ = add_invitation(edit db, batch_id, batch.shade_id, request_id)
   }
 }
@@ -102,12 +106,14 @@ export mutation confirm(staff: Staff, edit db: State, edit tx: Tx, seen: Seen<Ta
 
   seen.check_unchanged(Tally(db, batch_id, batch))
   db.batches.put(batch_id, Batch { ..batch, status: :confirmed(tx.now, shade.minimum) })
+  notices.tell(db, edit tx, db.committed_to(batch_id), batch_id, :confirmed)
 }
 
-export mutation call_off(staff: Staff, edit db: State, seen: Seen<Tally>) {
+export mutation call_off(staff: Staff, edit db: State, edit tx: Tx, seen: Seen<Tally>) {
   batch_id = seen.value.batch_id
   batch = access.gathering_batch(db, User.of_staff(staff), batch_id)
   seen.check_unchanged(Tally(db, batch_id, batch))
+  notices.tell(db, edit tx, db.committed_to(batch_id), batch_id, :called_off)
   freed = free_requests(edit db, batch_id)
   db.batches.put(batch_id, Batch { ..batch, kilos: batch.kilos - freed, status: :called_off })
 }
