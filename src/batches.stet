@@ -19,6 +19,7 @@ pub data Summary {
   shade: Shade,
   stage: Stage,
   kilos: Int,
+  own_kilos: Int,
   minimum: Int,
   reply_by: Moment,
   is_open: Bool,
@@ -43,7 +44,7 @@ pub data Batch { summary: Summary, terms: Text, places: List<Place>, tally: Tall
 
 // Gives the newest first.
 export query list(user: User, db: State, now: Now) -> List<Summary> {
-  access.batches(db, user).reversed().map(((id, saved)) => Summary(db, id, saved, now))
+  access.batches(db, user).reversed().map(((id, saved)) => Summary(db, user, id, saved, now))
 }
 
 // Gives the batches that are waiting for the user: a planner to decide, or a label to answer.
@@ -63,17 +64,18 @@ export query one(user: User, db: State, now: Now, batch_id: Text) -> Batch {
   saved = access.batch(db, user, batch_id)
   may_decide = access.is_planner(user) and saved.status is :gathering
   Batch {
-    summary: Summary(db, batch_id, saved, now),
+    summary: Summary(db, user, batch_id, saved, now),
     terms: saved.terms,
     places: places(db, user, batch_id, saved),
     tally: if may_decide { Tally(db, batch_id, saved) } else { none },
   }
 }
 
-fn Summary.new(db: State, id: Str, saved: rows.Batch, now: Moment) -> Summary {
+fn Summary.new(db: State, user: User, id: Str, saved: rows.Batch, now: Moment) -> Summary {
   rows.Batch { lot, kilos, reply_by, status, .. } = saved
   shade = Shade.with_id(db, saved.shade_id)
   minimum = if status is :confirmed(_, met) { met } else { shade.minimum }
+  members = db.requests.get_all(db.committed_to(id))
   is_open = status is :gathering and now < reply_by
   Summary {
     id,
@@ -81,6 +83,11 @@ fn Summary.new(db: State, id: Str, saved: rows.Batch, now: Moment) -> Summary {
     shade,
     stage: stage(status, kilos >= minimum, is_open),
     kilos,
+    own_kilos: members.sum(((_, request)) => if access.is_own(user, request) {
+      request.kilos
+    } else {
+      0
+    }),
     minimum,
     reply_by,
     is_open,

@@ -12,8 +12,8 @@ test "a label finds its invitation, commits, withdraws and changes its mind" wit
     Season { oat, ann, bo, di, .. } = season
     ann.commit(season.invite(oat, [ann, bo, di]))
     tab = bo.client.open_tab("/batches")
-    expect tab.texts(css("tbody td"))[..5]
-      == ["Oat", "1", "Gathering commitments", "18 kg", "30 kg"]
+    expect tab.texts(css("tbody td"))[..6]
+      == ["Oat", "1", "Gathering commitments", "None", "18 kg", "30 kg"]
     tab.click("Oat, lot 1")
     expect tab.is_visible("£120 a kilo") and tab.has_text(css("aside"), "Answers close Mar 8, 2027")
     expect tab.is_visible("18 of 30 kg") and tab.is_visible("17 kg yet to answer")
@@ -54,6 +54,10 @@ test "partners meet when the batch is confirmed, and nobody else does" with test
       and partner.is_visible("arran.example")
     expect not partner.is_visible("Withdraw")
     expect bystander.texts(css(".who strong")) == ["Another label", "Another label"]
+    expect bystander.is_visible("This batch went ahead without your kilos.")
+    expect partner.is_visible("add your contact details")
+    partner.visit("/batches")
+    expect partner.texts(css("tbody td"))[2..5] == ["Confirmed", "12 kg", "30 kg"]
   })
 }
 

@@ -24,6 +24,7 @@ view BatchScreen(id: Text) at "/batches/{id}" in Shell {
   <div class="vat-screen">
     <Progress batch={@batch}/>
     <div class="stack">
+      if @summary.stage is :confirmed { <Afterword places={@batch.places}/> }
       if not @batch.terms.is_blank() {
         <h2>"The mill's terms"</h2>
         <p class="terms">{@batch.terms}</p>
@@ -51,6 +52,18 @@ table explanation(stage: Stage) -> Str {
   :overdue    => "The time to answer has run out. The mill can give it longer, or call it off."
   :confirmed  => "This batch is going ahead. The labels in it can see each other's names."
   :called_off => "The mill called this batch off, and freed the kilos that were committed to it."
+}
+
+view Afterword(places: List<Place>) {
+  if places.all(place => place.who is none) {
+    <p class="alert">"This batch went ahead without your kilos."</p>
+  } else if places.any(place => place.who?.is_mine == true and place.partner?.contact == "") {
+    <p class="alert">
+      <span>
+        "To let your partners reach you, " <a href="/account">"add your contact details"</a> "."
+      </span>
+    </p>
+  }
 }
 
 view Progress(batch: Batch) {

@@ -4,13 +4,16 @@ import extra/data_table
 import ../../src/batches { Stage, Summary }
 import ./layout { Shell }
 import ./yarn { kg, ShadeTag }
+import ../../src/account
 
 view BatchesScreen() at "/batches" in Shell {
   live summaries = await Server.batches.list()
+  live is_planner = await Server.account.is_planner()
   live columns = [
     data_table.column("shade.name", "Shade"),
     data_table.column("lot", "Lot"),
     data_table.column("stage", "Status"),
+    data_table.column("own_kilos", "Yours", hidden: @is_planner),
     data_table.column("kilos", "Committed"),
     data_table.column("minimum", "Minimum"),
     data_table.column("when", "When", has_data: false),
@@ -34,6 +37,7 @@ view BatchesScreen() at "/batches" in Shell {
         </a>
         "lot" => "{batch.lot}"
         "stage" => <StageStatus stage={batch.stage}/>
+        "own_kilos" => if batch.own_kilos > 0 { "{kg(batch.own_kilos)}" } else { "None" }
         "kilos" => "{kg(batch.kilos)}"
         "minimum" => "{kg(batch.minimum)}"
         else => "{timing(batch)}"
