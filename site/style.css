@@ -6,6 +6,8 @@
 :root { --font-heading: "Iowan Old Style", "Palatino Linotype", Palatino, Georgia, serif }
 h1 { font-size: 2rem; font-weight: 500 }
 .brand { font-family: var(--font-heading) }
+nav .badge { border-radius: 1rem; background: var(--primary-text); color: var(--background) }
+.columns { align-items: start }
 .account { display: flex; gap: 0.5rem; align-items: center; color: inherit; text-decoration: none }
 
 /* Signing in */
@@ -20,11 +22,12 @@ fieldset[name=code] { display: contents }
 /* Yarn. The edge keeps a very pale or very dark shade from vanishing into the page. */
 :root { --yarn-edge: inset 0 0 0 1px light-dark(#0003, #fff4) }
 
-.shade-tag { display: inline-flex; gap: 0.4em; align-items: center; white-space: nowrap }
+.shade-tag { display: inline-flex; gap: 0.4em; align-items: baseline }
 
 .shade-tag::before {
   content: "";
   flex: none;
+  align-self: center;
   width: 1.1em;
   height: 1.1em;
   border-radius: 50%;
@@ -55,6 +58,16 @@ fieldset[name=code] { display: contents }
 
 /* The requests in a vat or a batch. */
 .shares .who { flex: 1 1 10rem; overflow-wrap: anywhere }
-.shares .preference { display: flex; flex: 0 1 13rem; gap: 0.4em; align-items: center }
+.shares .preference { display: flex; flex: 0 1 13rem; gap: 0.4em; align-items: baseline }
 .shares .standing { flex: 0 0 9rem }
 .shares .number { min-width: 3.5rem; margin-inline-start: auto; font-weight: 600; text-align: end }
+.shares input { align-self: center }
+
+@media (width < 40rem) {
+  .shares > li { display: grid; grid-template-columns: auto minmax(0, 1fr) auto; gap: 0.25rem 0 }
+  .shares input { margin-inline-end: 0.75rem }
+  .shares .who { grid-area: 1 / 2 }
+  .shares .number { grid-area: 1 / 3 }
+  .shares .preference { grid-area: 2 / 2 }
+  .shares .standing { grid-area: 2 / 3 }
+}

@@ -1,15 +1,16 @@
 import calls { Edit, Seen }
 import server/access_test { Customer }
+import server/request_search
 import server/scenarios { Reply, TestClient, anonymous }
 import server/two_worlds
 import ./account { joined, signed_in }
+import ./batches
 import ./main { play }
 import ./people { invited }
+import ./planning
 import ./requests { Details, posted }
 import ./season { Label, Season }
 import ./shades { listed }
-import ./planning
-import ./batches
 
 // This fails if a user can see or change what's another's, or use what's only for staff. It finds
 // each export by itself, and what the app is meant to share is listed here.
@@ -117,6 +118,11 @@ test "partners in one batch are strangers in the next" with scenarios {
     anns = copy bo.client.send(Server.batches.one(batch)).places[0]
     expect anns.who is none and anns.partner is none and anns.offer is none
   })
+}
+
+test "no run of requests breaks a rule or panics" (seed: request_search.Seed) with scenarios {
+  set_time_limit(10m)
+  request_search.run(play, seed, set_up_users, requests: 200)
 }
 
 // List what a lower role may use after `except`, so that a route that's added later is refused too.

@@ -14,7 +14,7 @@ test "the board shows how near each shade is to a batch, nearest first" with tes
     expect tab.texts(css(".vat-card .weight"))
       == ["48 of 25 kg", "35 of 30 kg", "17 of 40 kg", "0 of 20 kg"]
     expect tab.texts(css(".vat-card .status"))
-      == ["Fills on favorites", "Fills with 1 compromise", "23 kg short", "No requests yet"]
+      == ["Fills on favorites", "Fills with 1 compromise", "23 kg short", "No open requests"]
     expect tab.texts(css(".vat-card .makeup")) == [
       "25 kg favorite, 23 kg would accept",
       "18 kg favorite, 17 kg would accept",
@@ -28,12 +28,13 @@ test "the board shows how near each shade is to a batch, nearest first" with tes
 test "a vat is drawn with a layer for each request, under a line at its minimum" with test_tabs {
   play(() => {
     tab = Season().mill.open_tab("/")
-    expect tab.count(css("#full .layer")) == 6 and tab.count(css("#full .layer.compromise")) == 4
+    expect tab.count(css("#full .vat .layer")) == 6
+      and tab.count(css("#full .vat .layer.compromise")) == 4
 
     // Moss's vat has room for 50 kg, and its minimum is 40. Bo wants 12 and Di 5.
     expect tab.attribute(css("#short li:first-child .line"), "style")?.contains("80%") == true
-    expect tab.attribute(css("#short .layer:nth-child(1)"), "style")?.contains("24%") == true
-    expect tab.attribute(css("#short .layer:nth-child(2)"), "style")?.contains("10%") == true
+    expect tab.attribute(css("#short .vat .layer:nth-child(1)"), "style")?.contains("24%") == true
+    expect tab.attribute(css("#short .vat .layer:nth-child(2)"), "style")?.contains("10%") == true
   })
 }
 
@@ -71,7 +72,7 @@ test "committed kilos count toward one shade, and leave the board once confirmed
     tab = season.cy.client.open_tab("/")
     expect tab.texts(css(".vat-card h3")) == ["Oat", "Ink", "Moss", "Rust"]
     expect tab.texts(css(".weight strong")) == ["35", "30", "5", "0"]
-    expect tab.texts(css("#gathering .status")) == ["30 kg committed"]
+    expect tab.texts(css("#gathering .status")) == ["Gathering, 30 kg committed"]
 
     // Di's kilos stop counting toward Oat only while that invitation lasts.
     season.di.decline(batch)

@@ -1,11 +1,12 @@
 import tasks
 import test_tabs { css }
 import server/scenarios { wait }
-import ./main { play }
-import ./season { Season }
-import ./batches
-import ./shades
 import ./answers
+import ./batches
+import ./main { play }
+import ./requests
+import ./season { Label, Season }
+import ./shades
 
 with scenarios
 
@@ -130,6 +131,17 @@ test "calling a batch off frees its requests, and its shade" {
     season.mill.send(Server.planning.call_off(season.tally(first)))
     expect season.di.client.send(late_commit) fails e and e.message.contains("called off")
     expect season.kilos_in(first) == 0 and season.kilos_in(season.fill_oat()) == 30
+  })
+}
+
+test "a shade that a batch has had can't be removed, even once nobody wants it" {
+  play(() => {
+    season = Season()
+    Season { mill, rust, .. } = season
+    ed = Label("ed", "Socks", 20, rust, [])
+    mill.send(Server.planning.call_off(season.tally(season.invite(rust, [ed]))))
+    ed.client.send(Server.requests.remove(Seen.of(ed.client.send(Server.requests.one(ed.request)))))
+    expect mill.send(Server.shades.remove(rust)) fails e and e.message.contains("Retire it instead")
   })
 }
 

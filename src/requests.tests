@@ -1,11 +1,11 @@
 import test_tabs { css }
 import server/scenarios { TestClient, anonymous, wait }
 import ./account { joined, signed_in }
+import ./batches
 import ./main { play }
 import ./people { invited }
 import ./season { Season }
 import ./shades { listed }
-import ./batches
 
 with scenarios
 

@@ -8,11 +8,11 @@
 import calls { Seen }
 import server/scenarios { TestClient }
 import ./account { joined, signed_in }
+import ./answers { Offer }
+import ./batches
+import ./planning { Tally }
 import ./requests { posted }
 import ./shades { listed }
-import ./answers { Offer }
-import ./planning { Tally }
-import ./batches
 
 pub data Label { client: TestClient, request: Text }
 

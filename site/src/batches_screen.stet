@@ -1,10 +1,10 @@
 // Every batch for a planner, and those that it was invited to for a label.
 import locale
 import extra/data_table
+import ../../src/account
 import ../../src/batches { Stage, Summary }
 import ./layout { Shell }
 import ./yarn { kg, ShadeTag }
-import ../../src/account
 
 view BatchesScreen() at "/batches" in Shell {
   live summaries = await Server.batches.list()

@@ -2,7 +2,7 @@
   display: grid;
   grid-template-columns: repeat(auto-fill, minmax(min(100%, 20rem), 1fr));
   gap: 1rem;
-  padding: 0;
+  padding: 0 0 1rem;
   list-style: none;
 }
 
@@ -24,3 +24,6 @@
 .facts { display: grid; gap: 0.35rem; align-content: start; padding: 1rem; padding-inline-start: 0 }
 h3 { font: 500 1.2rem var(--font-heading); overflow-wrap: anywhere }
 .reminder { padding-block: 0.75rem; border-color: var(--primary-text) }
+
+/* Only the first shelf shows the legend. */
+.stack ~ .stack .key { display: none }

@@ -29,8 +29,6 @@ view BoardScreen() at "/" in Shell {
         <a class="button primary" href="/shades">"List your first shade"</a>
       }
     </div>
-  } else {
-    <Legend/>
   }
   <Shelf
     id="gathering"
@@ -64,7 +62,7 @@ view Reminder(batch: Summary, is_planner: Bool) {
 view Shelf(heading: Str, vats: List<Vat>, ...div) {
   if not vats.is_empty() {
     <div class="stack" ...>
-      <h2>{heading}</h2>
+      <div class="row"><h2>{heading}</h2><div class="end key"><Legend/></div></div>
       <ul class="shelf">
         for vat in vats key vat.shade.id { <li><VatCard vat={vat}/></li> }
       </ul>

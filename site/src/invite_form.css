@@ -1,1 +1,2 @@
 .knock-on { display: flex; gap: 0.4em; align-items: center }
+select { max-width: 12rem }

@@ -8,7 +8,7 @@ import ./yarn { kg }
 pub view OfferCard(offer: Offer, purpose: Str, batch: Summary) {
   live decision = calls.deciding_on(offer)
 
-  <div class="card stack offer">
+  <div class="card stack">
     <h2>"Your {kg(offer.kilos)} for “{purpose}”"</h2>
     <p>{advice(offer.answer, batch.is_open)}</p>
     <div class="row">

@@ -4,10 +4,10 @@ import icons { Icon }
 import extra/data_table
 import widgets/dialog
 import widgets/menus { Menu, MenuItem }
+import ../../src/account
 import ../../src/shades { Shade }
 import ./layout { Field, Shell }
 import ./yarn { kg, ShadeTag }
-import ../../src/account
 
 view ShadesScreen() at "/shades" in Shell {
   live card = await Server.shades.list()
@@ -24,22 +24,26 @@ view ShadesScreen() at "/shades" in Shell {
     <h1>"Shades"</h1>
     <p>"What the mill can dye, and the least that it will put in a vat."</p>
   </hgroup>
-  if @is_planner { <NewShadeForm/> }
-  <data_table.Table
-    table={@table}
-    label="Shade card"
-    cards={false}
-    empty="The mill hasn't listed any shades yet."
-  >
-    view cell(shade, field) {
-      match field {
-        "name" => <ShadeTag shade={shade}/>
-        "minimum" => "{kg(shade.minimum)}"
-        else => if @is_planner { <ShadeMenu shade={shade}/> }
-      }
-    }
-  </data_table.Table>
-  <data_table.Footer table={@table}/>
+  <div class="columns">
+    <div class="wide stack">
+      <data_table.Table
+        table={@table}
+        label="Shade card"
+        cards={false}
+        empty="The mill hasn't listed any shades yet."
+      >
+        view cell(shade, field) {
+          match field {
+            "name" => <ShadeTag shade={shade}/>
+            "minimum" => "{kg(shade.minimum)}"
+            else => if @is_planner { <ShadeMenu shade={shade}/> }
+          }
+        }
+      </data_table.Table>
+      <data_table.Footer table={@table}/>
+    </div>
+    if @is_planner { <NewShadeForm/> }
+  </div>
 }
 
 view NewShadeForm() {
@@ -50,6 +54,7 @@ view NewShadeForm() {
       form.reset()
     }
   >
+    <h2>"A new shade"</h2>
     <div class="fields">
       <Field label="Name" name="name" required autocomplete="off"/>
       <Field label="Color" name="color" type="color" value="#c9a06a"/>

@@ -15,7 +15,7 @@
 .layer { flex: none; background: var(--shade); box-shadow: inset 0 1px light-dark(#fffc, #fff6) }
 
 .layer.compromise {
-  background: repeating-linear-gradient(135deg, #0000 0 4px, #fff8 4px 7px), var(--shade);
+  background: repeating-linear-gradient(135deg, #0001 0 4px, #fff8 4px 7px), var(--shade);
 }
 
 .layer.awaited { opacity: 0.3 }

@@ -48,13 +48,15 @@ pub view Weight(kilos: Int, minimum: Int) {
 
 pub view OutlookStatus(outlook: Outlook) {
   match outlook {
-    :gathering(committed) => <span class="status primary">"{kg(committed)} committed"</span>
+    :gathering(committed) => <span class="status primary">
+      "Gathering, {kg(committed)} committed"
+    </span>
     :fills(0) => <span class="status success">"Fills on favorites"</span>
     :fills(count) => <span class="status success">
       "Fills with {count.with_noun("compromise", "compromises")}"
     </span>
     :short(kilos) => <span class="status warning">"{kg(kilos)} short"</span>
-    :unwanted => <span class="status">"No requests yet"</span>
+    :unwanted => <span class="status">"No open requests"</span>
   }
 }
 
