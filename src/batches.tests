@@ -2,6 +2,7 @@ import calls { Edit }
 import test_tabs { css }
 import server/scenarios { becomes_true, wait }
 import ./main { play }
+import ./requests { edit_request }
 import ./season { Season }
 
 with scenarios
@@ -136,5 +137,18 @@ test "a batch that has run out of time waits for the planner, and not its labels
     expect season.cy.client.send(Server.batches.to_do()).is_empty()
     expect season.mill.open_tab("/").texts(css(".reminder p"))
       == ["Lot 2 has run out of time, 25 kg short.", "Lot 1 is full, and ready to confirm."]
+  })
+}
+
+test "a batch says which of its invited requests can no longer join" with test_tabs {
+  play(() => {
+    season = Season()
+    Season { mill, oat, ink, ann, bo, cy, di, .. } = season
+    batch = season.invite(oat, [ann, bo, di])
+    ann.commit(season.invite(ink, [ann, cy]))
+    edit_request(bo.client, bo.request, it => { it.alternatives = [] })
+    tab = mill.open_tab("/batches/{batch}")
+    expect tab.texts(css(".standing")) == ["No answer yet", "In another batch", "Dropped the shade"]
+    expect tab.is_visible("0 of 30 kg") and tab.is_visible("5 kg yet to answer")
   })
 }

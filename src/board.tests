@@ -95,3 +95,15 @@ test "a label sees who would have to compromise, but no names" with test_tabs {
     expect not tab.is_visible("Send invitations")
   })
 }
+
+test "a shade shows who has answered, and links to the batch for those invited" with test_tabs {
+  play(() => {
+    season = Season()
+    Season { oat, ann, bo, di, .. } = season
+    ann.commit(season.invite(oat, [ann, bo]))
+    tab = di.client.open_tab("/vats/{oat}")
+    expect tab.texts(css(".standing .badge")) == ["Committed", "Invited"]
+    expect not tab.is_visible("See the invitation")
+    expect bo.client.open_tab("/vats/{oat}").is_visible("See the invitation")
+  })
+}

@@ -1,5 +1,6 @@
 import server/scenarios { Checkpoint, checkpoint, wait }
 import ./main { play }
+import ./people { invited }
 import ./planning
 import ./requests { posted }
 import ./season { Label, Season }
@@ -37,5 +38,16 @@ test "those who committed are told how the batch ended" {
     season.mill.send(ending)
     expect mail_to("bo", since).count(email => email.contains(words)) == 1
     expect mail_to("di", since).is_empty()
+  })
+}
+
+test "a label that has been disabled gets no email" {
+  play(() => {
+    (season, (client, id)) = (Season(), invited("ed"))
+    ed = Label { request: posted(client, 20, season.rust), client }
+    season.mill.send(Server.people.set_disabled(id, true))
+    since = checkpoint()
+    _ = season.invite(season.rust, [ed])
+    expect mail_to("ed", since).is_empty()
   })
 }
