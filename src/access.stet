@@ -122,18 +122,19 @@ pub fn gathering_batch(db: State, user: User, id: Str) -> Batch {
 
 const no_such_batch = "That batch can't be found."
 
-// Returns the label behind a request, if that's in a confirmed batch with one of the user's own. It
-// goes by request, so that meeting a label once doesn't uncover its other requests.
-pub fn partner(db: State, user: User, request: Request) -> Profile? {
-  claim if result is not none {
-    request.batch_id is some(shared)
-      and db.batches.row(shared)?.status is some(:confirmed(_, _))
-      and any id: Text {
-        db.requests.row(id) is some(own) and own.label_id == user.id and own.batch_id == shared
-      }
+// Returns the label behind a request, to be shown on this batch. That takes a confirmed batch which
+// holds both the request and one of the user's own. So meeting a label once doesn't uncover its
+// other requests, or the other batches that this one was invited to.
+pub fn partner(db: State, user: User, batch_id: Str, request: Request) -> Profile? {
+  claim (result is not none)
+    == (request.batch_id == batch_id
+      and is_in_confirmed(db, user.id, batch_id)
+      and db.profiles.row(request.label_id)?.owner == request.label_id)
+  claim if result is some(found) {
+    db.profiles.row(request.label_id) == Private(request.label_id, found)
   }
 
-  batch_id = try request.batch_id
+  if request.batch_id != batch_id { return none }
   if db.batches.get(batch_id)?.status is not some(:confirmed(_, _)) { return none }
   for request_id in db.committed_to(batch_id) {
     member = db.requests.get(request_id) else continue
@@ -144,4 +145,10 @@ pub fn partner(db: State, user: User, request: Request) -> Profile? {
   }
 
   none
+}
+
+pub spec fn is_in_confirmed(db: State, label_id: Str, batch_id: Str) -> Bool {
+  db.batches.row(batch_id)?.status is some(:confirmed(_, _)) and any id: Text {
+    db.requests.row(id) is some(own) and own.label_id == label_id and own.batch_id == batch_id
+  }
 }

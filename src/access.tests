@@ -120,6 +120,22 @@ test "partners in one batch are strangers in the next" with scenarios {
   })
 }
 
+test "a partner isn't named on another batch that the same request was invited to" with scenarios {
+  play(() => {
+    season = Season()
+    Season { ink, ann, cy, di, .. } = season
+    (gathering, confirmed) = (season.invite(ink, [ann, cy, di]), season.fill_oat())
+    di.commit(confirmed)
+    season.confirm(confirmed)
+    expect partners_shown(di, confirmed) == ["ann", "bo", "di"]
+    expect partners_shown(di, gathering) == ["?", "?", "?"]
+  })
+}
+
+fn partners_shown(label: Label, batch: Str) -> List<Text> {
+  label.client.send(Server.batches.one(batch)).places.map(place => place.partner?.name else "?")
+}
+
 test "no run of requests breaks a rule or panics" (seed: request_search.Seed) with scenarios {
   set_time_limit(10m)
   request_search.run(play, seed, set_up_users, requests: 200)

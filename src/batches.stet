@@ -111,7 +111,7 @@ fn places(db: State, user: User, batch_id: Str, saved: rows.Batch) -> List<Place
     if saved.status is not :gathering and offer.answer is not :committed { continue }
     found.push(Place {
       who: board.who(db, user, request_id, request),
-      partner: access.partner(db, user, request).map(profile => Profile(profile)),
+      partner: access.partner(db, user, batch_id, request).map(profile => Profile(profile)),
       kilos: request.kilos,
       prefers: board.preference(db, request, saved.shade_id),
       answer: offer.answer,
