@@ -5,6 +5,7 @@ import server/backend { User }
 import server/private_rows { Private }
 import ./roles { Role }
 import ./rows { Batch, Profile, Request, Shade }
+import ./rules
 import ./state { State }
 
 pub fn is_planner(user: User) -> Bool { user.role >= Role.planner.rank() }
@@ -20,6 +21,11 @@ pub fn open<T>(user: User, stored: Private<T>) -> read T? {
 }
 
 pub fn profile(db: State, user: User, account_id: Str) -> Profile? {
+  claim if rules.owners_are_right(db) and result is some(found) {
+    (account_id == user.id or user.role > Role.designer.rank())
+      and db.profiles.row(account_id) == Private(account_id, found)
+  }
+
   stored = try db.profiles.get(account_id)
   open(user, stored)
 }

@@ -22,6 +22,31 @@ pub fn leaves_planning_alone(before: State, after: State) -> Bool {
     })
 }
 
+// ## Private rows
+// access.stet opens a private row for its owner, so that has to be whoever the row is about.
+
+pub fn private_rows_have_their_owners(before: State, after: State) -> Bool {
+  after.profiles.all_changes(
+    before.profiles,
+    (account_id, _, profile) => profile is none or profile?.owner == account_id,
+  )
+    and after.requests.all_new_values(
+      before.requests,
+      request => request.purpose.owner == request.label_id,
+      is_its_labels => is_its_labels,
+    )
+}
+
+// This says the same of all the rows, for other proofs to rest on.
+pub spec fn owners_are_right(db: State) -> Bool {
+  (every id: Text { if db.profiles.row(id) is some(profile) { profile.owner == id } })
+    and every id: Text {
+      if db.requests.row(id) is some(request) { request.purpose.owner == request.label_id }
+    }
+}
+
+pub proof fn a_new_mill_is_valid() { claim owners_are_right(State {}) }
+
 // ## Shades
 
 pub fn shades_keep_their_looks(before: State, after: State) -> Bool {

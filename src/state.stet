@@ -45,8 +45,11 @@ pub State is saved_state.Stored {
     State { profiles: _, shades: _, requests: _, batches: _, invitations: _ } = after
     is_planner = tx.role >= Role.planner.rank()
 
-    own_name = is_planner or rules.changes_only_own_profile(before, after, tx.user_id)
-    tx.guard_rule("only the mill can set someone else's name", own_name)
+    kept_names = tx.keeps_rule(
+      "only the mill can set someone else's name",
+      is_planner or rules.changes_only_own_profile(before, after, tx.user_id),
+    )
+    proved require kept_names
 
     kept_planning = tx.keeps_rule(
       "only the mill plans shades and batches",
@@ -86,9 +89,10 @@ pub State is saved_state.Stored {
     )
     proved require kept_minimum
 
-    // This is the proof of the first invariant below.
+    // These say what two of the invariants below do, in the form that a proof needs.
     if not tx.skips_proof {
       proved require rules.kilos_move_together(before, after)
+      proved require if rules.owners_are_right(before) { rules.owners_are_right(after) }
     }
   }
 
@@ -101,6 +105,12 @@ pub State is saved_state.Stored {
       rules.shades_were_accepted(before, after),
     )
     proved require kept_shades
+
+    kept_owners = checks.keeps_rule(
+      "a private row belongs to whoever it's about",
+      rules.private_rows_have_their_owners(before, after),
+    )
+    proved require kept_owners
   }
 }
 

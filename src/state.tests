@@ -159,3 +159,12 @@ test "nobody is in a shade that they didn't accept" {
   expect broken_by("ann", before, db => move_ann(edit db, "first"))
     == "nobody is in a shade that they didn't accept"
 }
+
+test "a private row belongs to whoever it's about" {
+  rule = "a private row belongs to whoever it's about"
+  name_for_bo = Private("bo", Profile { name: "Ann" })
+  expect broken_by(each("ann", "mill"), db => db.profiles.put("ann", name_for_bo)) == rule
+  purpose_for_bo = Request { ..request("ann", 20), purpose: Private<rows.Purpose>("bo", "Hats") }
+  id = each("anns", "new")
+  expect broken_by("ann", db => db.requests.put(id, purpose_for_bo)) == rule
+}
