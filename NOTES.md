@@ -14,7 +14,7 @@
 4. A shade's name and color never change, so it stays the shade that people accepted.
 5. Only a label can commit its kilos, and only while it has an open invitation.
 6. A committed request can't be changed or removed.
-7. A batch that has been confirmed or called off stays so, and nobody joins or leaves a confirmed one.
+7. A batch that has been confirmed or called off stays so, nobody joins or leaves a confirmed one, and a called-off one holds no request.
 8. A label is shown another's name and contact details only on a confirmed batch that both are in, and never on another batch or on the board.
 9. What a request's yarn is for is seen only by its label and the mill.
 10. Only the mill lists shades, invites, confirms and calls off.

@@ -120,8 +120,13 @@ export mutation call_off(staff: Staff, edit db: State, edit tx: Tx, seen: Seen<T
 
 // Returns the kilos that it frees.
 fn free_requests(edit db: State, batch_id: Str) -> Int {
+  claim every id: Text { db.requests.row(id)?.batch_id != batch_id }
+  claim db.requests.count_by(it => it.batch, batch_id) == 0
+
   var freed = 0
-  for request_id in db.committed_to(batch_id) {
+  members = db.committed_to(batch_id)
+  for done, request_id in members {
+    invariant every i in 0..done { db.requests.row(members[i])?.batch_id != batch_id }
     invariant every id: Text {
       is_same_or_freed((old db.requests).row(id), db.requests.row(id), batch_id)
     }

@@ -39,7 +39,9 @@ pub fn private_rows_have_their_owners(before: State, after: State) -> Bool {
 
 // This says the same of all the rows, for other proofs to rest on.
 pub spec fn owners_are_right(db: State) -> Bool {
-  (every id: Text { if db.profiles.row(id) is some(profile) { profile.owner == id } })
+  (every id: Text {
+    if db.profiles.row(id) is some(profile) { profile.owner == id }
+  })
     and every id: Text {
       if db.requests.row(id) is some(request) { request.purpose.owner == request.label_id }
     }
@@ -123,6 +125,18 @@ pub fn confirmed_batches_are_full(before: State, after: State) -> Bool {
     :confirmed(_, minimum) = batch.status else return true
     before.shades.get(batch.shade_id)?.minimum == minimum and batch.kilos >= minimum
   })
+}
+
+// Nothing could free a request that was left in one.
+pub fn called_off_batches_are_empty(before: State, after: State) -> Bool {
+  after.batches.all_changes(before.batches, (id, _, batch) => {
+    batch?.status != :called_off or after.requests.count_by(it => it.batch, id) == 0
+  })
+    and after.requests.all_new_values(
+      before.requests,
+      request => request.batch_id,
+      batch_id => batch_id is not some(id) or after.batches.get(id)?.status != :called_off,
+    )
 }
 
 pub fn kilos_add_up(before: State, after: State) -> Bool {

@@ -106,6 +106,12 @@ pub State is saved_state.Stored {
     )
     proved require kept_shades
 
+    kept_empty = checks.keeps_rule(
+      "a called-off batch holds no request",
+      rules.called_off_batches_are_empty(before, after),
+    )
+    proved require kept_empty
+
     kept_owners = checks.keeps_rule(
       "a private row belongs to whoever it's about",
       rules.private_rows_have_their_owners(before, after),

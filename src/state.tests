@@ -149,6 +149,16 @@ test "no batch is confirmed below its minimum" {
   expect broken_by("mill", before, db => confirm(edit db, 20)) is none
 }
 
+test "a called-off batch holds no request" {
+  before = sample_after(db => move_ann(edit db, "first"))
+  expect broken_by("mill", before, db => set_status(edit db, :called_off))
+    == "a called-off batch holds no request"
+  expect broken_by("mill", before, db => {
+    move_ann(edit db, none)
+    set_status(edit db, :called_off)
+  }) is none
+}
+
 test "a batch weighs what's committed to it" {
   expect broken_by("mill", db => db.batches.put("first", Batch { ..batch("oat"), kilos: 30 }))
     == "a batch weighs what's committed to it"
