@@ -41,6 +41,11 @@ export mutation invite(
 
   var kilos = 0
   for request_id in group {
+    invariant every ids: (Text, Text) {
+      identical(db.invitations.row(ids), (old db.invitations).row(ids))
+        or ((old db.invitations).row(ids) is none and db.invitations.row(ids) == Invitation {})
+    }
+
     kilos += add_invitation(edit db, batch_id, shade_id, request_id)
   }
 

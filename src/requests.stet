@@ -100,7 +100,8 @@ export mutation remove(user: User, edit db: State, seen: Seen<Request>) {
   db.requests.remove(id)
   for key in db.invitations_for(id) {
     invariant every ids: (Text, Text) {
-      db.invitations.row(ids) is none or (old db.invitations).row(ids) is not none
+      identical(db.invitations.row(ids), (old db.invitations).row(ids))
+        or (ids.1 == id and db.invitations.row(ids) is none)
     }
 
     db.invitations.remove(key)
@@ -116,6 +117,10 @@ fn check_uncommitted(saved: rows.Request) {
 // Drops any shade that's named twice, and refuses one that the mill doesn't offer, unless the
 // request already had it.
 fn checked(db: State, details: Details, previous: rows.Request?) -> Details {
+  claim if succeeds {
+    db.shades.has(result.favorite) and every id in result.alternatives { db.shades.has(id) }
+  }
+
   var alternatives = List<Text>()
   for id in details.alternatives {
     if id != details.favorite and not alternatives.has(id) { alternatives.push(id) }

@@ -58,6 +58,25 @@ pub fn shades_keep_their_looks(before: State, after: State) -> Bool {
   })
 }
 
+// Otherwise its id could come back as another color, and any screen that showed the row would fail.
+pub fn named_shades_are_listed(before: State, after: State) -> Bool {
+  after.shades.all_changes(before.shades, (id, _, shade) => {
+    shade is not none
+      or not (after.requests.all().values().any(request => request.accepts(id))
+        or after.batches.all().values().any(batch => batch.shade_id == id))
+  })
+    and after.requests.all_new_values(
+      before.requests,
+      request => (request.favorite, request.alternatives),
+      ((favorite, others)) => after.shades.has(favorite) and others.all(id => after.shades.has(id)),
+    )
+    and after.batches.all_new_values(
+      before.batches,
+      batch => batch.shade_id,
+      id => after.shades.has(id),
+    )
+}
+
 // ## Requests
 
 // The mill can take a request down or free it from a batch, but can't write one.
@@ -80,6 +99,19 @@ pub fn labels_write_their_requests(
 }
 
 // ## Commitments
+
+// The mill can invite a request or take it down, but can't answer for it.
+pub fn labels_answer_their_invitations(
+  before: State,
+  after: State,
+  user_id: Str,
+  is_planner: Bool,
+) -> Bool {
+  after.invitations.all_changes(before.invitations, (ids, old_invitation, new_invitation) => {
+    if old_invitation is none { return new_invitation?.is_declined != true }
+    before.requests.get(ids.1)?.label_id == user_id or (is_planner and new_invitation is none)
+  })
+}
 
 pub fn commitments_were_invited(before: State, after: State, now: Moment) -> Bool {
   after.requests.all_changes(before.requests, (id, _, request) => {

@@ -69,6 +69,12 @@ pub State is saved_state.Stored {
     )
     proved require kept_requests
 
+    kept_answers = tx.keeps_rule(
+      "only its label answers an invitation",
+      rules.labels_answer_their_invitations(before, after, tx.user_id, is_planner),
+    )
+    proved require kept_answers
+
     kept_invited = tx.keeps_rule(
       "a commitment needs an open invitation",
       rules.commitments_were_invited(before, after, tx.now),
@@ -105,6 +111,12 @@ pub State is saved_state.Stored {
       rules.shades_were_accepted(before, after),
     )
     proved require kept_shades
+
+    kept_listed = checks.keeps_rule(
+      "a shade that a row names is listed",
+      rules.named_shades_are_listed(before, after),
+    )
+    proved require kept_listed
 
     kept_empty = checks.keeps_rule(
       "a called-off batch holds no request",

@@ -114,6 +114,17 @@ test "only its label commits a request, and only with an open invitation" {
     == "a commitment needs an open invitation"
 }
 
+test "only its label answers an invitation" {
+  rule = "only its label answers an invitation"
+  anns: (Text, Text) = ("first", "anns")
+  declined = Invitation { is_declined: true }
+  expect broken_by("ann", db => db.invitations.put(anns, declined)) is none
+  expect broken_by("mill", db => db.invitations.remove(anns)) is none
+  expect broken_by("bo", db => db.invitations.remove(anns)) == rule
+  expect broken_by("mill", db => db.invitations.put(("second", "anns"), declined)) == rule
+  expect broken_by(each("bo", "mill"), db => db.invitations.put(anns, declined)) == rule
+}
+
 test "committed kilos stay in their batch" {
   rule = "committed kilos stay in their batch"
   var before = sample_after(db => move_ann(edit db, "first"))
@@ -168,6 +179,29 @@ test "nobody is in a shade that they didn't accept" {
   before = sample_after(db => db.batches.put("first", batch("ink")))
   expect broken_by("ann", before, db => move_ann(edit db, "first"))
     == "nobody is in a shade that they didn't accept"
+}
+
+test "a shade that a row names is listed" {
+  rule = "a shade that a row names is listed"
+  with_ink = sample_after(db => db.shades.put("ink", shade("Ink")))
+  expect broken_by("mill", with_ink, db => db.shades.remove("ink")) is none
+
+  anns = request("ann", 20)
+  for wants_ink in [
+    Request { ..anns, favorite: "ink" },
+    Request { ..anns, alternatives: ["ink"] },
+  ] {
+    expect broken_by("ann", db => db.requests.put("anns", wants_ink)) == rule
+    expect broken_by("ann", with_ink, db => db.requests.put("anns", wants_ink)) is none
+    var before = copy with_ink
+    before.requests.put("anns", wants_ink)
+    expect broken_by("mill", before, db => db.shades.remove("ink")) == rule
+  }
+
+  expect broken_by("mill", db => db.batches.put("second", batch("ink"))) == rule
+  var has_batch = copy with_ink
+  has_batch.batches.put("second", batch("ink"))
+  expect broken_by("mill", has_batch, db => db.shades.remove("ink")) == rule
 }
 
 test "a private row belongs to whoever it's about" {
