@@ -142,15 +142,21 @@ pub fn partner(db: State, user: User, batch_id: Str, request: Request) -> Profil
 
   if request.batch_id != batch_id { return none }
   if db.batches.get(batch_id)?.status is not some(:confirmed(_, _)) { return none }
-  for request_id in db.committed_to(batch_id) {
-    member = db.requests.get(request_id) else continue
-    if is_own(user, member) {
-      stored = try db.profiles.get(request.label_id)
-      return stored.read(private_rows.read_as(request.label_id))
-    }
+  if not has_kilos_in(db, user, batch_id) { return none }
+  stored = try db.profiles.get(request.label_id)
+  stored.read(private_rows.read_as(request.label_id))
+}
+
+fn has_kilos_in(db: State, user: User, batch_id: Str) -> Bool {
+  claim result == any id: Text {
+    db.requests.row(id) is some(own) and own.label_id == user.id and own.batch_id == batch_id
   }
 
-  none
+  for request_id in db.committed_to(batch_id) {
+    if db.requests.get(request_id) is some(member) and is_own(user, member) { return true }
+  }
+
+  false
 }
 
 pub spec fn is_in_confirmed(db: State, label_id: Str, batch_id: Str) -> Bool {

@@ -54,9 +54,12 @@ export query to_do(user: User, db: State, now: Now) -> List<Summary> {
     return summaries.filter(batch => batch.stage is :full | :overdue)
   }
 
+  own = access.own_requests(db, user)
   summaries.filter(
-    batch => batch.is_open
-      and one(user, db, now, batch.id).places.any(place => place.offer?.answer == :waiting)
+    batch => batch.is_open and own.any(((id, request)) => {
+      db.invitations.has((batch.id, id))
+        and Offer(db, batch.id, batch.shade.id, id, request).answer is :waiting
+    })
   )
 }
 
@@ -105,19 +108,27 @@ table stage(status: rows.Status, is_full: Bool, is_open: Bool) -> Stage {
 
 // Once a batch has ended, it has only those who are in it, since the other requests have moved on.
 fn places(db: State, user: User, batch_id: Str, saved: rows.Batch) -> List<Place> {
-  var found = List<Place>()
-  for (request_id, request) in db.invited_to(batch_id) {
-    offer = Offer(db, batch_id, saved.shade_id, request_id, request)
-    if saved.status is not :gathering and offer.answer is not :committed { continue }
-    found.push(Place {
-      who: board.who(db, user, request_id, request),
-      partner: access.partner(db, user, batch_id, request).map(profile => Profile(profile)),
-      kilos: request.kilos,
-      prefers: board.preference(db, request, saved.shade_id),
-      answer: offer.answer,
-      offer: if access.is_own(user, request) and saved.status is :gathering { offer } else { none },
-    })
-  }
+  db.invited_to(batch_id)
+    .map(((request_id, request)) => Place(db, user, batch_id, saved, request_id, request))
+    .filter(place => saved.status is :gathering or place.answer is :committed)
+    .sorted_by(place => (Int(place.answer), -place.kilos))
+}
 
-  found.sorted_by(place => (Int(place.answer), -place.kilos))
+pub fn Place.new(
+  db: State,
+  user: User,
+  batch_id: Str,
+  saved: rows.Batch,
+  request_id: Str,
+  request: rows.Request,
+) -> Place {
+  offer = Offer(db, batch_id, saved.shade_id, request_id, request)
+  Place {
+    who: board.who(db, user, request_id, request),
+    partner: access.partner(db, user, batch_id, request).map(profile => Profile(profile)),
+    kilos: request.kilos,
+    prefers: board.preference(db, request, saved.shade_id),
+    answer: offer.answer,
+    offer: if access.is_own(user, request) and saved.status is :gathering { offer } else { none },
+  }
 }

@@ -35,7 +35,7 @@ export query vat(user: User, db: State, shade_id: Text) -> Vat {
   Vat(db, user, Shade(shade_id, access.offered_shade(db, shade_id)))
 }
 
-fn Vat.new(db: State, user: User, shade: Shade) -> Vat {
+pub fn Vat.new(db: State, user: User, shade: Shade) -> Vat {
   requests = access.requests_toward(db, shade.id)
   candidates = requests.map(((id, request)) => Candidate {
     id,

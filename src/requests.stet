@@ -3,8 +3,9 @@ import calls { Edit, Seen }
 import fields
 import server/backend { Staff, Tx, User }
 import server/private_rows { Private }
+import server/store
 import ./access
-import ./rows { Alternatives, Kilos, Purpose }
+import ./rows { Alternatives, Invitation, InvitationIndexes, Kilos, Purpose }
 import ./state { State }
 
 // Anyone can join, so this keeps one account from flooding the board.
@@ -98,13 +99,20 @@ export mutation remove(user: User, edit db: State, seen: Seen<Request>) {
   check_uncommitted(saved)
   seen.check_unchanged(Request(user, id, saved))
   db.requests.remove(id)
-  for key in db.invitations_for(id) {
+  remove_invitations(edit db.invitations, id)
+}
+
+type Invitations = store.Table<(Text, Text), Invitation, store.InMemory, InvitationIndexes>
+
+// This takes just the one table, so that privacy.stet's proof needn't follow its loop.
+fn remove_invitations(edit invitations: Invitations, request_id: Str) {
+  for key in invitations.all_with_key(it => it.request, request_id).keys() {
     invariant every ids: (Text, Text) {
-      identical(db.invitations.row(ids), (old db.invitations).row(ids))
-        or (ids.1 == id and db.invitations.row(ids) is none)
+      identical(invitations.row(ids), (old invitations).row(ids))
+        or (ids.1 == request_id and invitations.row(ids) is none)
     }
 
-    db.invitations.remove(key)
+    invitations.remove(key)
   }
 }
 
