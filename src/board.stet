@@ -2,7 +2,9 @@
 import server/backend { User }
 import ./access
 import ./matching { Candidate }
+import ./roles { Role }
 import ./rows { Kilos, Request }
+import ./rules
 import ./shades { Shade }
 import ./state { State }
 
@@ -84,6 +86,10 @@ fn standing(
 
 // Another label gets no id either, since that would let it follow a request from shade to shade.
 pub fn who(db: State, user: User, request_id: Str, request: Request) -> Who? {
+  claim if rules.owners_are_right(db) and result is not none {
+    request.label_id == user.id or user.role > Role.designer.rank()
+  }
+
   purpose = try access.open(user, request.purpose)
   profile = try access.profile(db, user, request.label_id)
   Who { request_id, label: profile.name, purpose, is_mine: access.is_own(user, request) }

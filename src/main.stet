@@ -13,13 +13,32 @@ import server/http
 import server/private_rows
 import server/saved_state
 import ./access
+import ./account
+import ./batches
+import ./board
 import ./people
 import ./privacy
+import ./requests
 import ./routes
 import ./state { database }
 
 // Only these can look inside a private row, such as a label's name. Each claims whom it reads for.
 claim never uses private_rows.read_as except [access.open, access.partner]
+
+// Only these exports can get at a name, so no email has one. Each takes `Staff` or has a proof in
+// privacy.stet, and so must any that's added here.
+claim never uses access.profile except [
+  account.my_profile,
+  account.update_profile,
+  batches.one,
+  board.vat,
+  board.vats,
+  people.list,
+  requests.uncommitted,
+]
+
+claim never uses access.partner except [batches.one]
+claim never uses access.open except [access.profile, board.who, requests.Request.new]
 
 fn main() {
   system.private_file_modes()  // so that this machine's other users can't read what it saves

@@ -54,6 +54,7 @@ pub fn a_batch_names_only_its_partners(
   spec have_met = are_partners(db, batch_id, user.id, renaming.label_id)
 
   // The two replies agree a place at a time.
+  proof shares_agree(db, other, user, renaming.label_id)
   invited = db.invited_to(batch_id)
   prove every (id, request) in invited { identical(db.requests.row(id), some(request)) }
   prove if not have_met and db.batches.row(batch_id) is some(saved) {
@@ -88,7 +89,8 @@ pub fn the_board_names_nobody(db: State, user: User, renaming: Renaming) -> Proo
   before = outcome(() => board.vats(user, db))
   after = outcome(() => board.vats(user, other))
 
-  // The two boards agree a vat at a time.
+  // The two boards agree a share at a time, and so a vat at a time.
+  proof shares_agree(db, other, user, renaming.label_id)
   prove every shade in shades.list(user, db).filter(it => not it.is_retired) {
     identical(board.Vat(db, user, shade), board.Vat(other, user, shade))
   }
@@ -107,7 +109,23 @@ pub fn a_vat_names_nobody(
   other = renamed(db, user, renaming) else return proof_only(true)
   before = outcome(() => board.vat(user, db, shade_id))
   after = outcome(() => board.vat(user, other, shade_id))
+
+  // The two vats agree a share at a time.
+  proof shares_agree(db, other, user, renaming.label_id)
   proof_only(identical(before, after))
+}
+
+proof fn shares_agree(db: State, other: State, user: User, label_id: Str) {
+  require user.id != label_id, user.role <= Role.designer.rank()
+  require other.profiles.differs_only_at(db.profiles, label_id)
+  require db.profiles.row(label_id)?.owner == label_id,
+    other.profiles.row(label_id)?.owner == label_id
+
+  claim every request: rows.Request {
+    every id: Text {
+      identical(board.who(db, user, id, request), board.who(other, user, id, request))
+    }
+  }
 }
 
 pub fn the_batch_list_names_nobody(
