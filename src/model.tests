@@ -1,0 +1,361 @@
+// Plays generated seasons on the real server and on a plain model, which is written from NOTES.md
+// and calls none of the server's code. They have to allow and refuse the same actions, and show
+// everyone the same things. No reply or email may have anything of a label's that it shouldn't.
+import calls { Edit, Seen }
+import server/scenarios { Reply, TestClient, checkpoint, kill, start, wait }
+import ./account { signed_in }
+import ./answers { Answer, Offer }
+import ./batches
+import ./board
+import ./main { play }
+import ./people { invited }
+import ./planning { Tally }
+import ./requests { Details }
+import ./shades { listed }
+
+with scenarios
+
+// There are few of each, so that actions often meet.
+type Name = arran | bute | cumbrae
+type Color = oat | ink
+type Weight = Int where 1 <= it <= 3
+
+// Each label has one request at a time, and an action on a color is about its newest batch.
+type Action =
+  | ask(Name, kilos: Weight, favorite: Color, takes_either: Bool)
+  | remove(Name)
+  | invite(Color, leaving_out: Name?)
+  | commit(Name, Color)
+  | decline(Name, Color)
+  | everyone_commits(Color)
+  | confirm(Color)
+  | call_off(Color)
+  | extend(Color)
+  | set_minimum(Color, Weight)
+  | pass_a_week
+  | crash
+
+data Member { client: TestClient, account_id: Text }
+data Vat { id: Text, minimum: Int }
+
+// `lot` is the batch that it's committed to, as a position in `Mill.lots`.
+data Wish {
+  id: Text,
+  name: Name,
+  kilos: Int,
+  favorite: Color,
+  takes_either: Bool,
+  lot: Int? = none,
+}
+
+fn Wish.accepts(self, color: Color) -> Bool { @takes_either or @favorite == color }
+
+type Ending = confirmed | called_off
+
+// `invited` and `declined` have requests' ids.
+data Lot {
+  id: Text,
+  color: Color,
+  invited: List<Text>,
+  declined: List<Text> = [],
+  is_overdue: Bool = false,
+  ending: Ending? = none,
+}
+
+data Mill {
+  planner: TestClient,
+  members: List<Member>,
+  vats: List<Vat>,
+  wishes: List<Wish> = [],
+  lots: List<Lot> = [],
+}
+
+fn Mill.new() -> Mill {
+  planner = signed_in("admin")
+  members = Name.all.map(name => {
+    (client, account_id) = invited(name.name)
+    Member { client, account_id }
+  })
+
+  vats = Color.all.map(color => Vat { id: listed(planner, color.name, 3), minimum: 3 })
+  Mill { planner, members, vats }
+}
+
+// ## What the model knows
+
+fn Mill.client(self, name: Name) -> TestClient { @members[Int(name)].client }
+fn Mill.newest_lot(self, color: Color) -> Int? { @lots.find_last_where(it => it.color == color) }
+fn Mill.in_lot(self, lot: Int) -> List<Wish> { @wishes.filter(wish => wish.lot == lot) }
+fn Mill.kilos_in(self, lot: Int) -> Int { @in_lot(lot).sum(wish => wish.kilos) }
+
+fn Mill.gathering(self, color: Color) -> Int? {
+  @lots.find_where(lot => lot.color == color and lot.ending is none)
+}
+
+// Finds the label's request that isn't in a confirmed batch.
+fn Mill.current(self, name: Name) -> Int? {
+  @wishes.find_where(
+    wish => wish.name == name and (wish.lot is not some(lot) or @lots[lot].ending is none)
+  )
+}
+
+fn Mill.details(self, wish: Wish) -> Details {
+  others = Color.all.filter(color => color != wish.favorite and wish.takes_either)
+  Details {
+    purpose: "Socks by {wish.name.name}",
+    kilos: wish.kilos,
+    favorite: @vats[Int(wish.favorite)].id,
+    alternatives: others.map(color => copy @vats[Int(color)].id),
+  }
+}
+
+fn Mill.answer(self, wish: Wish, lot: Int) -> Answer {
+  if wish.lot == lot { return :committed }
+  if wish.lot is not none { return :committed_elsewhere }
+  if not wish.accepts(@lots[lot].color) { return :dropped_shade }
+  if @lots[lot].declined.has(wish.id) { :declined } else { :waiting }
+}
+
+// ## Acting
+
+// Returns whether the action was carried out, which it has to be exactly when the model allows it.
+fn Mill.went(self, reply: Reply, is_allowed: Bool, by: Name? = none) -> Bool {
+  expect reply.status() < 500 and (reply.status() == 200) == is_allowed
+  if by is some(name) { @expect_no_secrets(reply, name) }
+  is_allowed
+}
+
+fn Mill.act(edit self, action: Action) {
+  match action {
+    :ask(name, kilos, favorite, takes_either) =>
+      @ask(Wish { id: "", name, kilos, favorite, takes_either })
+    :remove(name) => @remove(name)
+    :invite(color, leaving_out) => @invite(color, leaving_out)
+    :commit(name, color) => @reply(name, color, is_commitment: true)
+    :decline(name, color) => @reply(name, color, is_commitment: false)
+    :everyone_commits(color) => {
+      for name in Name.all { @reply(name, color, is_commitment: true) }
+    }
+    :confirm(color) => @end(color, :confirmed)
+    :call_off(color) => @end(color, :called_off)
+    :extend(color) => @extend(color)
+    :set_minimum(color, kilos) => {
+      edit vat = @vats[Int(color)]
+      vat.minimum =
+        @planner.send(Server.shades.set_minimum(vat.id, Edit.of(vat.minimum, kilos + 2)))
+    }
+    :pass_a_week => {
+      wait(24h * 7)
+      for edit lot in @lots { lot.is_overdue = true }
+
+      // A session ends after some weeks.
+      @planner = signed_in("admin")
+      for name in Name.all { @members[Int(name)].client = signed_in(name.name) }
+    }
+    :crash => {
+      kill()
+      start([])
+    }
+  }
+}
+
+// Edits the label's request, or posts one if it has none.
+fn Mill.ask(edit self, wish: Wish) {
+  client = @client(wish.name)
+  at = @current(wish.name) else {
+    @wishes.push(Wish { ..wish, id: client.send(Server.requests.post(@details(wish))) })
+    return
+  }
+
+  was = copy @wishes[at]
+  reply = client.post_call(Server.requests.update(was.id, Edit.of(@details(was), @details(wish))))
+  if @went(reply, was.lot is none, by: wish.name) { @wishes[at] = Wish { ..wish, id: was.id } }
+}
+
+// Removes the label's newest request, which may be in a confirmed batch.
+fn Mill.remove(edit self, name: Name) {
+  at = @wishes.find_last_where(wish => wish.name == name) else return
+  seen = Seen.of(@client(name).send(Server.requests.one(@wishes[at].id)))
+  reply = @client(name).post_call(Server.requests.remove(seen))
+  if @went(reply, @wishes[at].lot is none, by: name) { _ = @wishes.remove(at) }
+}
+
+// Starts a batch, or invites more to the one that's gathering.
+fn Mill.invite(edit self, color: Color, leaving_out: Name?) {
+  group =
+    @wishes.filter(wish => wish.lot is none and wish.accepts(color) and wish.name != leaving_out)
+  ids = group.map(wish => copy wish.id)
+  if @gathering(color) is some(at) {
+    reply = @planner.post_call(Server.planning.invite_more(@lots[at].id, ids))
+    if @went(reply, not @lots[at].is_overdue) { @lots[at].invited.extend(ids) }
+    return
+  }
+
+  vat = copy @vats[Int(color)]
+  reply = @planner.post_call(Server.planning.invite(vat.id, ids, 7, ""))
+  if @went(reply, group.sum(wish => wish.kilos) >= vat.minimum) {
+    id = copy @planner.send(Server.batches.list())[0].id
+    @lots.push(Lot { id, color, invited: ids })
+  }
+}
+
+fn Mill.reply(edit self, name: Name, color: Color, is_commitment: Bool) {
+  (some(at), some(lot_at)) = (@current(name), @newest_lot(color)) else return
+  (wish, lot) = (copy @wishes[at], copy @lots[lot_at])
+  answer = @answer(wish, lot_at)
+  seen = Seen.of(Offer { batch_id: lot.id, request_id: wish.id, kilos: wish.kilos, answer })
+  call = if is_commitment { Server.answers.commit(seen) } else { Server.answers.decline(seen) }
+  is_free = wish.lot is none and wish.accepts(color)
+  is_allowed = lot.ending is none
+    and lot.invited.has(wish.id)
+    and if is_commitment { is_free and not lot.is_overdue } else { is_free or wish.lot == lot_at }
+  if not @went(@client(name).post_call(call), is_allowed, by: name) { return }
+
+  @wishes[at].lot = if is_commitment { lot_at } else { none }
+  @lots[lot_at].declined.retain(id => id != wish.id)
+  if not is_commitment { @lots[lot_at].declined.push(wish.id) }
+}
+
+fn Mill.end(edit self, color: Color, ending: Ending) {
+  at = @newest_lot(color) else return
+  request_ids = @in_lot(at).map(wish => copy wish.id)
+  seen = Seen.of(Tally { batch_id: @lots[at].id, kilos: @kilos_in(at), request_ids })
+  (call, is_ready) = match ending {
+    :confirmed => (Server.planning.confirm(seen), @kilos_in(at) >= @vats[Int(color)].minimum)
+    :called_off => (Server.planning.call_off(seen), true)
+  }
+
+  if not @went(@planner.post_call(call), is_ready and @lots[at].ending is none) { return }
+  @lots[at].ending = ending
+  for edit wish in @wishes {
+    if ending is :called_off and wish.lot == at { wish.lot = none }
+  }
+}
+
+fn Mill.extend(edit self, color: Color) {
+  at = @newest_lot(color) else return
+  reply = @planner.post_call(Server.planning.give_another_week(@lots[at].id))
+  if @went(reply, @lots[at].ending is none and @lots[at].is_overdue) {
+    @lots[at].is_overdue = false
+  }
+}
+
+// ## Looking
+
+// Goes by the reply's text, so that it covers any field that's added later.
+fn Mill.expect_no_secrets(self, reply: Reply, viewer: Name, partners: [Name] = []) {
+  for name in Name.all {
+    if name == viewer { continue }
+    expect reply.contains(name.name) == partners.has(name)
+    expect not reply.contains("Socks by {name.name}") and not reply.contains("{name.name}@")
+    expect not reply.contains(@members[Int(name)].account_id)
+  }
+
+  expect @wishes.all(wish => wish.name == viewer or not reply.contains(wish.id))
+}
+
+fn Mill.check_board(self, viewer: Name) {
+  @expect_no_secrets(@client(viewer).post_call(Server.board.vats()), viewer)
+  shown = @client(viewer).send(Server.board.vats())
+  for color in Color.all {
+    vat = shown.first_where(it => it.shade.name == color.name) else panic("it's on the board")
+    lot = @gathering(color)
+    counted = @wishes.filter(wish => match lot {
+      some(at) => @answer(wish, at) is :committed | :waiting
+      none => wish.lot is none and wish.accepts(color)
+    })
+
+    expect vat.shares.map(share => (Int(share.kilos), share.prefers is none)).sorted()
+      == counted.map(wish => (wish.kilos, wish.favorite == color)).sorted()
+    can_fill = lot is none and counted.sum(wish => wish.kilos) >= @vats[Int(color)].minimum
+    expect (vat.outlook is :fills(_)) == can_fill
+    expect (vat.outlook == :gathering(@kilos_in(lot else -1))) == (lot is not none)
+  }
+}
+
+fn Mill.check_batches(self, viewer: Name) {
+  client = @client(viewer)
+  var visible = List<Text>(), waiting = List<Text>()
+  for at, lot in @lots {
+    invited = @wishes.filter(wish => lot.invited.has(wish.id))
+    own = invited.filter(wish => wish.name == viewer)
+    names = @in_lot(at).map(wish => wish.name)
+    has_met = lot.ending == :confirmed and names.has(viewer)
+    reply = client.post_call(Server.batches.one(lot.id))
+    @expect_no_secrets(reply, viewer, partners: if has_met { names } else { [] })
+    expect reply.status() == if own.is_empty() { 404 } else { 200 }
+    if own.is_empty() { continue }
+
+    visible.push(lot.id)
+    is_open = lot.ending is none and not lot.is_overdue
+    if is_open and own.any(wish => @answer(wish, at) is :waiting) { waiting.push(lot.id) }
+    batch = client.send(Server.batches.one(lot.id))
+    expect batch.summary.kilos == @kilos_in(at) and batch.summary.is_open == is_open
+    placed = if lot.ending is none { invited } else { @in_lot(at) }
+    expect batch.places.map(place => (Int(place.answer), place.kilos)).sorted()
+      == placed.map(wish => (Int(@answer(wish, at)), wish.kilos)).sorted()
+  }
+
+  for (query, ids) in [(Server.batches.list(), visible), (Server.batches.to_do(), waiting)] {
+    @expect_no_secrets(client.post_call(query), viewer)
+    expect client.send(query).map(batch => copy batch.id) == ids.reversed()
+  }
+}
+
+// ## The tests
+
+// Everyone has been invited to both shades, either of which two of them can fill.
+const opening: List<Action> = [
+  :ask(:arran, 2, :oat, true),
+  :ask(:bute, 1, :ink, true),
+  :ask(:cumbrae, 2, :ink, true),
+  :invite(:oat, none),
+  :invite(:ink, none),
+]
+
+fn expect_agreement(actions: [Action]) {
+  play(() => {
+    var mill = Mill()
+    since = checkpoint()
+    for action in opening { mill.act(action) }
+    for action in actions {
+      mill.act(action)
+      for viewer in Name.all {
+        mill.check_board(viewer)
+        mill.check_batches(viewer)
+      }
+    }
+
+    wait(30s)
+    emails = since.outgoing_calls("MAIL")
+    expect not emails.is_empty()
+    expect emails.all(email => not Name.all.any(name => email.body.contains(name.name)))
+  })
+}
+
+type Actions = List<Action> where 12 <= it.size <= 24
+
+test "the server agrees with a plain model, and gives no label away" (actions: Actions) {
+  set_time_limit(5m)
+  expect_agreement(actions)
+}
+
+test "it agrees through a season in which partners meet, and then ask again" {
+  expect_agreement([
+    :commit(:arran, :oat),
+    :commit(:bute, :oat),
+    :confirm(:oat),
+    :decline(:cumbrae, :ink),
+    :commit(:cumbrae, :ink),
+    :ask(:arran, 3, :ink, false),
+    :ask(:bute, 1, :oat, true),
+    :invite(:ink, none),
+    :everyone_commits(:ink),
+    :pass_a_week,
+    :call_off(:ink),
+    :crash,
+    :invite(:ink, :bute),
+    :everyone_commits(:ink),
+    :confirm(:ink),
+  ])
+}
