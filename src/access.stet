@@ -1,7 +1,7 @@
 // Who may see and do what. Queries and mutations get their rows from these functions, and don't
 // test the user themselves. An export that's only for planners says so by taking `Staff`.
 import calls
-import server/backend { User }
+import server/backend { Tx, User }
 import server/private_rows { Private }
 import ./roles { Role }
 import ./rows { Batch, Profile, Request, Shade }
@@ -62,9 +62,13 @@ pub fn requests_toward(db: State, shade_id: Str) -> List<(Text, Request)> {
   found
 }
 
-// The mill's people see every label's name, so they can't be labels too.
-pub fn check_is_label(user: User) {
-  if is_planner(user) { fail calls.forbidden("Only a label can post a request.") }
+// The mill's people see every label's name, so they can't be labels too. `user.role` is from when
+// the call arrived, so this also looks for a role that has been given since.
+pub fn check_is_label(tx: Tx, user: User) {
+  role_now = tx.members.get(user.id)?.role else user.role
+  if is_planner(user) or role_now >= Role.planner.rank() {
+    fail calls.forbidden("Only a label can post a request.")
+  }
 }
 
 // Gives each with its id, oldest first.

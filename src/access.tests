@@ -1,16 +1,19 @@
 import calls { Edit, Seen }
+import json
 import server/access_test { Customer }
 import server/request_search
-import server/scenarios { Reply, TestClient, anonymous }
+import server/scenarios { Reply, TestClient, anonymous, checkpoint }
 import server/two_worlds
-import ./account { joined, signed_in }
+import ./account { joined, mailed_code, signed_in }
 import ./batches
 import ./main { play }
-import ./people { invited }
-import ./planning
+import ./people { id_of, invited }
+import ./planning { Tally }
 import ./requests { Details, posted }
+import ./roles { Role }
 import ./season { Label, Season }
 import ./shades { listed }
+import ./reset
 
 // This fails if a user can see or change what's another's, or use what's only for staff. It finds
 // each export by itself, and what the app is meant to share is listed here.
@@ -31,14 +34,40 @@ test "each route keeps users apart" with scenarios {
 test "only staff can tell what a member's email address is" with scenarios {
   set_time_limit(5m)
   two_worlds.run(play, worlds => {
-    (admin, (bo, _)) = (signed_in("admin"), invited("bo"))
+    season = Season()
+    batch = season.fill_oat()
     _ = worlds.secretly_either(
-      owner: admin,
-      outsiders: [bo, anonymous()],
-      () => admin.post_call(Server.people.invite("Ann", "ann@example.com", :designer)),
-      () => admin.post_call(Server.people.invite("Ann", "amy@example.com", :designer)),
+      owner: season.mill,
+      outsiders: [season.bo.client, anonymous()],
+      () => season.mill.post_call(Server.people.invite("Ed", "ed@example.com", :designer)),
+      () => season.mill.post_call(Server.people.invite("Ed", "ted@example.com", :designer)),
     )
+    pry(season, season.bo.client, batch)
+    pry(season, anonymous(), batch)
   })
+}
+
+// Has an outsider send the writes that `two_worlds` can't make up, aimed at Ann and her batch. It
+// compares their replies with the rest.
+fn pry(season: Season, outsider: TestClient, batch: Str) {
+  Season { oat, ink, ann, bo, .. } = season
+  tally = Seen.of(Tally { batch_id: batch, kilos: 30, request_ids: [ann.request, bo.request] })
+  _ = outsider.post_call(Server.planning.invite(ink, [ann.request], 7, ""))
+  _ = outsider.post_call(Server.planning.invite_more(batch, [ann.request]))
+  _ = outsider.post_call(Server.planning.give_another_week(batch))
+  _ = outsider.post_call(Server.planning.confirm(tally))
+  _ = outsider.post_call(Server.planning.call_off(tally))
+  _ = outsider.post_call(Server.shades.add("Arran", "#aabbcc", 30))
+  _ = outsider.post_call(Server.people.invite("Arran", "ed@example.com", :designer))
+  _ = outsider.post_call(Server.requests.post(Details {
+    purpose: "Socks",
+    kilos: 3,
+    favorite: oat,
+  }))
+
+  (guest, since) = (Text("guest-of-{outsider.name}"), checkpoint())
+  season.mill.send(Server.people.invite(guest, "{guest}@example.com", :designer))
+  outsider.send(Server.reset.set_password(mailed_code(guest, since), "a-password"))
 }
 
 fn rename(label: Label, name: Str) -> Reply {
@@ -65,7 +94,7 @@ test "until a batch is confirmed, nothing tells its labels who the others are" w
       () => rename(season.ann, "Arran"),
       () => rename(season.ann, "Ailsa"),
     )
-    _ = posted(season.bo.client, 3, season.oat)
+    pry(season, season.bo.client, batch)
   })
 }
 
@@ -73,14 +102,15 @@ test "a label that was invited but didn't commit learns no names" with scenarios
   set_time_limit(5m)
   two_worlds.run(play, worlds => {
     season = Season()
-    season.confirm(season.fill_oat())
+    batch = season.fill_oat()
+    season.confirm(batch)
     _ = worlds.secretly_either(
       owner: season.bo.client,
       outsiders: [season.di.client],
       () => rename(season.ann, "Arran"),
       () => rename(season.ann, "Ailsa"),
     )
-    _ = posted(season.di.client, 3, season.oat)
+    pry(season, season.di.client, batch)
   })
 }
 
@@ -94,8 +124,36 @@ test "not even a partner learns what a label's yarn is for" with scenarios {
       () => set_purpose(season.ann, "Socks"),
       () => set_purpose(season.ann, "Vests"),
     )
-    season.confirm(season.fill_oat())
-    _ = posted(season.bo.client, 3, season.oat)
+    batch = season.fill_oat()
+    season.confirm(batch)
+    pry(season, season.bo.client, batch)
+  })
+}
+
+// The secret here is no name, but which label made a request. An id or an order could give it away.
+test "not even a partner learns who is behind a request on the board" with scenarios {
+  set_time_limit(5m)
+  two_worlds.run(play, worlds => {
+    season = Season()
+    Season { mill, oat, ink, ann, bo, cy, .. } = season
+    batch = season.fill_oat()
+    season.confirm(batch)
+    posting = Server.requests.post(Details {
+      purpose: "Socks",
+      kilos: 25,
+      favorite: ink,
+      alternatives: [oat],
+    })
+
+    reply = worlds.secretly_either(
+      owner: mill,
+      outsiders: [bo.client],
+      () => ann.client.post_call(posting),
+      () => cy.client.post_call(posting),
+    )
+    group = [json.decode<Text>(reply.body), copy cy.request, posted(bo.client, 25, ink)]
+    _ = mill.send(Server.planning.invite(ink, group, 7, ""))
+    pry(season, bo.client, batch)
   })
 }
 
@@ -154,6 +212,7 @@ fn set_up_users(name: Str) -> Customer {
   expect signed_out.post("/_calls/sign_out", "").status() == 204
   ((clerk, _), (leaver, leaver_id)) =
     (invited("clerk-{name}", :planner), invited("left-{name}", :planner))
+  set_up_invitees(admin, name)
   set_up_batch(admin, user, name)
   Customer {
     people: [user],
@@ -167,6 +226,18 @@ fn set_up_users(name: Str) -> Customer {
     refused: [(signed_out, "/_calls/account/my_profile"), (clerk, only_for_admins)],
     leavers: [(leaver, admin.new_call(Server.people.set_disabled(leaver_id, true)))],
   }
+}
+
+// Only an account with no requests can be given a role, and only one that hasn't accepted can be
+// withdrawn. So this does both to one such account, and leaves another for the test to try.
+fn set_up_invitees(admin: TestClient, name: Str) {
+  for invitee in ["new-{name}", "spare-{name}"] {
+    admin.send(Server.people.invite(invitee, "{invitee}@example.com", :designer))
+  }
+
+  id = id_of(admin, "new-{name}")
+  for role in [Role.admin, :planner, :designer] { admin.send(Server.people.set_role(id, role)) }
+  admin.send(Server.people.withdraw(id))
 }
 
 // Leaves the label with a batch of each kind, to which it committed one of two requests.

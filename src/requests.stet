@@ -52,7 +52,7 @@ export query one(user: User, db: State, request_id: Text) -> Request {
 }
 
 export mutation post(user: User, edit db: State, edit tx: Tx, details: Details) -> Text {
-  access.check_is_label(user)
+  access.check_is_label(tx, user)
   if db.requests.count_by(it => it.uncommitted, user.id) >= max_uncommitted {
     fail calls.invalid(
       "You already have {max_uncommitted} requests on the board. Remove one first."

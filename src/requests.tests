@@ -1,3 +1,4 @@
+import tasks
 import test_tabs { css }
 import server/scenarios { TestClient, anonymous, wait }
 import ./account { joined, signed_in }
@@ -79,6 +80,22 @@ test "a label can't flood the board, or join the mill's staff while it has reque
     expect posted(ann, 1, oat) fails e and e.message.contains("already have 25 requests")
     expect mill.send(Server.people.set_role(ann_id, :planner)) fails e
       and e.message.contains("has requests")
+  })
+}
+
+test "if a label posts as it's given a role at the mill, only one of them succeeds" {
+  play(() => {
+    (mill, (ann, ann_id)) = (signed_in("admin"), invited("ann"))
+    details = Details { purpose: "Scarves", kilos: 5, favorite: listed(mill, "Oat") }
+    both = [
+      ann.with_slow_body(each(0s, 2s)).new_call(Server.requests.post(details)),
+      mill.new_call(Server.people.set_role(ann_id, :planner)),
+    ]
+    first = each(0, 1)
+    replies = simulate(only: [], () => tasks.map_index(2, i => both[(first + i) % 2].send()))
+    expect replies.count(reply => reply.status() == 200) == 1
+    expect replies.all(reply => reply.status() < 500)
+    expect ann.send(Server.account.is_planner()) == ann.send(Server.requests.mine()).is_empty()
   })
 }
 
