@@ -2,6 +2,7 @@
 
 ## Open questions
 - **Who may see "who would have to compromise"?** The brief also hides names until confirmation. So the planner sees names, and a label sees only kilos and favorites, beside "Another label".
+- **Is it enough to hide names?** Labels see each request's kilos and favorite, so one that has met a partner may recognize its request under another shade. Hiding those would hide who has to compromise, so they stay.
 - **May a label take back its commitment?** Yes, until the batch is confirmed.
 - **Which minimum counts if it changes during an invitation?** The one in force when the planner confirms.
 - **Does a vat have a maximum?** The brief gives none, so there is none. A batch of exactly the minimum is full.
@@ -11,8 +12,8 @@
 1. A request's kilos are committed to one batch at most, however many shades or invitations it counts toward.
 2. No batch is confirmed with fewer committed kilos than its shade's minimum.
 3. Nobody's kilos are in a batch of a shade that they didn't accept.
-4. A shade's name and color never change, so it stays the shade that people accepted.
-5. Only a label can commit its kilos, and only while it has an open invitation.
+4. A shade's name and color never change, and it isn't removed while a request or a batch names it, so it stays the shade that people accepted.
+5. Only a label answers its invitations, and it can commit its kilos only while one is open.
 6. A committed request can't be changed or removed.
 7. A batch that has been confirmed or called off stays so, nobody joins or leaves a confirmed one, and a called-off one holds no request.
 8. A label is shown another's name and contact details only on a confirmed batch that both are in, and never on another batch or on the board.

@@ -18,24 +18,43 @@ This needs Node 22.15 or later.
 The admin can do all that a planner does, and invites planners on the People screen. Admins can demote or disable each other. Anyone can join as a label, with a code that's mailed to them. `stet run` prints the mail.
 
 ## What's proved
-These are proved for every change that the server can make, taking Stet's store on trust, and are also checked as each one is saved.
-- Committed kilos can't be edited, removed or moved to a second batch. They can only be freed, and not from a confirmed batch.
-- A batch's weight follows the requests that are committed to it, and it isn't confirmed below its shade's minimum.
-- A request is only committed to a shade that it accepts, by its own label, on an invitation that's still open.
-- A shade's name and color never change, and nor do a batch's shade and terms. A batch that has ended stays as it is.
-- Only the mill changes shades, invites, confirms or calls off.
+The proofs take Stet's store and sign-in on trust, and say nothing of a call that panics.
 
-Two more are proved of single functions.
-- Only two functions can open a label's name, contact details or what its yarn is for. One does so for that label and the mill. The other gives a name and contact details only for a request that shares a confirmed batch with one of the user's. That no reply leaks them in some other way is only tested.
-- Given a shade's requests, a group is suggested exactly when they reach its minimum, and that group reaches it too. Finding those requests, and that the group asks the fewest to compromise, are only tested.
+### Saved data
+These are proved for every change that the server can make, and are also checked as each one is saved. A server that refused everything would keep them too, so that allowed actions succeed is tested.
+- Committed kilos can't be edited, removed or moved to a second batch. They can only be freed, and not from a confirmed batch.
+- A batch's weight moves by just the kilos that join or leave it, and it isn't confirmed below its shade's minimum.
+- A request is only committed to a shade that it accepts, by its own label, on an invitation that's still open. Only that label can decline the invitation.
+- A called-off batch holds no request.
+- A shade's name and color never change, and it isn't removed while a request or a batch names it.
+- A batch's shade and terms never change, and a batch that has ended stays as it is.
+- Only the mill changes shades, invites, confirms, calls off, or sets someone else's name.
+- The private row for a name belongs to that account, and the one for what the yarn is for belongs to the request's label.
+
+Rows that an earlier release saved are checked at a start for weights, accepted and listed shades, called-off batches and owners. The other rules are only about changes.
+
+### Names
+- Whatever another label's name and contact details are, a label gets the same reply or refusal from each query and mutation on shades, the board, requests, batches and its own profile, and the same rows are saved. The one exception is the screen of a confirmed batch that both labels are in. src/privacy.stet has a proof for each of those exports.
+- On that screen, a request is given the profile that's saved for its own label, and only if it's in that batch.
+- What a request's yarn is for is opened only for its label and the mill.
+- The compiler checks that only the exports listed in src/main.stet can open a name, so no email, job or sign-in route does. A new export isn't in src/privacy.stet until someone adds it.
+
+These don't cover how long a reply takes, or a name that a planner types into the terms. Kilos and shades are shown to every label, so someone who knows what a rival or a partner wants may guess which request is theirs.
+
+### The suggested group
+Given a shade's requests, a group is suggested exactly when they reach its minimum. It reaches the minimum too, has every request whose favorite the shade is, has none that wasn't given, and repeats none. No other group of them fills the vat with fewer compromises. Finding those requests, choosing between equally good groups and showing the result are only tested.
 
 ## What's only tested
-Everything else, including that allowed actions succeed, that calling off frees every request, the emails, and all that the page shows. The tests cover stale screens, races, lost replies, crashes and passed deadlines.
+Everything else, including these:
+- That allowed actions succeed, and what the board, the batches and the reminders show. src/model.tests compares generated seasons with a plain model.
+- That no label is sent another's email address, account id or request ids, or can tell what its yarn is for in some other way. The model test searches replies and emails for them, and src/access.tests plays scenes twice with a different secret.
+- That the mill's people have no requests, and who may change accounts and roles.
+- The emails, and all that the page shows.
 
-Kilos and shades are shown to every label, so someone who knows what a rival wants may guess which request is theirs.
+The tests cover stale screens, races, lost replies, crashes and passed deadlines.
 
 ## The code
-- src/ is the server. Start with rows.stet for the data, rules.stet for its rules, and access.stet for who may see it. matching.stet chooses a group.
+- src/ is the server. Start with rows.stet for the data, rules.stet for its rules, and access.stet for who may see it. matching.stet chooses a group, and privacy.stet proves that names stay hidden.
 - site/ is the page, which starts in site/src/app.stet.
 - The page uses Stet's look, data table, dialogs, menus, toasts and icons. It leaves out MultiSelect, since a designer has to see the colors side by side to choose among them. The few requests in a vat or a batch are a plain list and not a data table, since their order is that of the layers in the drawing.
 
