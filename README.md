@@ -35,7 +35,7 @@ Rows that an earlier release saved are checked at a start for weights, accepted 
 
 ### Names
 - Whatever another label's name and contact details are, a label gets the same reply or refusal from each query and mutation on shades, the board, requests, batches and its own profile, and the same rows are saved. The one exception is the screen of a confirmed batch that both labels are in. src/privacy.stet has a proof for each of those exports.
-- On that screen, a request is given the profile that's saved for its own label, and only if it's in that batch.
+- A partner's profile is found only for a request that's in that batch, and it's the one that's saved for the request's label. That the screen puts it beside the right kilos is only tested.
 - What a request's yarn is for is opened only for its label and the mill.
 - The compiler checks that only the exports listed in src/main.stet can open a name, so no email, job or sign-in route does. A new export isn't in src/privacy.stet until someone adds it.
 
