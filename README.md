@@ -47,7 +47,7 @@ Given a shade's requests, a group is suggested exactly when they reach its minim
 ## What's only tested
 Everything else, including these:
 - That allowed actions succeed, and what the board, the batches and the reminders show. src/model.tests compares generated seasons with a plain model.
-- That no label is sent another's email address, account id or request ids, or can tell what its yarn is for in some other way. The model test searches replies and emails for them, and src/access.tests plays scenes twice with a different secret.
+- That no label is sent another's email address, account id or request ids, or can tell what its yarn is for in some other way. The model test searches replies for them, and src/access.tests plays scenes twice with a different secret.
 - That the mill's people have no requests, and who may change accounts and roles.
 - The emails, and all that the page shows.
 
