@@ -192,3 +192,21 @@ test "a planner lists the uncommitted requests, and takes one down" with test_ta
     expect season.mill.send(Server.batches.one(batch)).places.size == 2
   })
 }
+
+test "a request can still be posted once the mill has dropped a shade that it ticked"
+    with test_tabs {
+  play(() => {
+    (mill, ann) = (signed_in("admin"), joined("ann"))
+    (oat, rust) = (listed(mill, "Oat"), listed(mill, "Rust"))
+    tab = ann.open_tab("/requests/new")
+    tab.type("What's it for?", "Socks")
+    tab.type("Kilos", "12")
+    tab.click("Favorite: Oat")
+    tab.click("Would accept Rust")
+    mill.send(each(Server.shades.set_retired(rust, true), Server.shades.remove(rust)))
+    wait(5s)
+    tab.click("Post request")
+    expect ann.send(Server.requests.mine()).map(request => copy request.details)
+      == [Details { purpose: "Socks", kilos: 12, favorite: oat }]
+  })
+}
