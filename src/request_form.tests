@@ -1,0 +1,71 @@
+// Plays generated clicks on the request form while the mill changes its shades. Whatever has
+// happened, the form has to save just the choices that it shows.
+import test_tabs { BrowserTab }
+import server/scenarios { TestClient, wait }
+import ./account { joined, signed_in }
+import ./main { play }
+import ./requests { Details, posted }
+import ./shades { listed }
+
+with scenarios, test_tabs
+
+type Color = oat | ink | moss
+type Step = tick(Color) | prefer(Color) | retire(Color) | offer_again(Color) | remove(Color)
+type Steps = List<Step> where 4 <= it.size <= 10
+
+fn accept_box(color: Color) -> Text { "Would accept {color.name}" }
+fn favorite_button(color: Color) -> Text { "Favorite: {color.name}" }
+fn is_on(tab: BrowserTab, target: Str) -> Bool { tab.is_visible(target) and tab.is_checked(target) }
+
+fn click_if_offered(tab: BrowserTab, target: Str) {
+  if tab.is_visible(target) and tab.is_enabled(target) { tab.click(target) }
+}
+
+// The mill may be refused, as when it removes a shade that a request names.
+fn take_step(tab: BrowserTab, mill: TestClient, ids: [Text], step: Step) {
+  match step {
+    :tick(color) => click_if_offered(tab, accept_box(color))
+    :prefer(color) => click_if_offered(tab, favorite_button(color))
+    :retire(color) => _ = mill.post_call(Server.shades.set_retired(ids[Int(color)], true))
+    :offer_again(color) => _ = mill.post_call(Server.shades.set_retired(ids[Int(color)], false))
+    :remove(color) => _ = mill.post_call(Server.shades.remove(ids[Int(color)]))
+  }
+
+  wait(3s)
+}
+
+test "the request form saves the shades that it shows as chosen" (steps: Steps, is_new: Bool) {
+  set_time_limit(5m)
+  play(() => {
+    (mill, ann) = (signed_in("admin"), joined("ann"))
+    ids = Color.all.map(color => listed(mill, color.name))
+    tab = ann.open_tab(
+      if is_new { "/requests/new" } else { "/requests/{posted(ann, 5, ids[0])}/edit" }
+    )
+    tab.type("What's it for?", "Socks")
+    tab.type("Kilos", "12")
+    for step in steps { take_step(tab, mill, ids, step) }
+
+    // A request needs a favorite, and this shade is always there to be one.
+    rust = listed(mill, "rust")
+    wait(3s)
+    favorite = Color.all.first_where(color => is_on(tab, favorite_button(color)))
+    if favorite is none { tab.click("Favorite: rust") }
+    others = Color.all.filter(color => color != favorite and is_on(tab, accept_box(color)))
+
+    tab.click(if is_new { "Post request" } else { "Save" })
+    saved = ann.send(Server.requests.mine()).map(request => Details {
+      ..request.details,
+      alternatives: request.details.alternatives.sorted(),
+    })
+
+    expect saved == [
+      Details {
+        purpose: "Socks",
+        kilos: 12,
+        favorite: favorite.map(color => copy ids[Int(color)]) else rust,
+        alternatives: others.map(color => copy ids[Int(color)]),
+      },
+    ]
+  })
+}
