@@ -33,7 +33,7 @@
 - A request names one favorite and up to 30 other shades. A label can have 25 uncommitted requests before it's refused another.
 - The mill's own people can't post requests, and a label that has requests can't be given a role at the mill.
 - No two shades share a name, whatever its capitals. A shade that no request or batch names can be removed. Any other can be retired, unless it has an open invitation.
-- A retired shade leaves the board and can't be added to a request, but a request that already has it may keep it.
+- A retired shade leaves the board and can't be added to a request, but a request that already has it may keep it. If the mill retires or removes a shade that's ticked in an open form, and isn't saved yet, the tick goes with it.
 - The suggested group is everyone whose favorite the shade is, and then the fewest other requests that fill the vat, largest first and then oldest. The planner may choose another group.
 - A shade has one open invitation at a time, and its first group has to be able to fill the vat. More requests can be invited later.
 - An invitation is open for 3, 7 or 14 days. After that nobody can commit, unless the planner gives another week, but commitments stand and the batch can still be confirmed.

@@ -67,6 +67,13 @@ view RequestFields(
   live kept = saved.map(it => it.details.alternatives + [it.details.favorite]) else []
   live offered = by_name(card.filter(shade => not shade.is_retired or @kept.has(shade.id)))
 
+  // A tick would outlive its box, and the request would be refused for a shade that isn't shown.
+  task drop_hidden_ticks {
+    restart on @offered
+
+    @draft.alternatives.retain(id => @offered.any(shade => shade.id == id.text()))
+  }
+
   <div class="fields">
     <Field
       label="What's it for?"
