@@ -1,10 +1,14 @@
 // These run in Chromium, since the simulated browser has no layout.
-import calls { Edit }
+import calls { Edit, Seen }
 import test_tabs { css }
 import server/scenarios { TestClient }
-import ./account { Profile }
+import ./account { Profile, joined, signed_in }
 import ./main { play }
-import ./season { Season }
+import ./requests { posted }
+import ./season { Label, Season }
+import ./shades { listed }
+import ./planning
+import ./batches
 
 with scenarios, test_tabs
 
@@ -24,4 +28,59 @@ test "a partner's contact details can be read to their end" {
     tab.resize(each(390, 1280), 800)
     expect tab.is_visible(contact) and not tab.overflows_horizontally(css(".who small"))
   })
+}
+
+// A web address is one long word, and a sentence is many short ones.
+fn longest(piece: Str, size: Int) -> Text { piece.repeat(size).first_bytes(size) }
+
+// A data table's cells are left out, since it sizes its own columns.
+const words = "html, main :is(h1, h2, h3, p, small, strong, .shade-tag, .preference):not(td *)"
+
+test "no screen cuts off the longest text that people can enter" {
+  set_time_limit(2m)
+  piece = each("w", "wool ")
+  play(() => {
+    (mill, ann, bo) = (signed_in("admin"), joined("ann"), joined("bo"))
+    (oat, ink) =
+      (listed(mill, longest("o{piece}", 40), 2), listed(mill, longest("i{piece}", 40), 2))
+    for client in [ann, bo] {
+      set_profile(client, Profile { name: longest(piece, 100), contact: longest(piece, 200) })
+    }
+
+    var paths: List<Text> = ["/", "/vats/{oat}", "/batches", "/shades", "/account"]
+    for is_confirmed in [true, false] {
+      labels = [ann, bo].map(client => Label {
+        client,
+        request: posted(client, 1, ink, [oat], longest(piece, 80)),
+      })
+
+      batch = mill.send(
+        Server.planning.invite(oat, labels.map(label => copy label.request), 7, longest(piece, 500))
+      )
+      paths.push("/batches/{batch}")
+      if not is_confirmed { continue }
+      for label in labels { label.commit(batch) }
+      tally = mill.send(Server.batches.one(batch)).tally else panic("it's still open")
+      mill.send(Server.planning.confirm(Seen.of(tally)))
+    }
+
+    expect cut_off(ann, paths + ["/requests", "/requests/new"])
+        + cut_off(mill, paths + ["/all-requests", "/people"])
+      == []
+  })
+}
+
+// Returns each screen on which some text doesn't fit, with the window's width.
+fn cut_off(client: TestClient, paths: [Text]) -> List<(Text, Int)> {
+  tab = client.open_tab("/")
+  var found = List<(Text, Int)>()
+  for path in paths {
+    tab.visit(path)
+    for width in [390, 1280] {
+      tab.resize(width, 800)
+      if tab.overflows_horizontally(css(words)) { found.push((path, width)) }
+    }
+  }
+
+  found
 }
