@@ -9,6 +9,11 @@ h1 { font-size: 2rem; font-weight: 500 }
 nav .badge { border-radius: 1rem; background: var(--primary-text); color: var(--background) }
 .columns { align-items: start }
 .account { display: flex; gap: 0.5rem; align-items: center; color: inherit; text-decoration: none }
+.account .wide-only { max-width: 12rem; overflow: hidden; text-overflow: ellipsis; white-space: nowrap }
+
+/* What people have typed is shown whole. The look would end a list's small print after one line. */
+main :is(h1, h2, h3, p, strong, .shade-tag):not(td *) { overflow-wrap: anywhere }
+main .list small { white-space: normal; overflow-wrap: anywhere }
 
 /* Signing in */
 .sign-in { width: 100%; max-width: 24rem; margin-inline: auto }
@@ -57,8 +62,9 @@ fieldset[name=code] { display: contents }
 }
 
 /* The requests in a vat or a batch. */
-.shares .who { flex: 1 1 10rem; overflow-wrap: anywhere }
+.shares .who { flex: 1 1 10rem }
 .shares .preference { display: flex; flex: 0 1 13rem; gap: 0.4em; align-items: baseline }
+.shares .preference > .muted { flex: none }
 .shares .standing { flex: 0 0 9rem }
 .shares .number { min-width: 3.5rem; margin-inline-start: auto; font-weight: 600; text-align: end }
 .shares input { align-self: center }

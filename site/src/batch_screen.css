@@ -1,1 +1,1 @@
-.terms { white-space: pre-line; overflow-wrap: anywhere }
+.terms { white-space: pre-line }

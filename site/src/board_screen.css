@@ -22,7 +22,7 @@
 .knit { grid-column: 1 / -1 }
 .drawing { padding: 1rem 1.25rem 1.25rem }
 .facts { display: grid; gap: 0.35rem; align-content: start; padding: 1rem; padding-inline-start: 0 }
-h3 { font: 500 1.2rem var(--font-heading); overflow-wrap: anywhere }
+h3 { font: 500 1.2rem var(--font-heading) }
 .reminder { padding-block: 0.75rem; border-color: var(--primary-text) }
 
 /* Only the first shelf shows the legend. */

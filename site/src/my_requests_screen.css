@@ -6,4 +6,4 @@
 }
 
 li a { color: inherit; font-weight: 600 }
-h2 { flex: 1; overflow-wrap: anywhere }
+h2 { flex: 1 }
