@@ -2,8 +2,10 @@ import test_tabs { css }
 import server/scenarios { becomes_true }
 import ./account { joined, signed_in }
 import ./main { play }
+import ./people { invited }
 import ./requests { posted }
 import ./season { Season }
+import ./planning
 
 with scenarios
 
@@ -105,5 +107,21 @@ test "a shade shows who has answered, and links to the batch for those invited" 
     expect tab.texts(css(".standing .badge")) == ["Committed", "Invited"]
     expect not tab.is_visible("See the invitation")
     expect bo.client.open_tab("/vats/{oat}").is_visible("See the invitation")
+  })
+}
+
+test "a disabled label's kilos fill no vat, until it's enabled again" {
+  play(() => {
+    (Season { mill, oat, ink, moss, .. }, (ed, ed_id)) = (Season(), invited("ed"))
+    request = posted(ed, 50, ink, [oat, moss])
+    mill.send(Server.people.set_disabled(ed_id, true))
+    expect mill.send(Server.board.vat(moss)).outlook == :short(23)
+    suggested = mill.send(Server.board.vat(oat)).shares.filter(it => it.standing is :suggested)
+    expect suggested.map(share => share.who?.label else "?") == ["ann", "bo"]
+    expect mill.send(Server.planning.invite(moss, [request], 7, "")) fails e
+      and e.message == "One of those labels has been disabled."
+
+    mill.send(Server.people.set_disabled(ed_id, false))
+    expect mill.send(Server.board.vat(moss)).outlook == :fills(1)
   })
 }
