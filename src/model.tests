@@ -32,10 +32,11 @@ type Action =
   | call_off(Color)
   | extend(Color)
   | set_minimum(Color, Weight)
+  | disable_or_enable(Name)
   | pass_a_week
   | crash
 
-data Member { client: TestClient, account_id: Text }
+data Member { client: TestClient, account_id: Text, is_disabled: Bool = false }
 data Vat { id: Text, minimum: Int }
 
 // `lot` is the batch that it's committed to, as a position in `Mill.lots`.
@@ -84,6 +85,8 @@ fn Mill.new() -> Mill {
 // ## What the model knows
 
 fn Mill.client(self, name: Name) -> TestClient { @members[Int(name)].client }
+fn Mill.can_sign_in(self, name: Name) -> Bool { not @members[Int(name)].is_disabled }
+fn Mill.active(self) -> List<Name> { Name.all.filter(name => @can_sign_in(name)) }
 fn Mill.newest_lot(self, color: Color) -> Int? { @lots.find_last_where(it => it.color == color) }
 fn Mill.in_lot(self, lot: Int) -> List<Wish> { @wishes.filter(wish => wish.lot == lot) }
 fn Mill.kilos_in(self, lot: Int) -> Int { @in_lot(lot).sum(wish => wish.kilos) }
@@ -144,13 +147,19 @@ fn Mill.act(edit self, action: Action) {
       vat.minimum =
         @planner.send(Server.shades.set_minimum(vat.id, Edit.of(vat.minimum, kilos + 2)))
     }
+    :disable_or_enable(name) => {
+      edit member = @members[Int(name)]
+      member.is_disabled = not member.is_disabled
+      @planner.send(Server.people.set_disabled(member.account_id, member.is_disabled))
+      if not member.is_disabled { member.client = signed_in(name.name) }
+    }
     :pass_a_week => {
       wait(24h * 7)
       for edit lot in @lots { lot.is_overdue = true }
 
       // A session ends after some weeks.
       @planner = signed_in("admin")
-      for name in Name.all { @members[Int(name)].client = signed_in(name.name) }
+      for name in @active() { @members[Int(name)].client = signed_in(name.name) }
     }
     :crash => {
       kill()
@@ -161,6 +170,7 @@ fn Mill.act(edit self, action: Action) {
 
 // Edits the label's request, or posts one if it has none.
 fn Mill.ask(edit self, wish: Wish) {
+  if not @can_sign_in(wish.name) { return }
   client = @client(wish.name)
   at = @current(wish.name) else {
     @wishes.push(Wish { ..wish, id: client.send(Server.requests.post(@details(wish))) })
@@ -174,6 +184,7 @@ fn Mill.ask(edit self, wish: Wish) {
 
 // Removes the label's newest request, which may be in a confirmed batch.
 fn Mill.remove(edit self, name: Name) {
+  if not @can_sign_in(name) { return }
   at = @wishes.find_last_where(wish => wish.name == name) else return
   seen = Seen.of(@client(name).send(Server.requests.one(@wishes[at].id)))
   reply = @client(name).post_call(Server.requests.remove(seen))
@@ -187,13 +198,15 @@ fn Mill.invite(edit self, color: Color, leaving_out: Name?) {
   ids = group.map(wish => copy wish.id)
   if @gathering(color) is some(at) {
     reply = @planner.post_call(Server.planning.invite_more(@lots[at].id, ids))
-    if @went(reply, not @lots[at].is_overdue) { @lots[at].invited.extend(ids) }
+    can_answer = group.all(wish => @can_sign_in(wish.name) or @lots[at].invited.has(wish.id))
+    if @went(reply, can_answer and not @lots[at].is_overdue) { @lots[at].invited.extend(ids) }
     return
   }
 
   vat = copy @vats[Int(color)]
   reply = @planner.post_call(Server.planning.invite(vat.id, ids, 7, ""))
-  if @went(reply, group.sum(wish => wish.kilos) >= vat.minimum) {
+  can_answer = group.all(wish => @can_sign_in(wish.name))
+  if @went(reply, can_answer and group.sum(wish => wish.kilos) >= vat.minimum) {
     id = copy @planner.send(Server.batches.list())[0].id
     @lots.push(Lot { id, color, invited: ids })
   }
@@ -207,6 +220,7 @@ fn Mill.reply(edit self, name: Name, color: Color, is_commitment: Bool) {
   call = if is_commitment { Server.answers.commit(seen) } else { Server.answers.decline(seen) }
   is_free = wish.lot is none and wish.accepts(color)
   is_allowed = lot.ending is none
+    and @can_sign_in(name)
     and lot.invited.has(wish.id)
     and if is_commitment { is_free and not lot.is_overdue } else { is_free or wish.lot == lot_at }
   if not @went(@client(name).post_call(call), is_allowed, by: name) { return }
@@ -260,9 +274,11 @@ fn Mill.check_board(self, viewer: Name) {
   for color in Color.all {
     vat = shown.first_where(it => it.shade.name == color.name) else panic("it's on the board")
     lot = @gathering(color)
+
+    // Kilos count toward a shade if they're in its batch, or their label could yet put them there.
     counted = @wishes.filter(wish => match lot {
-      some(at) => @answer(wish, at) is :committed | :waiting
-      none => wish.lot is none and wish.accepts(color)
+      some(at) => wish.lot == at or (@answer(wish, at) is :waiting and @can_sign_in(wish.name))
+      none => wish.lot is none and wish.accepts(color) and @can_sign_in(wish.name)
     })
 
     expect vat.shares.map(share => (Int(share.kilos), share.prefers is none)).sorted()
@@ -320,7 +336,7 @@ fn expect_agreement(actions: [Action]) {
     for action in opening { mill.act(action) }
     for action in actions {
       mill.act(action)
-      for viewer in Name.all {
+      for viewer in mill.active() {
         mill.check_board(viewer)
         mill.check_batches(viewer)
       }
@@ -357,5 +373,24 @@ test "it agrees through a season in which partners meet, and then ask again" {
     :invite(:ink, :bute),
     :everyone_commits(:ink),
     :confirm(:ink),
+  ])
+}
+
+test "it agrees through a season in which labels are disabled, before and after they commit" {
+  expect_agreement([
+    :commit(:arran, :oat),
+    :disable_or_enable(:arran),
+    :disable_or_enable(:bute),
+    :commit(:bute, :oat),
+    :invite(:oat, none),
+    :call_off(:oat),
+    :invite(:oat, :bute),
+    :crash,
+    :disable_or_enable(:arran),
+    :invite(:oat, :bute),
+    :invite(:oat, none),
+    :everyone_commits(:oat),
+    :disable_or_enable(:arran),
+    :confirm(:oat),
   ])
 }
