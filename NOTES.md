@@ -41,4 +41,4 @@
 - Confirming takes only the committed requests. Calling off frees them all.
 - Every invited label reads the planner's terms, so the planner has to keep names out of them.
 - Labels get an email when they're invited, and when a batch that they committed to is confirmed or called off. No email names a label.
-- Disabling a label leaves its requests and commitments in place, and stops its emails.
+- Disabling a label stops its emails. Its uncommitted requests stay in the planner's list, but count toward no shade and can't be invited until it's enabled again. Its commitments stand.

@@ -52,7 +52,9 @@ pub fn is_own(user: User, request: Request) -> Bool { request.label_id == user.i
 // their kilos and shades. The index has them by label, which would show which belong together.
 pub fn requests_toward(db: State, shade_id: Str) -> List<(Text, Request)> {
   var found = db.requests.all_by(it => it.uncommitted).to_list()
-  found.retain(((_, request)) => request.accepts(shade_id))
+  found.retain(
+    ((_, request)) => request.accepts(shade_id) and not db.disabled.has(request.label_id)
+  )
   if db.gathering_batch(shade_id) is some((batch_id, _)) {
     found.retain(((id, _)) => not db.has_declined(batch_id, id))
     found.append(db.requests.get_all(db.committed_to(batch_id)))

@@ -45,9 +45,12 @@ test "a label that has been disabled gets no email" {
   play(() => {
     (season, (client, id)) = (Season(), invited("ed"))
     ed = Label { request: posted(client, 20, season.rust), client }
+    batch = season.invite(season.rust, [ed])
+    ed.commit(batch)
+    wait(30s)
     season.mill.send(Server.people.set_disabled(id, true))
     since = checkpoint()
-    _ = season.invite(season.rust, [ed])
+    season.confirm(batch)
     expect mail_to("ed", since).is_empty()
   })
 }

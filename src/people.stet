@@ -9,6 +9,7 @@ import server/backend { After, Staff, Tx, User }
 import server/members
 import server/password_reset
 import server/private_rows { Private }
+import server/rules
 import ./access
 import ./account_mail
 import ./roles
@@ -76,6 +77,7 @@ Invitation is backend.Change {
 export mutation withdraw(staff: Staff, edit db: State, edit tx: Tx, id: Text) {
   members.withdraw_invitation(edit tx, id, members.as_staff(staff), database)
   db.profiles.remove(id)
+  db.disabled.remove(id)
 }
 
 export mutation set_role(staff: Staff, edit db: State, edit tx: Tx, id: Text, role: Role) {
@@ -89,10 +91,11 @@ export mutation set_role(staff: Staff, edit db: State, edit tx: Tx, id: Text, ro
   members.set_role(edit tx, id, role.rank(), members.as_staff(staff), database)
 }
 
-// For someone who has left. They're signed out and can't sign in, and their rows stay.
+// For someone who has left. They're signed out and can't sign in, and their rows stay. Their
+// uncommitted kilos stop counting toward any shade.
 export mutation set_disabled(
   staff: Staff,
-  edit _db: State,
+  edit db: State,
   edit tx: Tx,
   id: Text,
   is_disabled: Bool,
@@ -101,5 +104,24 @@ export mutation set_disabled(
     members.disable(edit tx, id, members.as_staff(staff), database)
   } else {
     members.enable(edit tx, id, members.as_staff(staff), database)
+  }
+
+  note_account(edit db, tx, id)
+}
+
+// Makes `db.disabled` agree with one account.
+fn note_account(edit db: State, tx: Tx, id: Str) {
+  if tx.members.get(id)?.disabled == true {
+    db.disabled.put(id, ())
+  } else {
+    db.disabled.remove(id)
+  }
+}
+
+// Catches up with the accounts that were disabled before `db.disabled` was added.
+pub fn note_disabled_accounts() {
+  for member in database.members().list().items {
+    if member.disabled == database.state().disabled.has(member.id) { continue }
+    database.change(rules.no_caller(), (db, tx) => note_account(edit db, tx, member.id))
   }
 }

@@ -1,4 +1,6 @@
+import system { FakeDisk, FakeEnv }
 import test_tabs { open_tab }
+import server/saved_state
 import server/scenarios { TestClient, anonymous, checkpoint }
 import ./account { mailed_code, signed_in }
 import ./main { play }
@@ -57,4 +59,25 @@ test "an admin can disable another, even the first, but not themselves" with sce
     expect first.send(Server.people.list()) fails e and e.kind is :signed_out
     expect ann.send(Server.people.set_disabled(ann_id, true)) fails e and e.kind is :forbidden
   })
+}
+
+test "a start catches up with an account that was disabled or enabled behind its back" {
+  with Fs, Disk = FakeDisk.new(),
+      Env = FakeEnv.new(),
+      saved_state.Store = database.open(state.store_options) {
+    id = database.change(rules.no_caller(), (_, tx) => {
+      copy members.add_account(edit tx, "ann@example.com", members.no_password(), database).id
+    })
+
+    for is_disabled in [true, false] {
+      database.change(rules.no_caller(), (_, tx) => if is_disabled {
+        members.disable(edit tx, id, members.allowed_by_app(), database)
+      } else {
+        members.enable(edit tx, id, members.allowed_by_app(), database)
+      })
+
+      note_disabled_accounts()
+      expect database.state().disabled.has(id) == is_disabled
+    }
+  }
 }

@@ -89,6 +89,10 @@ fn add_invitation(edit db: State, batch_id: Str, shade_id: Str, request_id: Str)
     fail calls.invalid("One of those requests doesn't accept this shade.")
   }
 
+  if db.disabled.has(request.label_id) {
+    fail calls.invalid("One of those labels has been disabled.")
+  }
+
   db.invitations.insert((batch_id, request_id), Invitation {})
   request.kilos
 }

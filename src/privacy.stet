@@ -301,11 +301,12 @@ pub fn renaming_names_nobody_else(
 }
 
 spec fn differ_only_in(db: State, other: State, label_id: Str) -> Bool {
-  State { profiles, shades: card, requests: posted, batches: lots, invitations } = db
+  State { profiles, shades: card, requests: posted, batches: lots, invitations, disabled } = db
   identical(card.contents(), other.shades.contents())
     and identical(posted.contents(), other.requests.contents())
     and identical(lots.contents(), other.batches.contents())
     and identical(invitations.contents(), other.invitations.contents())
+    and identical(disabled.contents(), other.disabled.contents())
     and every id: Text {
       id == label_id or identical(profiles.row(id), other.profiles.row(id))
     }

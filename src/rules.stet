@@ -1,5 +1,6 @@
 // The rules about saved data. Each function is given the State before and after a change, and says
 // whether that change kept its rule. state.stet runs them all.
+import server/members { Members }
 import ./rows { Batch, Request }
 import ./state { State }
 
@@ -48,6 +49,15 @@ pub spec fn owners_are_right(db: State) -> Bool {
 }
 
 pub proof fn a_new_mill_is_valid() { claim owners_are_right(State {}) }
+
+// ## Accounts
+
+pub fn disabled_ids_follow_accounts(before: State, after: State, accounts: Members) -> Bool {
+  after.disabled.all_changes(
+    before.disabled,
+    (id, _, row) => (row is not none) == (accounts.get(id)?.disabled else false),
+  )
+}
 
 // ## Shades
 

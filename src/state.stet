@@ -17,6 +17,10 @@ pub type State {
   pub batches: store.Table<Text, Batch, store.InMemory, BatchIndexes> = store.Table(),
   pub invitations: store.Table<(Text, Text), Invitation, store.InMemory, InvitationIndexes> =
     store.Table(),
+
+  // The ids of the disabled accounts. The store's members know this too, but the board can't read
+  // those and still be proved to name nobody.
+  pub disabled: store.Table<Text, ()> = store.Table(),
 }
 
 pub State is store.Tables
@@ -42,7 +46,7 @@ pub State is saved_state.Stored {
   // nothing is saved. Each `proved require` has `stet prove` show that none can be.
   fn rules(before: State, after: State, edit tx: saved_state.Tx) {
     // A new table won't compile until it's listed here, as a reminder to give it a rule.
-    State { profiles: _, shades: _, requests: _, batches: _, invitations: _ } = after
+    State { profiles: _, shades: _, requests: _, batches: _, invitations: _, disabled: _ } = after
     is_planner = tx.role >= Role.planner.rank()
 
     kept_names = tx.keeps_rule(
@@ -94,6 +98,12 @@ pub State is saved_state.Stored {
       rules.confirmed_batches_are_full(before, after),
     )
     proved require kept_minimum
+
+    // This one is only checked, since a proof can't follow the members.
+    tx.guard_rule(
+      "an account is listed as disabled only while it is",
+      rules.disabled_ids_follow_accounts(before, after, tx.members),
+    )
 
     // These say what two of the invariants below do, in the form that a proof needs.
     if not tx.skips_proof {

@@ -212,3 +212,8 @@ test "a private row belongs to whoever it's about" {
   id = each("anns", "new")
   expect broken_by("ann", db => db.requests.put(id, purpose_for_bo)) == rule
 }
+
+test "an account is listed as disabled only while it is" {
+  expect broken_by(each("bo", "mill"), db => db.disabled.put("ann", ()))
+    == "an account is listed as disabled only while it is"
+}
