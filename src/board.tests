@@ -1,4 +1,7 @@
+import tasks
 import test_tabs { css }
+import server/backend { fake_user }
+import server/private_rows { Private }
 import server/scenarios { becomes_true }
 import ./account { joined, signed_in }
 import ./main { play }
@@ -124,4 +127,22 @@ test "a disabled label's kilos fill no vat, until it's enabled again" {
     mill.send(Server.people.set_disabled(ed_id, false))
     expect mill.send(Server.board.vat(moss)).outlook == :fills(1)
   })
+}
+
+test "a vat that a flood of requests would fill is worked out without holding up the server" {
+  var db = State {}
+  db.shades.put("oat", rows.Shade { name: "Oat", color: "#aabbcc", minimum: 30 })
+  for i in 0..30_000 {
+    db.requests.put(i.zero_pad(32), Request {
+      label_id: "ann",
+      purpose: Private<rows.Purpose>("ann", "Scarves"),
+      kilos: 1,
+      favorite: "oat",
+      alternatives: [],
+    })
+  }
+
+  shown =
+    tasks.isolated(limits: tasks.Limits { cpu: :total(1s) }, () => vat(fake_user("bo"), db, "oat"))
+  expect shown.shares.count(share => share.standing is :suggested) == 30_000
 }
