@@ -158,8 +158,9 @@ fn has_kilos_in(db: State, user: User, batch_id: Str) -> Bool {
     db.requests.row(id) is some(own) and own.label_id == user.id and own.batch_id == batch_id
   }
 
-  for request_id in db.committed_to(batch_id) {
-    if db.requests.get(request_id) is some(member) and is_own(user, member) { return true }
+  // This runs for each of a batch's places, so it goes through the user's requests and not those.
+  for request_id in db.requests.all_with_key(it => it.label, user.id).keys() {
+    if db.requests.get(request_id) is some(own) and own.batch_id == batch_id { return true }
   }
 
   false

@@ -50,11 +50,12 @@ pub fn Vat.new(db: State, user: User, shade: Shade) -> Vat {
   gathering = db.gathering_batch(shade.id)
   batch_id = gathering.map(((id, _)) => copy id)
 
+  suggested = Set.of((group else []).map(member => copy member.id))
   var shares = requests.map(((id, request)) => Share {
     who: who(db, user, id, request),
     kilos: request.kilos,
     prefers: preference(db, request, shade.id),
-    standing: standing(db, id, request, batch_id, group else []),
+    standing: standing(db, id, request, batch_id, suggested),
   })
 
   shares.sort_by(share => (share.prefers is not none, -share.kilos))
@@ -74,12 +75,12 @@ fn standing(
   request_id: Str,
   request: Request,
   batch_id: Text?,
-  suggested: [Candidate],
+  suggested: Set<Text>,
 ) -> Standing {
   if request.batch_id is not none { return :committed }
   match batch_id {
     some(id) if db.invitations.has((id, request_id)) => :invited
-    none if suggested.any(member => member.id == request_id) => :suggested
+    none if suggested.has(request_id) => :suggested
     else => :spare
   }
 }
