@@ -5,6 +5,8 @@ import server/scenarios {
 }
 import ./main { play }
 import ./people { invited }
+import ./season { Season }
+import ./batches
 
 // `Server.FILE.NAME(…)` makes the call that the page would. A client's `send` sends it and returns
 // the result, or fails as it would on the page. `post_call` returns the whole reply.
@@ -90,5 +92,20 @@ test "a label changes its name and contact details" with scenarios, test_tabs {
     tab.click("Save")
     expect ann.send(Server.account.my_profile())
       == Profile { name: "Arran Knits", contact: "studio@arran.example" }
+  })
+}
+
+test "a label isn't told that the mill has its contact details, since it hasn't"
+    with scenarios, test_tabs {
+  play(() => {
+    season = Season()
+    tab = season.ann.client.open_tab("/account")
+    tab.type("Contact details for partners", "01770 302000")
+    tab.click("Save")
+    batch = season.fill_oat()
+    season.confirm(batch)
+    expect not season.mill.post_call(Server.batches.one(batch)).contains("01770")
+    expect not season.mill.post_call(Server.people.list()).contains("01770")
+    expect tab.screen().contains("The mill sees only your name and your email address.")
   })
 }
