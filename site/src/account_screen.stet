@@ -36,7 +36,8 @@ view ProfileForm(profile: Profile, is_label: Bool) {
         placeholder="An email address, a phone number or a website"
       />
       <p class="muted">
-        "The mill sees these. Another label sees them only once you're in a confirmed batch together."
+        "Another label sees these once you're in a confirmed batch together, and not before. "
+        "The mill sees only your name and your email address."
       </p>
     }
     <button class="primary">"Save"</button>
