@@ -131,6 +131,34 @@ pub fn commitments_were_invited(before: State, after: State, now: Moment) -> Boo
   })
 }
 
+// Otherwise a label could be held to other kilos or shades than the ones that it had asked for.
+pub fn commitments_are_as_asked(before: State, after: State) -> Bool {
+  after.requests.all_changes(before.requests, (_, old_request, new_request) => {
+    now = new_request else return true
+    now.batch_id is none or old_request == Request { ..now, batch_id: none }
+  })
+}
+
+// Otherwise a label that has withdrawn could be left in a batch, or one that's in it could drop off
+// its screen.
+pub fn commitments_have_their_invitations(before: State, after: State) -> Bool {
+  after.requests.all_changes(before.requests, (id, _, request) => {
+    batch_id = request?.batch_id else return true
+    after.invitations.get((batch_id, id))?.is_declined == false
+  })
+    and after.invitations.all_changes(before.invitations, (ids, _, invitation) => {
+      invitation?.is_declined == false or after.requests.get(ids.1)?.batch_id != ids.0
+    })
+}
+
+// So a batch can't go ahead without a label that committed to it and hasn't withdrawn.
+pub fn only_calling_off_frees_others(before: State, after: State, user_id: Str) -> Bool {
+  after.requests.all_old_rows(before.requests, was => {
+    batch_id = was.batch_id else return true
+    was.label_id == user_id or after.batches.get(batch_id)?.status == :called_off
+  })
+}
+
 // All that can happen to a committed request is to be freed from a batch that's still gathering. So
 // it can't be edited, removed, or moved to a second batch.
 pub fn commitments_stand(before: State, after: State) -> Bool {
@@ -152,12 +180,13 @@ pub fn shades_were_accepted(before: State, after: State) -> Bool {
 
 // ## Batches
 
-// A batch is never removed, only one that's gathering can change, and its shade and terms can't.
+// A batch is never removed, and only one that's gathering can change. Its lot, shade and terms
+// can't, and its time to answer can't be cut short.
 pub fn batches_stay_as_agreed(before: State, after: State) -> Bool {
   after.batches.all_changes(before.batches, (_, old_batch, new_batch) => {
     was = old_batch else return true
     now = new_batch else return false
-    was.status is :gathering and now.shade_id == was.shade_id and now.terms == was.terms
+    was.status is :gathering and now.shade_id == was.shade_id and now.terms == was.terms and now.lot == was.lot and now.reply_by >= was.reply_by
   })
 }
 

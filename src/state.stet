@@ -89,6 +89,18 @@ pub State is saved_state.Stored {
       tx.keeps_rule("committed kilos stay in their batch", rules.commitments_stand(before, after))
     proved require kept_commitments
 
+    kept_asked = tx.keeps_rule(
+      "a request is committed as it stood",
+      rules.commitments_are_as_asked(before, after),
+    )
+    proved require kept_asked
+
+    kept_members = tx.keeps_rule(
+      "the mill frees kilos only by calling off their batch",
+      rules.only_calling_off_frees_others(before, after, tx.user_id),
+    )
+    proved require kept_members
+
     kept_batches =
       tx.keeps_rule("a batch stays what was agreed", rules.batches_stay_as_agreed(before, after))
     proved require kept_batches
@@ -121,6 +133,12 @@ pub State is saved_state.Stored {
       rules.shades_were_accepted(before, after),
     )
     proved require kept_shades
+
+    kept_willing = checks.keeps_rule(
+      "a committed request is invited, and hasn't declined",
+      rules.commitments_have_their_invitations(before, after),
+    )
+    proved require kept_willing
 
     kept_listed = checks.keeps_rule(
       "a shade that a row names is listed",

@@ -141,10 +141,41 @@ test "committed kilos stay in their batch" {
   expect broken_by(each("ann", "mill"), before, db => move_ann(edit db, none)) == rule
 }
 
+test "a request is committed as it stood" {
+  anns = Request { ..request("ann", 20), batch_id: "first" }
+  other = each(Request { ..anns, kilos: 30 }, Request { ..anns, alternatives: ["oat"] })
+  expect broken_by("ann", db => {
+    db.requests.put("anns", other)
+    db.batches.put("first", Batch { ..batch("oat"), kilos: other.kilos })
+  }) == "a request is committed as it stood"
+}
+
+test "the mill frees kilos only by calling off their batch" {
+  before = sample_after(db => move_ann(edit db, "first"))
+  expect broken_by("mill", before, db => move_ann(edit db, none))
+    == "the mill frees kilos only by calling off their batch"
+}
+
+test "a committed request is invited, and hasn't declined" {
+  rule = "a committed request is invited, and hasn't declined"
+  anns: (Text, Text) = ("first", "anns")
+  declined = Invitation { is_declined: true }
+  committed = sample_after(db => move_ann(edit db, "first"))
+  expect broken_by("ann", committed, db => db.invitations.put(anns, declined)) == rule
+  expect broken_by(each("ann", "mill"), committed, db => db.invitations.remove(anns)) == rule
+  has_declined = sample_after(db => db.invitations.put(anns, declined))
+  expect broken_by("ann", has_declined, db => move_ann(edit db, "first")) == rule
+}
+
 test "a batch stays what was agreed" {
   rule = "a batch stays what was agreed"
   expect broken_by("mill", db => db.batches.remove("first")) == rule
-  other = each(batch("ink"), Batch { ..batch("oat"), terms: "Twice the price" })
+  other = each(
+    batch("ink"),
+    Batch { ..batch("oat"), terms: "Twice the price" },
+    Batch { ..batch("oat"), lot: 2 },
+    Batch { ..batch("oat"), reply_by: Moment.epoch() },
+  )
   expect broken_by("mill", db => db.batches.put("first", other)) == rule
   confirmed = sample_after(db => confirm(edit db, 30))
   expect broken_by("mill", confirmed, db => set_status(edit db, :gathering)) == rule
