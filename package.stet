@@ -8,6 +8,8 @@ limits src/main.stet
   // `including` lets an operator link a subfolder to another disk, which they name in MORE_DATA.
   may edit ($DATA or data) including $MORE_DATA
   nobody may use saved_state.Tx.skip_proof
+  // An email address names a label, and accounts aren't private rows.
+  only src/account_facts, src/notices, src/people, deps/server may use members.Members.get, members.Members.list, members.Members.by_name, members.Members.any_by_name
 
 // The sites that the page may load from or send to. It checks each address against this as it runs (stet doc NEEDS, Pages).
 limits site

@@ -3,6 +3,7 @@
 import calls
 import server/backend { Tx, User }
 import server/private_rows { Private }
+import ./account_facts
 import ./roles { Role }
 import ./rows { Batch, Profile, Request, Shade }
 import ./rules
@@ -67,7 +68,7 @@ pub fn requests_toward(db: State, shade_id: Str) -> List<(Text, Request)> {
 // The mill's people see every label's name, so they can't be labels too. `user.role` is from when
 // the call arrived, so this also looks for a role that has been given since.
 pub fn check_is_label(tx: Tx, user: User) {
-  role_now = tx.members.get(user.id)?.role else user.role
+  role_now = account_facts.role(tx.members, user.id) else user.role
   if is_planner(user) or role_now >= Role.planner.rank() {
     fail calls.forbidden("Only a label can post a request.")
   }

@@ -11,6 +11,7 @@ import server/password_reset
 import server/private_rows { Private }
 import server/rules
 import ./access
+import ./account_facts
 import ./account_mail
 import ./roles
 import ./roles { Role }
@@ -111,7 +112,7 @@ export mutation set_disabled(
 
 // Makes `db.disabled` agree with one account.
 fn note_account(edit db: State, tx: Tx, id: Str) {
-  if tx.members.get(id)?.disabled == true {
+  if account_facts.is_disabled(tx.members, id) {
     db.disabled.put(id, ())
   } else {
     db.disabled.remove(id)

@@ -1,6 +1,7 @@
 // The rules about saved data. Each function is given the State before and after a change, and says
 // whether that change kept its rule. state.stet runs them all.
 import server/members { Members }
+import ./account_facts
 import ./rows { Batch, Request }
 import ./state { State }
 
@@ -55,7 +56,7 @@ pub proof fn a_new_mill_is_valid() { claim owners_are_right(State {}) }
 pub fn disabled_ids_follow_accounts(before: State, after: State, accounts: Members) -> Bool {
   after.disabled.all_changes(
     before.disabled,
-    (id, _, row) => (row is not none) == (accounts.get(id)?.disabled else false),
+    (id, _, row) => (row is not none) == account_facts.is_disabled(accounts, id),
   )
 }
 
@@ -186,7 +187,11 @@ pub fn batches_stay_as_agreed(before: State, after: State) -> Bool {
   after.batches.all_changes(before.batches, (_, old_batch, new_batch) => {
     was = old_batch else return true
     now = new_batch else return false
-    was.status is :gathering and now.shade_id == was.shade_id and now.terms == was.terms and now.lot == was.lot and now.reply_by >= was.reply_by
+    was.status is :gathering
+      and now.shade_id == was.shade_id
+      and now.terms == was.terms
+      and now.lot == was.lot
+      and now.reply_by >= was.reply_by
   })
 }
 

@@ -1,0 +1,6 @@
+// What the rest of the server may know about an account. Its email address names a label as well as
+// its profile does, so package.stet lets only this file, people.stet and notices.stet look one up.
+import server/members { Members }
+
+pub fn role(accounts: Members, id: Str) -> Int? { accounts.get(id)?.role }
+pub fn is_disabled(accounts: Members, id: Str) -> Bool { accounts.get(id)?.disabled else false }
