@@ -52,17 +52,68 @@ pub fn is_own(user: User, request: Request) -> Bool { request.label_id == user.i
 // Gives the requests that count toward a shade, each with its id, oldest first. Anyone may see
 // their kilos and shades. The index has them by label, which would show which belong together.
 pub fn requests_toward(db: State, shade_id: Str) -> List<(Text, Request)> {
-  var found = db.requests.all_by(it => it.uncommitted).to_list()
-  found.retain(
-    ((_, request)) => request.accepts(shade_id) and not db.disabled.has(request.label_id)
-  )
+  // No vat is filled with kilos that couldn't be in its batch.
+  claim every (id, request) in result { identical(db.requests.row(id), some(request)) }
+  claim every (_, request) in result {
+    is_free_for(db, request, shade_id)
+      or (request.batch_id is some(batch_id) and is_gathering(db, batch_id, shade_id))
+  }
+
+  // And no free kilos that could be are left out, unless their label has declined.
+  claim every id: Text {
+    if db.requests.row(id) is some(request) and is_free_for(db, request, shade_id) {
+      result.any(((found_id, _)) => found_id == id) or any batch_id: Text {
+        is_gathering(db, batch_id, shade_id)
+          and db.invitations.row((batch_id, id))?.is_declined == true
+      }
+    }
+  }
+
+  var found = uncommitted_toward(db, shade_id)
   if db.gathering_batch(shade_id) is some((batch_id, _)) {
+    prove is_gathering(db, batch_id, shade_id)
     found.retain(((id, _)) => not db.has_declined(batch_id, id))
-    found.append(db.requests.get_all(db.committed_to(batch_id)))
+    found.append(requests_in(db, batch_id))
   }
 
   found.sort_by(((id, _)) => copy id)
   found
+}
+
+fn uncommitted_toward(db: State, shade_id: Str) -> List<(Text, Request)> {
+  claim every (id, request) in result {
+    identical(db.requests.row(id), some(request)) and is_free_for(db, request, shade_id)
+  }
+
+  claim every id: Text {
+    if db.requests.row(id) is some(request) and is_free_for(db, request, shade_id) {
+      result.any(((found_id, _)) => found_id == id)
+    }
+  }
+
+  var found = db.requests.all_by(it => it.uncommitted).to_list()
+  found.retain(
+    ((_, request)) => request.accepts(shade_id) and not db.disabled.has(request.label_id)
+  )
+  found
+}
+
+fn requests_in(db: State, batch_id: Str) -> List<(Text, Request)> {
+  claim every (id, request) in result {
+    identical(db.requests.row(id), some(request)) and request.batch_id == batch_id
+  }
+
+  db.requests.all_with_key(it => it.batch, batch_id).to_list()
+}
+
+spec fn is_free_for(db: State, request: Request, shade_id: Str) -> Bool {
+  request.batch_id is none
+    and request.accepts(shade_id)
+    and db.disabled.row(request.label_id) is none
+}
+
+spec fn is_gathering(db: State, batch_id: Str, shade_id: Str) -> Bool {
+  db.batches.row(batch_id) is some(it) and it.status is :gathering and it.shade_id == shade_id
 }
 
 // The mill's people see every label's name, so they can't be labels too. `user.role` is from when
