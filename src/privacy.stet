@@ -95,6 +95,14 @@ pub fn the_board_names_nobody(db: State, user: User, renaming: Renaming) -> Proo
     identical(board.Vat(db, user, shade), board.Vat(other, user, shade))
   }
 
+  prove if shades.list(user, db) returns card {
+    offered = card.filter(it => not it.is_retired)
+    identical(
+      offered.map(shade => board.Vat(db, user, shade)),
+      offered.map(shade => board.Vat(other, user, shade)),
+    )
+  }
+
   proof_only(identical(before, after))
 }
 

@@ -117,10 +117,9 @@ pub State is saved_state.Stored {
       rules.disabled_ids_follow_accounts(before, after, tx.members),
     )
 
-    // These say what two of the invariants below do, in the form that a proof needs.
+    // This says what the first of the invariants below does, in the form that a proof needs.
     if not tx.skips_proof {
       proved require rules.kilos_move_together(before, after)
-      proved require if rules.owners_are_right(before) { rules.owners_are_right(after) }
     }
   }
 
@@ -157,6 +156,11 @@ pub State is saved_state.Stored {
       rules.private_rows_have_their_owners(before, after),
     )
     proved require kept_owners
+
+    // So any rows that pass these checks, even an earlier release's, have the right owners.
+    proved require if rules.owners_are_right(before) and checks.have_passed() {
+      rules.owners_are_right(after)
+    }
   }
 }
 
