@@ -95,12 +95,20 @@ pub fn the_board_names_nobody(db: State, user: User, renaming: Renaming) -> Proo
     identical(board.Vat(db, user, shade), board.Vat(other, user, shade))
   }
 
+  prove if shades.list(user, db) returns card and shades.list(user, other) returns same_card {
+    identical(card, same_card)
+  }
+
   prove if shades.list(user, db) returns card {
     offered = card.filter(it => not it.is_retired)
     identical(
       offered.map(shade => board.Vat(db, user, shade)),
       offered.map(shade => board.Vat(other, user, shade)),
     )
+  }
+
+  prove if board.vats(user, db) returns one and board.vats(user, other) returns another {
+    identical(one, another)
   }
 
   proof_only(identical(before, after))
