@@ -1,20 +1,24 @@
 # Notes
 
 ## Open questions
+Each says what the app does today. The first six can hurt someone, so the owner should settle them before a release.
+- **Should a disabled label's commitment stand?** It does. The label can't withdraw, the batch's screen doesn't say that it's disabled, and its kilos help to reach the minimum. Disabling could free them instead.
+- **May a label change its kilos after it's invited?** Yes, so one that was invited for 12 kg can commit 1 or 5,000. The planner sees that before confirming, but can only drop it by calling off the whole batch. An edit could end the invitation instead.
+- **May anyone join as a label, under any name?** Yes. A rival can take another label's name, or commit 1 kg to learn who is in a batch. A stranger with many addresses can slow the board until each account is disabled. share/joining.stet can make it by invitation only.
+- **Is it enough to hide names?** Labels see each request's kilos and favorite, so one that has met a partner may recognize its request under another shade, or on another batch. Hiding those would hide who has to compromise, so they stay.
+- **Should anything keep names out of the terms?** Only a hint under the field does. Every invited label reads the terms, and they can't be changed, so a name that a planner types there gets out before confirmation. Fields for a price and a date would prevent that.
+- **Which minimum counts if it changes during an invitation?** The one in force when the planner confirms. So a planner can lower it and confirm a batch below the minimum that its labels were shown. It could be fixed when they're invited instead.
 - **Who may see "who would have to compromise"?** The brief also hides names until confirmation. So the planner sees names, and a label sees only kilos and favorites, beside "Another label".
-- **Is it enough to hide names?** Labels see each request's kilos and favorite, so one that has met a partner may recognize its request under another shade. Hiding those would hide who has to compromise, so they stay.
 - **May a label take back its commitment?** Yes, until the batch is confirmed.
-- **Which minimum counts if it changes during an invitation?** The one in force when the planner confirms.
 - **Does a vat have a maximum?** The brief gives none, so there is none. A batch of exactly the minimum is full.
-- **May anyone join as a label?** Yes. share/joining.stet can make it by invitation only.
 
 ## Rules that always hold
 1. A request's kilos are committed to one batch at most, however many shades or invitations it counts toward.
 2. No batch is confirmed with fewer committed kilos than its shade's minimum.
 3. Nobody's kilos are in a batch of a shade that they didn't accept.
 4. A shade's name and color never change, and it isn't removed while a request or a batch names it, so it stays the shade that people accepted.
-5. Only a label answers its invitations, and it can commit its kilos only while one is open.
-6. A committed request can't be changed or removed.
+5. Only a label answers its invitations, and it can commit its kilos only while one is open. Committing changes nothing else about the request.
+6. A committed request can't be changed or removed. It leaves its batch only if its label withdraws or the batch is called off.
 7. A batch that has been confirmed or called off stays so, nobody joins or leaves a confirmed one, and a called-off one holds no request.
 8. A label is shown another's name and contact details only on a confirmed batch that both are in, and never on another batch or on the board.
 9. What a request's yarn is for is seen only by its label and the mill.
@@ -39,6 +43,5 @@
 - An invitation is open for 3, 7 or 14 days. After that nobody can commit, unless the planner gives another week, but commitments stand and the batch can still be confirmed.
 - A label that has declined or withdrawn can still commit while the invitation is open. Meanwhile its kilos don't count toward that shade.
 - Confirming takes only the committed requests. Calling off frees them all.
-- Every invited label reads the planner's terms, so the planner has to keep names out of them.
 - Labels get an email when they're invited, and when a batch that they committed to is confirmed or called off. No email names a label.
 - Disabling a label stops its emails. Its uncommitted requests stay in the planner's list, but count toward no shade and can't be invited until it's enabled again. Its commitments stand.

@@ -22,34 +22,37 @@ The proofs take Stet's store and sign-in on trust, and say nothing of a call tha
 
 ### Saved data
 These are proved for every change that the server can make, and are also checked as each one is saved. A server that refused everything would keep them too, so that allowed actions succeed is tested.
-- Committed kilos can't be edited, removed or moved to a second batch. They can only be freed, and not from a confirmed batch.
+- Committed kilos can't be edited, removed or moved to a second batch. They can only be freed, by their label or by calling off the batch, and not from a confirmed one.
 - A batch's weight moves by just the kilos that join or leave it, and it isn't confirmed below its shade's minimum.
-- A request is only committed to a shade that it accepts, by its own label, on an invitation that's still open. Only that label can decline the invitation.
+- A request is only committed to a shade that it accepts, by its own label, on an invitation that's still open. Committing changes nothing else about it. Only that label can decline the invitation, and a request that has declined isn't in the batch.
 - A called-off batch holds no request.
 - A shade's name and color never change, and it isn't removed while a request or a batch names it.
-- A batch's shade and terms never change, and a batch that has ended stays as it is.
+- A batch's lot, shade and terms never change, its time to answer is never cut short, and a batch that has ended stays as it is.
 - Only the mill changes shades, invites, confirms, calls off, or sets someone else's name.
 - The private row for a name belongs to that account, and the one for what the yarn is for belongs to the request's label.
 
-Rows that an earlier release saved are checked at a start for weights, accepted and listed shades, called-off batches and owners. The other rules are only about changes.
+Rows that an earlier release saved are checked at a start for weights, accepted and listed shades, committed requests' invitations, called-off batches and owners. It's proved that rows which pass have the right owners. The other rules are only about changes.
 
 ### Names
 - Whatever another label's name and contact details are, a label gets the same reply or refusal from each query and mutation on shades, the board, requests, batches and its own profile, and the same rows are saved. The one exception is the screen of a confirmed batch that both labels are in. src/privacy.stet has a proof for each of those exports.
 - A partner's profile is found only for a request that's in that batch, and it's the one that's saved for the request's label. That the screen puts it beside the right kilos is only tested.
 - What a request's yarn is for is opened only for its label and the mill.
-- The compiler checks that only the exports listed in src/main.stet can open a name, so no email, job or sign-in route does. A new export isn't in src/privacy.stet until someone adds it.
+- The compiler checks that only the exports listed in src/main.stet can open a name, so no email, job or sign-in route does. It also checks that only the three files listed in package.stet can look up an account, which has an email address. A new export isn't in src/privacy.stet until someone adds it.
 
 These don't cover how long a reply takes, or a name that a planner types into the terms. Kilos and shades are shown to every label, so someone who knows what a rival or a partner wants may guess which request is theirs.
 
 ### The suggested group
-Given a shade's requests, a group is suggested exactly when they reach its minimum. It reaches the minimum too, has every request whose favorite the shade is, has none that wasn't given, and repeats none. No other group of them fills the vat with fewer compromises. Finding those requests, choosing between equally good groups and showing the result are only tested.
+A request counts toward a shade only if it's committed to that shade's open batch, or is uncommitted, accepts the shade, and its label isn't listed as disabled. Every such uncommitted request counts, unless it has declined that batch. That committed ones all count, declined ones don't and none counts twice is only tested, and so is keeping the list of disabled labels.
+
+Given a shade's requests, a group is suggested exactly when they reach its minimum. It reaches the minimum too, has every request whose favorite the shade is, has none that wasn't given, and repeats none. No other group of them fills the vat with fewer compromises. Passing it those requests, choosing between equally good groups and showing the result are only tested.
 
 ## What's only tested
 Everything else, including these:
 - That allowed actions succeed, and what the board, the batches and the reminders show. src/model.tests compares generated seasons with a plain model.
 - That no label is sent another's email address, account id or request ids, or can tell what its yarn is for in some other way. The model test searches replies for them, and src/access.tests plays scenes twice with a different secret.
 - That the mill's people have no requests, and who may change accounts and roles.
-- The emails, and all that the page shows.
+- The emails, and all that the page shows. src/layout.tests needs Chromium, in which it looks for text that's cut off.
+- That a label's screens keep up with 20,000 requests. The board sends each request once for each shade that it accepts, so 4,250 requests that each accept 31 shades make a reply of 19 MB, which takes 0.4 s.
 
 The tests cover stale screens, races, lost replies, crashes and passed deadlines.
 
