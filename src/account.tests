@@ -106,6 +106,6 @@ test "a label isn't told that the mill has its contact details, since it hasn't"
     season.confirm(batch)
     expect not season.mill.post_call(Server.batches.one(batch)).contains("01770")
     expect not season.mill.post_call(Server.people.list()).contains("01770")
-    expect tab.screen().contains("The mill sees only your name and your email address.")
+    expect tab.screen().contains("The mill sees your name, but not your contact details.")
   })
 }

@@ -37,7 +37,7 @@ view ProfileForm(profile: Profile, is_label: Bool) {
       />
       <p class="muted">
         "Another label sees these once you're in a confirmed batch together, and not before. "
-        "The mill sees only your name and your email address."
+        "The mill sees your name, but not your contact details."
       </p>
     }
     <button class="primary">"Save"</button>
