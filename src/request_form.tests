@@ -4,7 +4,7 @@ import test_tabs { BrowserTab }
 import server/scenarios { TestClient, wait }
 import ./account { joined, signed_in }
 import ./main { play }
-import ./requests { Details, posted }
+import ./requests { Details, edit_request, posted }
 import ./shades { listed }
 
 with scenarios, test_tabs
@@ -67,5 +67,22 @@ test "the request form saves the shades that it shows as chosen" (steps: Steps, 
         alternatives: others.map(color => copy ids[Int(color)]),
       },
     ]
+  })
+}
+
+test "a new shade isn't taken for an edit, so an untouched form follows another device" {
+  play(() => {
+    (mill, ann) = (signed_in("admin"), joined("ann"))
+    (oat, ink) = (listed(mill, "oat"), listed(mill, "ink"))
+    id = posted(ann, 5, oat, [ink])
+    tab = ann.open_tab("/requests/{id}/edit")
+    moss = listed(mill, "moss")
+    wait(3s)
+    edit_request(ann, id, details => { details.alternatives = [moss] })
+    wait(3s)
+    tab.type("Kilos", "12")
+    tab.click("Save")
+    saved = ann.send(Server.requests.one(id)).details
+    expect saved.kilos == 12 and saved.alternatives == [moss]
   })
 }
