@@ -1,16 +1,7 @@
 # Notes
 
 ## Open questions
-Each says what the app does today. The first six can hurt someone, so the owner should settle them before a release.
 - **Should a disabled label's commitment stand?** It does. The label can't withdraw, the batch's screen doesn't say that it's disabled, and its kilos help to reach the minimum. Disabling could free them instead.
-- **May a label change its kilos after it's invited?** Yes, so one that was invited for 12 kg can commit 1 or 5,000. The planner sees that before confirming, but can only drop it by calling off the whole batch. An edit could end the invitation instead.
-- **May anyone join as a label, under any name?** Yes. A rival can take another label's name, or commit 1 kg to learn who is in a batch. A stranger with many addresses can slow the board until each account is disabled. share/joining.stet can make it by invitation only.
-- **Is it enough to hide names?** Labels see each request's kilos and favorite, so one that has met a partner may recognize its request under another shade, or on another batch. Hiding those would hide who has to compromise, so they stay.
-- **Should anything keep names out of the terms?** Only a hint under the field does. Every invited label reads the terms, and they can't be changed, so a name that a planner types there gets out before confirmation. Fields for a price and a date would prevent that.
-- **Which minimum counts if it changes during an invitation?** The one in force when the planner confirms. So a planner can lower it and confirm a batch below the minimum that its labels were shown. It could be fixed when they're invited instead.
-- **Who may see "who would have to compromise"?** The brief also hides names until confirmation. So the planner sees names, and a label sees only kilos and favorites, beside "Another label".
-- **May a label take back its commitment?** Yes, until the batch is confirmed.
-- **Does a vat have a maximum?** The brief gives none, so there is none. A batch of exactly the minimum is full.
 
 ## Rules that always hold
 1. A request's kilos are committed to one batch at most, however many shades or invitations it counts toward.
@@ -33,15 +24,21 @@ Each says what the app does today. The first six can hurt someone, so the owner 
 | An admin | The same | The same, and gives roles |
 
 ## Other rules
+- Anyone may join as a label, under any name.
 - Kilos are whole numbers from 1 to 5,000, and a request is never split between batches.
 - A request names one favorite and up to 30 other shades. A label can have 25 uncommitted requests before it's refused another.
 - The mill's own people can't post requests, and a label that has requests can't be given a role at the mill.
 - No two shades share a name, whatever its capitals. A shade that no request or batch names can be removed. Any other can be retired, unless it has an open invitation.
 - A retired shade leaves the board and can't be added to a request, but a request that already has it may keep it. If the mill retires or removes a shade that's ticked in an open form, and isn't saved yet, the tick goes with it.
+- Every label sees each request's kilos and favorite, beside "Another label", and that's all it sees of who has to compromise.
 - The suggested group is everyone whose favorite the shade is, and then the fewest other requests that fill the vat, largest first and then oldest. The planner may choose another group.
 - A shade has one open invitation at a time, and its first group has to be able to fill the vat. More requests can be invited later.
 - An invitation is open for 3, 7 or 14 days. After that nobody can commit, unless the planner gives another week, but commitments stand and the batch can still be confirmed.
+- Every invited label reads the terms. Keeping names out of them is up to the planner.
+- A label may change its kilos between being invited and committing, since that's how a small gap gets closed.
+- A label may withdraw until the batch is confirmed.
 - A label that has declined or withdrawn can still commit while the invitation is open. Meanwhile its kilos don't count toward that shade.
+- The minimum that's in force at confirmation counts, since it's the mill's to set. A batch of exactly the minimum is full, and a vat has no maximum.
 - Confirming takes only the committed requests. Calling off frees them all.
 - Labels get an email when they're invited, and when a batch that they committed to is confirmed or called off. No email names a label.
 - Disabling a label stops its emails. Its uncommitted requests stay in the planner's list, but count toward no shade and can't be invited until it's enabled again. Its commitments stand.

@@ -17,6 +17,11 @@ This needs Node 22.15 or later.
 
 The admin can do all that a planner does, and invites planners on the People screen. Admins can demote or disable each other. Anyone can join as a label, with a code that's mailed to them. `stet run` prints the mail.
 
+## Limits
+- **Anyone may join, under any name.** A rival can take another label's name, or commit 1 kg to learn who is in a batch once it's confirmed. A stranger with many addresses can slow the board until each account is disabled. share/joining.stet can make joining by invitation only.
+- **Kilos and favorites are shown to every label.** So someone who has met a partner, or knows what a rival wants, may recognize its request under another shade or on another batch.
+- **Keeping names out of the terms is up to the planner,** who gets only a hint under the field. Every invited label reads the terms, and they can't be changed, so a name that's typed there gets out before confirmation.
+
 ## What's proved
 The proofs take Stet's store and sign-in on trust, and say nothing of a call that panics.
 
@@ -39,7 +44,7 @@ Rows that an earlier release saved are checked at a start for weights, accepted 
 - What a request's yarn is for is opened only for its label and the mill.
 - The compiler checks that only the exports listed in src/main.stet can open a name, so no email, job or sign-in route does. It also checks that only the three files listed in package.stet can look up an account, which has an email address. A new export isn't in src/privacy.stet until someone adds it.
 
-These don't cover how long a reply takes, or a name that a planner types into the terms. Kilos and shades are shown to every label, so someone who knows what a rival or a partner wants may guess which request is theirs.
+These don't cover how long a reply takes, or the limits above.
 
 ### The suggested group
 A request counts toward a shade only if it's committed to that shade's open batch, or is uncommitted, accepts the shade, and its label isn't listed as disabled. Every such uncommitted request counts, unless it has declined that batch. That committed ones all count, declined ones don't and none counts twice is only tested, and so is keeping the list of disabled labels.
