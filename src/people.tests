@@ -21,6 +21,10 @@ pub fn id_of(staff: TestClient, name: Str) -> Text {
   copy (everyone.first_where(it => it.email == "{name}@example.com") else panic("not listed")).id
 }
 
+pub fn disable_label(staff: TestClient, name: Str) {
+  staff.send(Server.people.set_disabled(id_of(staff, name), true))
+}
+
 test "an admin invites someone as a planner, demotes them, and disables them"
     with scenarios, test_tabs {
   play(() => {
