@@ -147,12 +147,7 @@ fn Mill.act(edit self, action: Action) {
       vat.minimum =
         @planner.send(Server.shades.set_minimum(vat.id, Edit.of(vat.minimum, kilos + 2)))
     }
-    :disable_or_enable(name) => {
-      edit member = @members[Int(name)]
-      member.is_disabled = not member.is_disabled
-      @planner.send(Server.people.set_disabled(member.account_id, member.is_disabled))
-      if not member.is_disabled { member.client = signed_in(name.name) }
-    }
+    :disable_or_enable(name) => if @can_sign_in(name) { @disable(name) } else { @enable(name) }
     :pass_a_week => {
       wait(24h * 7)
       for edit lot in @lots { lot.is_overdue = true }
@@ -252,6 +247,22 @@ fn Mill.extend(edit self, color: Color) {
   if @went(reply, @lots[at].ending is none and @lots[at].is_overdue) {
     @lots[at].is_overdue = false
   }
+}
+
+// Frees the label's kilos from each batch that hasn't ended, even if it has run out of time.
+fn Mill.disable(edit self, name: Name) {
+  @planner.send(Server.people.set_disabled(@members[Int(name)].account_id, true))
+  @members[Int(name)].is_disabled = true
+  for edit wish in @wishes {
+    if wish.name == name and wish.lot is some(lot) and @lots[lot].ending is none { wish.lot = none }
+  }
+}
+
+fn Mill.enable(edit self, name: Name) {
+  edit member = @members[Int(name)]
+  @planner.send(Server.people.set_disabled(member.account_id, false))
+  member.is_disabled = false
+  member.client = signed_in(name.name)
 }
 
 // ## Looking

@@ -60,6 +60,33 @@ pub fn disabled_ids_follow_accounts(before: State, after: State, accounts: Membe
   )
 }
 
+// It can't withdraw, so it would be in the batch whether it wanted to be or not.
+pub fn disabled_labels_leave_batches(before: State, after: State) -> Bool {
+  after.disabled.all_changes(before.disabled, (label_id, _, row) => {
+    row is none or after.requests.all_with_key(it => it.label, label_id).values().all(
+      request => not is_in_gathering(after, request)
+    )
+  })
+    and after.requests.all_changes(before.requests, (_, _, new_request) => {
+      request = new_request else return true
+      request.batch_id is none or not after.disabled.has(request.label_id)
+    })
+}
+
+fn is_in_gathering(db: State, request: Request) -> Bool {
+  request.batch_id is some(batch_id) and db.batches.get(batch_id)?.status == :gathering
+}
+
+// This asks the accounts themselves, so it holds even if one is missing from `disabled`.
+pub fn no_yarn_for_disabled_labels(before: State, after: State, accounts: Members) -> Bool {
+  after.batches.all_changes(before.batches, (id, _, batch) => {
+    batch?.status is not some(:confirmed(_, _))
+      or after.requests.all_with_key(it => it.batch, id).values().all(
+        request => not account_facts.is_disabled(accounts, request.label_id)
+      )
+  })
+}
+
 // ## Shades
 
 pub fn shades_keep_their_looks(before: State, after: State) -> Bool {

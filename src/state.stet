@@ -111,7 +111,20 @@ pub State is saved_state.Stored {
     )
     proved require kept_minimum
 
-    // This one is only checked, since a proof can't follow the members.
+    // This isn't among the invariants, since an earlier release's rows break it until `main` has
+    // freed their kilos.
+    kept_out = tx.keeps_rule(
+      "a disabled label has no kilos in a batch that's gathering",
+      rules.disabled_labels_leave_batches(before, after),
+    )
+    proved require kept_out
+
+    // These two are only checked, since a proof can't follow the members.
+    tx.guard_rule(
+      "no batch is confirmed with a disabled label's kilos",
+      rules.no_yarn_for_disabled_labels(before, after, tx.members),
+    )
+
     tx.guard_rule(
       "an account is listed as disabled only while it is",
       rules.disabled_ids_follow_accounts(before, after, tx.members),

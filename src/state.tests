@@ -57,8 +57,16 @@ fn confirm(edit db: State, minimum: Int) {
 
 // Returns the rule that stops someone from making this edit, if any does. "mill" is the planner.
 fn broken_by(user_id: Str, before: State = sample_state(), make_edit: fn(edit State)) -> Text? {
+  broken_in(tx_of(user_id), before, make_edit)
+}
+
+fn tx_of(user_id: Str) -> saved_state.Tx {
   role: Role = if user_id == "mill" { :planner } else { :designer }
-  var after = copy before, tx = saved_state.fake_tx(user_id, Moment.epoch(), role.rank())
+  saved_state.fake_tx(user_id, Moment.epoch(), role.rank())
+}
+
+fn broken_in(change: saved_state.Tx, before: State, make_edit: fn(edit State)) -> Text? {
+  var after = copy before, tx = copy change
   make_edit(edit after)
   saved_state.run_rules(before, after, edit tx)
   tx.broken_rule.map(rule => "{rule.text()}")
@@ -242,6 +250,27 @@ test "a private row belongs to whoever it's about" {
   purpose_for_bo = Request { ..request("ann", 20), purpose: Private<rows.Purpose>("bo", "Hats") }
   id = each("anns", "new")
   expect broken_by("ann", db => db.requests.put(id, purpose_for_bo)) == rule
+}
+
+test "a disabled label has no kilos in a batch that's gathering" {
+  rule = "a disabled label has no kilos in a batch that's gathering"
+  committed = sample_after(db => move_ann(edit db, "first"))
+  expect broken_by("mill", committed, db => db.disabled.put("ann", ())) == rule
+  disabled = sample_after(db => db.disabled.put("ann", ()))
+  expect broken_by("ann", disabled, db => move_ann(edit db, "first")) == rule
+}
+
+test "no batch is confirmed with a disabled label's kilos, even if it isn't listed as disabled" {
+  var tx = tx_of("mill"), before = sample_state()
+  id = copy members.add_account(edit tx, "ann@example.com", members.no_password(), database).id
+  before.requests.put("anns", request(id, 20))
+  before.shades.put("oat", shade("Oat", 20))
+  move_ann(edit before, "first")
+  expect broken_in(tx, before, db => confirm(edit db, 20)) is none
+
+  members.disable(edit tx, id, members.allowed_by_app(), database)
+  expect broken_in(tx, before, db => confirm(edit db, 20))
+    == "no batch is confirmed with a disabled label's kilos"
 }
 
 test "an account is listed as disabled only while it is" {
