@@ -1,7 +1,7 @@
 # Notes
 
 ## Open questions
-- **Should a disabled label's commitment stand?** It does. The label can't withdraw, the batch's screen doesn't say that it's disabled, and its kilos help to reach the minimum. Disabling could free them instead.
+There are none.
 
 ## Rules that always hold
 1. A request's kilos are committed to one batch at most, however many shades or invitations it counts toward.
@@ -9,11 +9,12 @@
 3. Nobody's kilos are in a batch of a shade that they didn't accept.
 4. A shade's name and color never change, and it isn't removed while a request or a batch names it, so it stays the shade that people accepted.
 5. Only a label answers its invitations, and it can commit its kilos only while one is open. Committing changes nothing else about the request.
-6. A committed request can't be changed or removed. It leaves its batch only if its label withdraws or the batch is called off.
+6. A committed request can't be changed or removed. It leaves its batch only if its label withdraws or is disabled, or the batch is called off.
 7. A batch that has been confirmed or called off stays so, nobody joins or leaves a confirmed one, and a called-off one holds no request.
 8. A label is shown another's name and contact details only on a confirmed batch that both are in, and never on another batch or on the board.
 9. What a request's yarn is for is seen only by its label and the mill.
 10. Only the mill lists shades, invites, confirms and calls off.
+11. No batch is confirmed with kilos of a label that's disabled at that moment.
 
 ### Who may see and do what
 | Person | Sees | Does |
@@ -41,4 +42,6 @@
 - The minimum that's in force at confirmation counts, since it's the mill's to set. A batch of exactly the minimum is full, and a vat has no maximum.
 - Confirming takes only the committed requests. Calling off frees them all.
 - Labels get an email when they're invited, and when a batch that they committed to is confirmed or called off. No email names a label.
-- Disabling a label stops its emails. Its uncommitted requests stay in the planner's list, but count toward no shade and can't be invited until it's enabled again. Its commitments stand.
+- Disabling a label frees its commitments in every batch that's neither confirmed nor called off, even if the time to answer has run out. It stays in its confirmed batches, where its partners still see its name. Nobody is emailed.
+- A disabled label gets no emails. Its uncommitted requests stay in the planner's list, but count toward no shade and can't be invited.
+- Enabling a label commits nothing. Its freed requests count toward their shades again, are still invited, and can be committed while the invitation is open.

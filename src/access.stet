@@ -135,7 +135,9 @@ pub fn own_request(db: State, user: User, id: Str) -> Request {
   fail calls.not_found(no_such_request)
 }
 
+// The store refuses a disabled label first, but a proof can't see that.
 pub fn invited_request(db: State, user: User, batch_id: Str, request_id: Str) -> Request {
+  if db.disabled.has(user.id) { fail calls.forbidden("Your account has been disabled.") }
   request = own_request(db, user, request_id)
   if not db.invitations.has((batch_id, request_id)) { fail calls.not_found(no_such_batch) }
   request

@@ -1,9 +1,11 @@
 // What disabling a label does to its batches.
 import calls { Seen }
-import server/scenarios { TestClient }
+import tasks
+import test_tabs
+import server/scenarios { TestClient, becomes_true, wait }
 import ./account { signed_in }
 import ./main { play }
-import ./people { disable_label }
+import ./people { disable_label, id_of, invited }
 import ./requests { edit_request }
 import ./season { Label }
 import ./shades { listed }
@@ -30,10 +32,11 @@ fn FirstLot.new() -> FirstLot {
 
 fn FirstLot.kilos(self) -> Int { @mill.send(Server.batches.one(@lot)).summary.kilos }
 
-fn FirstLot.confirm(self) {
-  tally = @mill.send(Server.batches.one(@lot)).tally else panic("the batch has ended")
-  @mill.send(Server.planning.confirm(Seen.of(tally)))
+fn FirstLot.tally(self) -> Seen<Tally> {
+  Seen.of(@mill.send(Server.batches.one(@lot)).tally else panic("the batch has ended"))
 }
+
+fn FirstLot.confirm(self) { @mill.send(Server.planning.confirm(@tally())) }
 
 // The names that a label is shown on lot 1, which include its own.
 fn FirstLot.met_by(self, label: Label) -> List<Text> {
@@ -66,5 +69,35 @@ test "disabling a label that committed far too much lets the batch go ahead with
     expect first.kilos() == 30
     first.confirm()
     expect first.met_by(first.ann) == ["ann", "bo"]
+  })
+}
+
+test "a planner who is about to confirm is refused once a label has been disabled" with test_tabs {
+  play(() => {
+    (first, (planner, _)) = (FirstLot(), invited("pat", :planner))
+    tab = planner.open_tab("/batches/{first.lot}")
+    tab.click("Confirm batch")
+    expect tab.is_visible("Dye 30 kg of Oat?")
+
+    // The screen may or may not have heard by the time that the planner answers.
+    disable_label(first.mill, "bo")
+    wait(each(0s, 15s))
+    tab.click("Confirm")
+    expect becomes_true(15s, () => tab.is_visible("18 of 30 kg"))
+    expect tab.is_visible("Gathering commitments") and tab.is_disabled("Confirm batch")
+  })
+}
+
+test "if a label is disabled as its batch is confirmed, it's either in or the batch is short" {
+  play(() => {
+    (first, (planner, _)) = (FirstLot(), invited("pat", :planner))
+    both = [
+      planner.new_call(Server.planning.confirm(first.tally())),
+      first.mill.new_call(Server.people.set_disabled(id_of(first.mill, "bo"), true)),
+    ]
+    leader = each(0, 1)
+    _ = simulate(only: [], () => tasks.map_index(2, i => both[(leader + i) % 2].send()))
+    summary = first.mill.send(Server.batches.one(first.lot)).summary
+    expect (summary.stage, summary.kilos) is (:confirmed, 30) | (:gathering, 18)
   })
 }

@@ -403,5 +403,9 @@ test "it agrees through a season in which labels are disabled, before and after 
     :everyone_commits(:oat),
     :disable_or_enable(:arran),
     :confirm(:oat),
+    :disable_or_enable(:arran),
+    :commit(:arran, :oat),
+    :confirm(:oat),
+    :disable_or_enable(:arran),
   ])
 }

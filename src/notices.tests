@@ -1,6 +1,6 @@
-import server/scenarios { Checkpoint, checkpoint, wait }
+import server/scenarios { Checkpoint, checkpoint, set_peer, wait }
 import ./main { play }
-import ./people { invited }
+import ./people { disable_label }
 import ./planning
 import ./requests { posted }
 import ./season { Label, Season }
@@ -43,14 +43,31 @@ test "those who committed are told how the batch ended" {
 
 test "a label that has been disabled gets no email" {
   play(() => {
-    (season, (client, id)) = (Season(), invited("ed"))
-    ed = Label { request: posted(client, 20, season.rust), client }
+    season = Season()
+    ed = Label("ed", "Socks", 20, season.rust, [])
     batch = season.invite(season.rust, [ed])
     ed.commit(batch)
     wait(30s)
-    season.mill.send(Server.people.set_disabled(id, true))
-    since = checkpoint()
+
+    // The email is still queued when the label is disabled.
+    set_peer("smtp", :down)
     season.confirm(batch)
-    expect mail_to("ed", since).is_empty()
+    is_disabled = each(false, true)
+    if is_disabled { disable_label(season.mill, "ed") }
+    since = checkpoint()
+    set_peer("smtp", :ok)
+    expect mail_to("ed", since).is_empty() == is_disabled
+  })
+}
+
+test "nobody is emailed when a label is disabled and its kilos are freed" {
+  play(() => {
+    season = Season()
+    _ = season.fill_oat()
+    wait(30s)
+    since = checkpoint()
+    disable_label(season.mill, "bo")
+    wait(30s)
+    expect since.outgoing_calls("MAIL").is_empty()
   })
 }

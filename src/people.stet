@@ -13,6 +13,7 @@ import server/rules
 import ./access
 import ./account_facts
 import ./account_mail
+import ./planning
 import ./roles
 import ./roles { Role }
 import ./rows { Profile, UserName }
@@ -92,8 +93,8 @@ export mutation set_role(staff: Staff, edit db: State, edit tx: Tx, id: Text, ro
   members.set_role(edit tx, id, role.rank(), members.as_staff(staff), database)
 }
 
-// For someone who has left. They're signed out and can't sign in, and their rows stay. Their
-// uncommitted kilos stop counting toward any shade.
+// For someone who has left. They're signed out and can't sign in, and their rows stay. Their kilos
+// leave the batches that are gathering, and stop counting toward any shade.
 export mutation set_disabled(
   staff: Staff,
   edit db: State,
@@ -110,10 +111,11 @@ export mutation set_disabled(
   note_account(edit db, tx, id)
 }
 
-// Makes `db.disabled` agree with one account.
+// Makes `db.disabled` and the batches agree with one account.
 fn note_account(edit db: State, tx: Tx, id: Str) {
   if account_facts.is_disabled(tx.members, id) {
     db.disabled.put(id, ())
+    planning.free_label(edit db, id)
   } else {
     db.disabled.remove(id)
   }

@@ -161,3 +161,44 @@ spec fn is_same_or_freed(before: Request?, after: Request?, batch_id: Str) -> Bo
       and after is some(now)
       and identical(now, Request { ..was, batch_id: none }))
 }
+
+// Frees a label's requests from every batch that's gathering. They stay invited.
+pub fn free_label(edit db: State, label_id: Str) {
+  claim every id: Text { not has_to_leave(old db, db.requests.row(id), label_id) }
+
+  request_ids = db.requests.all_with_key(it => it.label, label_id).keys()
+  for done, request_id in request_ids {
+    invariant every i in 0..done {
+      not has_to_leave(old db, db.requests.row(request_ids[i]), label_id)
+    }
+
+    invariant every id: Text {
+      identical(db.requests.row(id), (old db.requests).row(id))
+        or (has_to_leave(old db, (old db.requests).row(id), label_id)
+          and (old db.requests).row(id) is some(was)
+          and identical(db.requests.row(id), some(Request { ..was, batch_id: none })))
+    }
+
+    invariant every id: Text {
+      identical(db.batches.row(id), (old db.batches).row(id))
+        or ((old db.batches).row(id) is some(was)
+          and was.status is :gathering
+          and db.batches.row(id) is some(now)
+          and identical(now, Batch { ..was, kilos: now.kilos }))
+    }
+
+    request = db.requests.get(request_id) else panic("the index has just given it")
+    batch_id = request.batch_id else continue
+    batch = db.batches.get(batch_id) else panic("a batch is never removed")
+    if batch.status is not :gathering { continue }
+    db.batches.put(batch_id, Batch { ..batch, kilos: batch.kilos - request.kilos })
+    db.requests.put(request_id, Request { ..request, batch_id: none })
+  }
+}
+
+spec fn has_to_leave(db: State, request: Request?, label_id: Str) -> Bool {
+  request is some(it)
+    and it.label_id == label_id
+    and it.batch_id is some(batch_id)
+    and db.batches.row(batch_id)?.status == :gathering
+}

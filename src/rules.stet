@@ -63,9 +63,11 @@ pub fn disabled_ids_follow_accounts(before: State, after: State, accounts: Membe
 // It can't withdraw, so it would be in the batch whether it wanted to be or not.
 pub fn disabled_labels_leave_batches(before: State, after: State) -> Bool {
   after.disabled.all_changes(before.disabled, (label_id, _, row) => {
-    row is none or after.requests.all_with_key(it => it.label, label_id).values().all(
-      request => not is_in_gathering(after, request)
-    )
+    row is none
+      or after.requests
+        .all_with_key(it => it.label, label_id)
+        .values()
+        .all(request => not is_in_gathering(after, request))
   })
     and after.requests.all_changes(before.requests, (_, _, new_request) => {
       request = new_request else return true
@@ -81,9 +83,10 @@ fn is_in_gathering(db: State, request: Request) -> Bool {
 pub fn no_yarn_for_disabled_labels(before: State, after: State, accounts: Members) -> Bool {
   after.batches.all_changes(before.batches, (id, _, batch) => {
     batch?.status is not some(:confirmed(_, _))
-      or after.requests.all_with_key(it => it.batch, id).values().all(
-        request => not account_facts.is_disabled(accounts, request.label_id)
-      )
+      or after.requests
+        .all_with_key(it => it.batch, id)
+        .values()
+        .all(request => not account_facts.is_disabled(accounts, request.label_id))
   })
 }
 
@@ -117,7 +120,8 @@ pub fn named_shades_are_listed(before: State, after: State) -> Bool {
 
 // ## Requests
 
-// The mill can take a request down or free it from a batch, but can't write one.
+// The mill can take a request down or free it from a batch, but can't write one. A disabled label's
+// is also freed at a start, which has no user.
 pub fn labels_write_their_requests(
   before: State,
   after: State,
@@ -129,7 +133,8 @@ pub fn labels_write_their_requests(
     (_, old_request, new_request) => match (old_request, new_request) {
       (none, some(now)) => now.label_id == user_id
       (some(was), some(now)) => (was.label_id == user_id and now.label_id == user_id)
-        or (is_planner and now == Request { ..was, batch_id: none })
+        or ((is_planner or after.disabled.has(was.label_id))
+          and now == Request { ..was, batch_id: none })
       (some(was), none) => was.label_id == user_id or is_planner
       (none, none) => true
     },
@@ -179,11 +184,13 @@ pub fn commitments_have_their_invitations(before: State, after: State) -> Bool {
     })
 }
 
-// So a batch can't go ahead without a label that committed to it and hasn't withdrawn.
-pub fn only_calling_off_frees_others(before: State, after: State, user_id: Str) -> Bool {
+// So a batch can't go ahead without a label that committed to it, and is still willing and able.
+pub fn kilos_leave_for_a_reason(before: State, after: State, user_id: Str) -> Bool {
   after.requests.all_old_rows(before.requests, was => {
     batch_id = was.batch_id else return true
-    was.label_id == user_id or after.batches.get(batch_id)?.status == :called_off
+    was.label_id == user_id
+      or after.disabled.has(was.label_id)
+      or after.batches.get(batch_id)?.status == :called_off
   })
 }
 

@@ -96,8 +96,8 @@ pub State is saved_state.Stored {
     proved require kept_asked
 
     kept_members = tx.keeps_rule(
-      "the mill frees kilos only by calling off their batch",
-      rules.only_calling_off_frees_others(before, after, tx.user_id),
+      "the mill frees kilos only by calling off their batch, or disabling their label",
+      rules.kilos_leave_for_a_reason(before, after, tx.user_id),
     )
     proved require kept_members
 

@@ -158,10 +158,17 @@ test "a request is committed as it stood" {
   }) == "a request is committed as it stood"
 }
 
-test "the mill frees kilos only by calling off their batch" {
-  before = sample_after(db => move_ann(edit db, "first"))
+test "the mill frees kilos only by calling off their batch, or disabling their label" {
+  var before = sample_after(db => move_ann(edit db, "first"))
+  before.disabled.put("bo", ())
   expect broken_by("mill", before, db => move_ann(edit db, none))
-    == "the mill frees kilos only by calling off their batch"
+    == "the mill frees kilos only by calling off their batch, or disabling their label"
+  before.disabled.put("ann", ())
+  expect broken_by("mill", before, db => move_ann(edit db, none)) is none
+
+  confirm(edit before, 20)
+  expect broken_by("mill", before, db => move_ann(edit db, none))
+    == "committed kilos stay in their batch"
 }
 
 test "a committed request is invited, and hasn't declined" {
