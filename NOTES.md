@@ -42,6 +42,6 @@ There are none.
 - The minimum that's in force at confirmation counts, since it's the mill's to set. A batch of exactly the minimum is full, and a vat has no maximum.
 - Confirming takes only the committed requests. Calling off frees them all.
 - Labels get an email when they're invited, and when a batch that they committed to is confirmed or called off. No email names a label.
-- Disabling a label frees its commitments in every batch that's neither confirmed nor called off, even if the time to answer has run out. It stays in its confirmed batches, where its partners still see its name. Nobody is emailed.
+- Disabling a label frees its commitments in every batch that's neither confirmed nor called off, even if the time to answer has run out. It stays in its confirmed batches, where its partners still see its name. Nobody is emailed. A start does the same for any label that an earlier release disabled.
 - A disabled label gets no emails. Its uncommitted requests stay in the planner's list, but count toward no shade and can't be invited.
 - Enabling a label commits nothing. Its freed requests count toward their shades again, are still invited, and can be committed while the invitation is open.

@@ -2,12 +2,19 @@
 import calls { Seen }
 import tasks
 import test_tabs
-import server/scenarios { TestClient, becomes_true, wait }
+import server/members
+import server/private_rows { Private }
+import server/rules
+import server/saved_state
+import server/scenarios { TestClient, becomes_true, main_host, start, wait }
+import server/store
 import ./account { signed_in }
 import ./main { play }
 import ./people { disable_label, id_of, invited }
 import ./requests { edit_request }
+import ./rows { Batch, Invitation, Profile, Purpose, Request, Shade }
 import ./season { Label }
+import ./state { store_options }
 import ./shades { listed }
 import ./planning { Tally }
 import ./batches
@@ -99,5 +106,74 @@ test "if a label is disabled as its batch is confirmed, it's either in or the ba
     _ = simulate(only: [], () => tasks.map_index(2, i => both[(leader + i) % 2].send()))
     summary = first.mill.send(Server.batches.one(first.lot)).summary
     expect (summary.stage, summary.kilos) is (:confirmed, 30) | (:gathering, 18)
+  })
+}
+
+// ## Data from an earlier release
+
+// The same tables as `State`, but with no rules, so it can save what earlier releases did.
+type EarlierState {
+  profiles: store.Table<Text, Private<Profile>> = store.Table(),
+  shades: store.Table<Text, Shade> = store.Table(),
+  requests: store.Table<Text, Request> = store.Table(),
+  batches: store.Table<Text, Batch> = store.Table(),
+  invitations: store.Table<(Text, Text), Invitation> = store.Table(),
+  disabled: store.Table<Text, ()> = store.Table(),
+}
+
+EarlierState is store.Tables
+
+EarlierState is saved_state.Stored {
+  keeps_members = true
+  keeps_jobs = true
+
+  fn rules(_before: EarlierState, _after: EarlierState, edit _tx: saved_state.Tx) {}
+}
+
+const earlier = saved_state.Database<EarlierState>.new()
+
+// Saves lot 1 at 30 kg, though Bo has been disabled.
+fn save_earlier_data(folder: Path, lists_disabled: Bool) {
+  with saved_state.Store = earlier.open_in(folder, store_options) {
+    earlier.change(rules.no_caller(), (db, tx) => {
+      db.shades.put("oat", Shade { name: "Oat", color: "#aabbcc", minimum: 30 })
+      reply_by = tx.now + 24h * 7
+      db.batches.put("first", Batch { lot: 1, shade_id: "oat", terms: "", reply_by, kilos: 30 })
+      for (name, kilos) in [("ann", 18), ("bo", 12)] {
+        email: Text = "{name}@example.com"
+        id = copy members.add_account(edit tx, email, members.no_password(), earlier).id
+        db.profiles.put(id, Private(id, Profile { name }))
+        db.invitations.put(("first", name), Invitation {})
+        db.requests.put(name, Request {
+          label_id: id,
+          purpose: Private<Purpose>(id, "Hats"),
+          kilos,
+          favorite: "oat",
+          alternatives: [],
+          batch_id: "first",
+        })
+
+        if name != "bo" { continue }
+        members.disable(edit tx, id, members.allowed_by_app(), earlier)
+        if lists_disabled { db.disabled.put(id, ()) }
+      }
+    })
+  }
+}
+
+test "a start frees the kilos of a label that an earlier release disabled" {
+  // The first release had no list of disabled accounts.
+  lists_disabled = each(true, false)
+  play(() => {
+    main_host().run_function(() => save_earlier_data("earlier", lists_disabled))
+    for _ in 0..2 {
+      start(["DATA=earlier"])
+      mill = signed_in("admin")
+      batch = mill.send(Server.batches.one("first"))
+      expect batch.summary.kilos == 18
+      tally = batch.tally else panic("it's still gathering")
+      expect mill.send(Server.planning.confirm(Seen.of(tally))) fails e
+        and e.message == twelve_short
+    }
   })
 }

@@ -111,6 +111,21 @@ export mutation set_disabled(
   note_account(edit db, tx, id)
 }
 
+// The kilos that a label has in one batch.
+pub data Commitment { lot: Int, kilos: Int }
+
+// Gives what disabling a label would free, by lot.
+fn commitments(db: State, label_id: Str) -> List<Commitment> {
+  var kilos_by_lot = Map<Int, Int>()
+  for request in db.requests.all_with_key(it => it.label, label_id).values() {
+    batch_id = request.batch_id else continue
+    batch = db.batches.get(batch_id) else panic("a batch is never removed")
+    if batch.status is :gathering { kilos_by_lot.get_or_insert(batch.lot, 0) += request.kilos }
+  }
+
+  kilos_by_lot.map((lot, kilos) => Commitment { lot, kilos }).sorted_by(it => it.lot)
+}
+
 // Makes `db.disabled` and the batches agree with one account.
 fn note_account(edit db: State, tx: Tx, id: Str) {
   if account_facts.is_disabled(tx.members, id) {
@@ -121,10 +136,13 @@ fn note_account(edit db: State, tx: Tx, id: Str) {
   }
 }
 
-// Catches up with the accounts that were disabled before `db.disabled` was added.
+// Catches up with the accounts that an earlier release disabled. It may not have listed them, or
+// freed their kilos.
 pub fn note_disabled_accounts() {
   for member in database.members().list().items {
-    if member.disabled == database.state().disabled.has(member.id) { continue }
+    has_kilos_to_free = member.disabled and not commitments(database.state(), member.id).is_empty()
+    is_noted = member.disabled == database.state().disabled.has(member.id)
+    if is_noted and not has_kilos_to_free { continue }
     database.change(rules.no_caller(), (db, tx) => note_account(edit db, tx, member.id))
   }
 }
