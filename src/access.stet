@@ -4,6 +4,7 @@ import calls
 import server/backend { Tx, User }
 import server/private_rows { Private }
 import ./account_facts
+import ./answers { Answer }
 import ./roles { Role }
 import ./rows { Batch, Profile, Request, Shade }
 import ./rules
@@ -187,6 +188,11 @@ pub fn gathering_batch(db: State, user: User, id: Str) -> Batch {
 }
 
 const no_such_batch = "That batch can't be found."
+
+// Only the mill learns that a label is disabled. To the others it looks like one that withdrew.
+pub fn shown_answer(user: User, answer: Answer) -> Answer {
+  if answer is :disabled and not is_planner(user) { :declined } else { answer }
+}
 
 // Returns the label behind a request, to be shown on this batch. That takes a confirmed batch which
 // holds both the request and one of the user's own. So meeting a label once doesn't uncover its

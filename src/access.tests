@@ -157,6 +157,30 @@ test "not even a partner learns who is behind a request on the board" with scena
   })
 }
 
+// Signing in is left out, since whoever has Cy's password is told that the account is disabled.
+test "a batch's labels can't tell whether another was disabled or withdrew" with scenarios {
+  set_time_limit(5m)
+  two_worlds.run(
+    play,
+    worlds => {
+      season = Season()
+      Season { mill, ink, cy, di, .. } = season
+      batch = season.invite(ink, [cy, di])
+      cy.commit(batch)
+      leaving = Server.people.set_disabled(id_of(mill, "cy"), true)
+      withdrawing = Server.answers.decline(cy.offer(batch))
+      _ = worlds.secretly_either(
+        owner: mill,
+        outsiders: [di.client],
+        () => mill.post_call(leaving),
+        () => cy.client.post_call(withdrawing),
+      )
+      pry(season, di.client, batch)
+    },
+    except: ["POST /_calls/account/sign_in"],
+  )
+}
+
 fn set_purpose(label: Label, purpose: Str) -> Reply {
   was = label.client.send(Server.requests.one(label.request)).details
   label.client.post_call(Server.requests.update(label.request, Edit.of(was, Details {

@@ -5,8 +5,9 @@ import ./access
 import ./rows { Invitation, Request }
 import ./state { State }
 
-// A batch lists its places in this order.
-pub type Answer = committed | waiting | declined | committed_elsewhere | dropped_shade
+// A batch lists its places in this order. `disabled` takes the place of `waiting` while a label
+// can't answer.
+pub type Answer = committed | waiting | declined | disabled | committed_elsewhere | dropped_shade
 
 // An invitation as a label saw it. The batch's shade and terms aren't here, since they can't
 // change.
@@ -22,7 +23,8 @@ pub fn Offer.new(
   answer: Answer = match request.batch_id {
     some(id) => if id == batch_id { :committed } else { :committed_elsewhere }
     none if not request.accepts(shade_id) => :dropped_shade
-    none => if db.has_declined(batch_id, request_id) { :declined } else { :waiting }
+    none if db.has_declined(batch_id, request_id) => :declined
+    none => if db.disabled.has(request.label_id) { :disabled } else { :waiting }
   }
 
   Offer { batch_id, request_id, kilos: request.kilos, answer }
@@ -71,6 +73,7 @@ fn check_can_answer(answer: Answer) {
     :committed_elsewhere =>
       fail calls.invalid("Those kilos are already committed to another batch.")
     :dropped_shade => fail calls.invalid("Your request no longer accepts this shade.")
+    :disabled => panic("access gave out a disabled label's invitation")
     :committed | :waiting | :declined => {}
   }
 }

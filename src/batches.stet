@@ -6,6 +6,7 @@ import ./account { Profile }
 import ./answers { Answer, Offer }
 import ./board { Who }
 import ./planning { Tally }
+import ./roles { Role }
 import ./rows
 import ./shades { Shade }
 import ./state { State }
@@ -122,13 +123,16 @@ pub fn Place.new(
   request_id: Str,
   request: rows.Request,
 ) -> Place {
+  claim if db.disabled.row(request.label_id) is not none { result.answer is not :waiting }
+  claim if result.answer is :disabled { user.role > Role.designer.rank() }
+
   offer = Offer(db, batch_id, saved.shade_id, request_id, request)
   Place {
     who: board.who(db, user, request_id, request),
     partner: access.partner(db, user, batch_id, request).map(profile => Profile(profile)),
     kilos: request.kilos,
     prefers: board.preference(db, request, saved.shade_id),
-    answer: offer.answer,
+    answer: access.shown_answer(user, offer.answer),
     offer: if access.is_own(user, request) and saved.status is :gathering { offer } else { none },
   }
 }

@@ -1,7 +1,7 @@
 // What disabling a label does to its batches.
 import calls { Seen }
 import tasks
-import test_tabs
+import test_tabs { BrowserTab, css }
 import server/members
 import server/private_rows { Private }
 import server/rules
@@ -9,15 +9,16 @@ import server/saved_state
 import server/scenarios { TestClient, becomes_true, main_host, start, wait }
 import server/store
 import ./account { signed_in }
+import ./batches
+import ./board
 import ./main { play }
 import ./people { disable_label, id_of, invited }
+import ./planning { Tally }
 import ./requests { edit_request }
 import ./rows { Batch, Invitation, Profile, Purpose, Request, Shade }
 import ./season { Label }
-import ./state { store_options }
 import ./shades { listed }
-import ./planning { Tally }
-import ./batches
+import ./state { store_options }
 
 with scenarios
 
@@ -38,6 +39,8 @@ fn FirstLot.new() -> FirstLot {
 }
 
 fn FirstLot.kilos(self) -> Int { @mill.send(Server.batches.one(@lot)).summary.kilos }
+
+fn FirstLot.open(self, client: TestClient) -> BrowserTab { client.open_tab("/batches/{@lot}") }
 
 fn FirstLot.tally(self) -> Seen<Tally> {
   Seen.of(@mill.send(Server.batches.one(@lot)).tally else panic("the batch has ended"))
@@ -79,10 +82,45 @@ test "disabling a label that committed far too much lets the batch go ahead with
   })
 }
 
+test "a batch stops waiting for a disabled label, and tells only the mill why" with test_tabs {
+  play(() => {
+    first = FirstLot()
+    disable_label(first.mill, "bo")
+    (office, anns) = (first.open(first.mill), first.open(first.ann.client))
+    expect office.texts(css(".who strong")) == ["ann", "cy", "bo"]
+    expect office.texts(css(".standing")) == ["Committed", "No answer yet", "Label disabled"]
+    expect anns.texts(css(".who strong")) == ["You", "Another label", "Another label"]
+    expect anns.texts(css(".standing")) == ["Committed", "No answer yet", "Declined"]
+    for tab in [office, anns] {
+      expect tab.is_visible("18 of 30 kg") and tab.is_visible("12 kg yet to answer")
+      expect tab.count(css(".layer.awaited")) == 1
+    }
+
+    // Cy never answered.
+    disable_label(first.mill, "cy")
+    office.reload()
+    expect office.texts(css(".standing")) == ["Committed", "Label disabled", "Label disabled"]
+    expect not office.screen().contains("yet to answer")
+  })
+}
+
+test "enabling a label commits nothing, and it can commit again" with test_tabs {
+  play(() => {
+    first = FirstLot()
+    disable_label(first.mill, "bo")
+    first.mill.send(Server.people.set_disabled(id_of(first.mill, "bo"), false))
+    tab = first.open(signed_in("bo"))
+    expect tab.is_visible("18 of 30 kg") and tab.is_visible("24 kg yet to answer")
+    expect first.mill.send(Server.board.vats())[0].kilos == 42
+    tab.click("Commit 12 kg")
+    expect first.kilos() == 30
+  })
+}
+
 test "a planner who is about to confirm is refused once a label has been disabled" with test_tabs {
   play(() => {
     (first, (planner, _)) = (FirstLot(), invited("pat", :planner))
-    tab = planner.open_tab("/batches/{first.lot}")
+    tab = first.open(planner)
     tab.click("Confirm batch")
     expect tab.is_visible("Dye 30 kg of Oat?")
 

@@ -119,6 +119,22 @@ fn Mill.answer(self, wish: Wish, lot: Int) -> Answer {
   if @lots[lot].declined.has(wish.id) { :declined } else { :waiting }
 }
 
+// A disabled label isn't waited for, and only the mill is told why.
+fn Mill.shown_answers(self, lot: Int, is_for_mill: Bool) -> List<(Int, Int)> {
+  invited = @wishes.filter(wish => @lots[lot].invited.has(wish.id))
+  placed = if @lots[lot].ending is none { invited } else { @in_lot(lot) }
+  placed
+    .map(wish => {
+      var answer = @answer(wish, lot)
+      if answer is :waiting and not @can_sign_in(wish.name) {
+        answer = if is_for_mill { :disabled } else { :declined }
+      }
+
+      (Int(answer), wish.kilos)
+    })
+    .sorted()
+}
+
 // ## Acting
 
 // Returns whether the action was carried out, which it has to be exactly when the model allows it.
@@ -318,15 +334,25 @@ fn Mill.check_batches(self, viewer: Name) {
     if is_open and own.any(wish => @answer(wish, at) is :waiting) { waiting.push(lot.id) }
     batch = client.send(Server.batches.one(lot.id))
     expect batch.summary.kilos == @kilos_in(at) and batch.summary.is_open == is_open
-    placed = if lot.ending is none { invited } else { @in_lot(at) }
-    expect batch.places.map(place => (Int(place.answer), place.kilos)).sorted()
-      == placed.map(wish => (Int(@answer(wish, at)), wish.kilos)).sorted()
+    expect answers_on(batch) == @shown_answers(at, is_for_mill: false)
   }
 
   for (query, ids) in [(Server.batches.list(), visible), (Server.batches.to_do(), waiting)] {
     @expect_no_secrets(client.post_call(query), viewer)
     expect client.send(query).map(batch => copy batch.id) == ids.reversed()
   }
+}
+
+fn Mill.check_planner(self) {
+  for at, lot in @lots {
+    batch = @planner.send(Server.batches.one(lot.id))
+    expect batch.summary.kilos == @kilos_in(at)
+    expect answers_on(batch) == @shown_answers(at, is_for_mill: true)
+  }
+}
+
+fn answers_on(batch: batches.Batch) -> List<(Int, Int)> {
+  batch.places.map(place => (Int(place.answer), place.kilos)).sorted()
 }
 
 // ## The tests
@@ -347,6 +373,7 @@ fn expect_agreement(actions: [Action]) {
     for action in opening { mill.act(action) }
     for action in actions {
       mill.act(action)
+      mill.check_planner()
       for viewer in mill.active() {
         mill.check_board(viewer)
         mill.check_batches(viewer)

@@ -106,6 +106,7 @@ table answer_name(answer: Answer) -> Str {
   :committed           => "Committed"
   :waiting             => "No answer yet"
   :declined            => "Declined"
+  :disabled            => "Label disabled"
   :committed_elsewhere => "In another batch"
   :dropped_shade       => "Dropped the shade"
 }

@@ -43,6 +43,7 @@ table advice(answer: Answer, is_open: Bool) -> Str {
   :committed           | _     => "You've committed. You can withdraw until the mill confirms the batch."
   :committed_elsewhere | _     => "These kilos are committed to another batch."
   :dropped_shade       | _     => "This request no longer accepts the shade."
+  :disabled            | _     => "Your account has been disabled."
   _                    | false => "It's too late to commit, unless the mill gives this batch longer."
   :waiting             | true  => "If you commit, these kilos stop counting toward other shades. It's final once the mill confirms."
   :declined            | true  => "You've declined, but you can still change your mind."
