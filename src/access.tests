@@ -7,7 +7,7 @@ import server/two_worlds
 import ./account { joined, mailed_code, signed_in }
 import ./batches
 import ./main { play }
-import ./people { id_of, invited }
+import ./people { departure_of, id_of, invited }
 import ./planning { Tally }
 import ./requests { Details, posted }
 import ./roles { Role }
@@ -167,7 +167,7 @@ test "a batch's labels can't tell whether another was disabled or withdrew" with
       Season { mill, ink, cy, di, .. } = season
       batch = season.invite(ink, [cy, di])
       cy.commit(batch)
-      leaving = Server.people.set_disabled(id_of(mill, "cy"), true)
+      leaving = Server.people.disable(departure_of(mill, "cy"))
       withdrawing = Server.answers.decline(cy.offer(batch))
       _ = worlds.secretly_either(
         owner: mill,
@@ -226,7 +226,7 @@ test "no run of requests breaks a rule or panics" (seed: request_search.Seed) wi
 // List what a lower role may use after `except`, so that a route that's added later is refused too.
 const only_for_admins = """
   /_calls/people/* except /_calls/people/list /_calls/people/invite /_calls/people/withdraw
-  /_calls/people/set_disabled
+  /_calls/people/disable /_calls/people/enable
   """
 
 // This is called for each of two users, on one server. If the test can't make an export work, it
@@ -234,7 +234,7 @@ const only_for_admins = """
 fn set_up_users(name: Str) -> Customer {
   (user, signed_out, admin) = (joined(name), joined("old-{name}"), signed_in("admin"))
   expect signed_out.post("/_calls/sign_out", "").status() == 204
-  ((clerk, _), (leaver, leaver_id)) =
+  ((clerk, _), (leaver, _)) =
     (invited("clerk-{name}", :planner), invited("left-{name}", :planner))
   set_up_invitees(admin, name)
   set_up_batch(admin, user, name)
@@ -248,7 +248,7 @@ fn set_up_users(name: Str) -> Customer {
       "/_calls/shades/* except /_calls/shades/list",
     ],
     refused: [(signed_out, "/_calls/account/my_profile"), (clerk, only_for_admins)],
-    leavers: [(leaver, admin.new_call(Server.people.set_disabled(leaver_id, true)))],
+    leavers: [(leaver, admin.new_call(Server.people.disable(departure_of(admin, "left-{name}"))))],
   }
 }
 
@@ -261,6 +261,8 @@ fn set_up_invitees(admin: TestClient, name: Str) {
 
   id = id_of(admin, "new-{name}")
   for role in [Role.admin, :planner, :designer] { admin.send(Server.people.set_role(id, role)) }
+  admin.send(Server.people.disable(departure_of(admin, "new-{name}")))
+  admin.send(Server.people.enable(id))
   admin.send(Server.people.withdraw(id))
 }
 

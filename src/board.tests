@@ -5,7 +5,7 @@ import server/private_rows { Private }
 import server/scenarios { becomes_true }
 import ./account { joined, signed_in }
 import ./main { play }
-import ./people { invited }
+import ./people { disable_label, invited }
 import ./requests { posted }
 import ./season { Season }
 import ./planning
@@ -117,14 +117,14 @@ test "a disabled label's kilos fill no vat, until it's enabled again" {
   play(() => {
     (Season { mill, oat, ink, moss, .. }, (ed, ed_id)) = (Season(), invited("ed"))
     request = posted(ed, 50, ink, [oat, moss])
-    mill.send(Server.people.set_disabled(ed_id, true))
+    disable_label(mill, "ed")
     expect mill.send(Server.board.vat(moss)).outlook == :short(23)
     suggested = mill.send(Server.board.vat(oat)).shares.filter(it => it.standing is :suggested)
     expect suggested.map(share => share.who?.label else "?") == ["ann", "bo"]
     expect mill.send(Server.planning.invite(moss, [request], 7, "")) fails e
       and e.message == "One of those labels has been disabled."
 
-    mill.send(Server.people.set_disabled(ed_id, false))
+    mill.send(Server.people.enable(ed_id))
     expect mill.send(Server.board.vat(moss)).outlook == :fills(1)
   })
 }

@@ -9,12 +9,13 @@ import server/saved_state
 import server/scenarios { TestClient, becomes_true, main_host, start, wait }
 import server/store
 import ./account { signed_in }
+import ./answers
 import ./batches
 import ./board
 import ./main { play }
-import ./people { disable_label, id_of, invited }
+import ./people { departure_of, disable_label, id_of, invited, person_named }
 import ./planning { Tally }
-import ./requests { edit_request }
+import ./requests { edit_request, posted }
 import ./rows { Batch, Invitation, Profile, Purpose, Request, Shade }
 import ./season { Label }
 import ./shades { listed }
@@ -108,7 +109,7 @@ test "enabling a label commits nothing, and it can commit again" with test_tabs 
   play(() => {
     first = FirstLot()
     disable_label(first.mill, "bo")
-    first.mill.send(Server.people.set_disabled(id_of(first.mill, "bo"), false))
+    first.mill.send(Server.people.enable(id_of(first.mill, "bo")))
     tab = first.open(signed_in("bo"))
     expect tab.is_visible("18 of 30 kg") and tab.is_visible("24 kg yet to answer")
     expect first.mill.send(Server.board.vats())[0].kilos == 42
@@ -125,25 +126,136 @@ test "a planner who is about to confirm is refused once a label has been disable
     expect tab.is_visible("Dye 30 kg of Oat?")
 
     // The screen may or may not have heard by the time that the planner answers.
+    has_heard = each(false, true)
     disable_label(first.mill, "bo")
-    wait(each(0s, 15s))
+    if has_heard { wait(15s) }
     tab.click("Confirm")
+    expect tab.screen().contains(if has_heard { "has changed" } else { twelve_short })
     expect becomes_true(15s, () => tab.is_visible("18 of 30 kg"))
     expect tab.is_visible("Gathering commitments") and tab.is_disabled("Confirm batch")
   })
 }
 
-test "if a label is disabled as its batch is confirmed, it's either in or the batch is short" {
+test "if a label is disabled as its batch is confirmed, only one of them succeeds" {
   play(() => {
     (first, (planner, _)) = (FirstLot(), invited("pat", :planner))
     both = [
       planner.new_call(Server.planning.confirm(first.tally())),
-      first.mill.new_call(Server.people.set_disabled(id_of(first.mill, "bo"), true)),
+      first.mill.new_call(Server.people.disable(departure_of(first.mill, "bo"))),
     ]
     leader = each(0, 1)
-    _ = simulate(only: [], () => tasks.map_index(2, i => both[(leader + i) % 2].send()))
+    replies = simulate(only: [], () => tasks.map_index(2, i => both[(leader + i) % 2].send()))
+    expect replies.count(reply => reply.status() == 200) == 1
     summary = first.mill.send(Server.batches.one(first.lot)).summary
     expect (summary.stage, summary.kilos) is (:confirmed, 30) | (:gathering, 18)
+  })
+}
+
+// ## Asking the mill first
+
+const no_way_back = "Enabling the label again won't put them back."
+
+test "the mill is told what disabling a label would free, and can cancel" with test_tabs {
+  play(() => {
+    (first, (planner, _)) = (FirstLot(), invited("pat", :planner))
+    tab = planner.open_tab("/people")
+    tab.click("Disable bo@example.com")
+    expect tab.is_visible("Disable bo?") and tab.is_visible("12 kg will leave lot 1. {no_way_back}")
+    tab.click("Cancel")
+    expect first.kilos() == 30 and not person_named(planner, "bo").is_disabled
+
+    tab.click("Disable bo@example.com")
+    tab.click("Disable")
+    expect first.kilos() == 18 and tab.is_visible("Enable bo@example.com")
+
+    // Cy has nothing to free, so there's no question.
+    tab.click("Disable cy@example.com")
+    expect person_named(planner, "cy").is_disabled
+    tab.click("Enable cy@example.com")
+    expect not person_named(planner, "cy").is_disabled
+  })
+}
+
+// Lists a shade, and has the label fill a batch of it with new requests. Returns the batch's id.
+fn FirstLot.fill_another(self, shade_name: Str, label: Label, weights: [Int]) -> Text {
+  shade = listed(@mill, shade_name, weights.sum())
+  group = weights.map(kilos => posted(label.client, kilos, shade))
+  batch = @mill.send(Server.planning.invite(shade, group, 7, ""))
+  for request in group { Label { ..label, request }.commit(batch) }
+  batch
+}
+
+test "an overdue batch loses a disabled label, and a confirmed one keeps it" with test_tabs {
+  play(() => {
+    first = FirstLot()
+    first.confirm()
+    second = first.fill_another("Moss", first.bo, [25])
+    wait(24h * 8)
+    tab = first.mill.open_tab("/people")
+    tab.click("Disable bo@example.com")
+    expect tab.is_visible("25 kg will leave lot 2. {no_way_back}")
+    tab.click("Disable")
+    tab.visit("/batches/{second}")
+    expect tab.is_visible("0 of 25 kg") and tab.is_visible("Out of time")
+
+    anns = first.open(first.ann.client)
+    expect anns.is_visible("30 of 30 kg") and anns.texts(css(".who strong")) == ["You", "bo"]
+    expect anns.texts(css(".standing")) == ["Committed", "Committed"]
+  })
+}
+
+test "a label leaves every lot that it's in, and each lot's kilos are added up" with test_tabs {
+  play(() => {
+    first = FirstLot()
+    _ = first.fill_another("Moss", first.bo, [1_000, 5])
+    _ = first.fill_another("Ink", first.ann, [7])
+    tab = first.mill.open_tab("/people")
+    tab.click("Disable bo@example.com")
+    expect tab.is_visible("12 kg will leave lot 1. 1,005 kg will leave lot 2. {no_way_back}")
+    tab.click("Disable")
+    expect first.mill.send(Server.batches.list()).map(it => (it.lot, it.kilos))
+      == [(3, 7), (2, 0), (1, 18)]
+  })
+}
+
+test "no kilos are freed that the mill wasn't asked about" with test_tabs {
+  play(() => {
+    first = FirstLot()
+    tab = first.mill.open_tab("/people")
+
+    // Cy commits while the click is on its way.
+    tab.set_network(:late_request(2s))
+    tab.click("Disable cy@example.com")
+    first.cy.commit(first.lot)
+    tab.set_network(:ok)
+    wait(15s)
+    expect first.kilos() == 42 and not person_named(first.mill, "cy").is_disabled
+
+    // And joins another lot while the question is open.
+    tab.click("Disable cy@example.com")
+    expect tab.is_visible("12 kg will leave lot 1. {no_way_back}")
+    _ = first.fill_another("Moss", first.cy, [25])
+    wait(15s)
+    tab.click("Disable")
+    expect first.kilos() == 42 and not person_named(first.mill, "cy").is_disabled
+    expect tab.screen().contains("this has changed since you saw it")
+
+    tab.click("Disable cy@example.com")
+    expect tab.is_visible("12 kg will leave lot 1. 25 kg will leave lot 2. {no_way_back}")
+  })
+}
+
+test "if a label commits as it's disabled, only one of them succeeds" {
+  play(() => {
+    first = FirstLot()
+    both = [
+      first.cy.client.new_call(Server.answers.commit(first.cy.offer(first.lot))),
+      first.mill.new_call(Server.people.disable(departure_of(first.mill, "cy"))),
+    ]
+    leader = each(0, 1)
+    replies = simulate(only: [], () => tasks.map_index(2, i => both[(leader + i) % 2].send()))
+    expect replies.count(reply => reply.status() == 200) == 1
+    expect (person_named(first.mill, "cy").is_disabled, first.kilos()) is (true, 30) | (false, 42)
   })
 }
 

@@ -8,7 +8,7 @@ import ./answers { Answer, Offer }
 import ./batches
 import ./board
 import ./main { play }
-import ./people { invited }
+import ./people { departure_of, invited }
 import ./planning { Tally }
 import ./requests { Details }
 import ./shades { listed }
@@ -267,7 +267,14 @@ fn Mill.extend(edit self, color: Color) {
 
 // Frees the label's kilos from each batch that hasn't ended, even if it has run out of time.
 fn Mill.disable(edit self, name: Name) {
-  @planner.send(Server.people.set_disabled(@members[Int(name)].account_id, true))
+  leaving = departure_of(@planner, name.name)
+  expect leaving.value.commitments.map(it => (it.lot, it.kilos))
+    == @wishes.filter_map(wish => match wish.lot {
+      some(at) if wish.name == name and @lots[at].ending is none => some((at + 1, wish.kilos))
+      else => none
+    })
+
+  @planner.send(Server.people.disable(leaving))
   @members[Int(name)].is_disabled = true
   for edit wish in @wishes {
     if wish.name == name and wish.lot is some(lot) and @lots[lot].ending is none { wish.lot = none }
@@ -276,7 +283,7 @@ fn Mill.disable(edit self, name: Name) {
 
 fn Mill.enable(edit self, name: Name) {
   edit member = @members[Int(name)]
-  @planner.send(Server.people.set_disabled(member.account_id, false))
+  @planner.send(Server.people.enable(member.account_id))
   member.is_disabled = false
   member.client = signed_in(name.name)
 }

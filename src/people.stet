@@ -4,7 +4,7 @@
 //
 // Nothing here sets a password or an address, since whoever can do that can sign in as anyone, and
 // read what's private to them. People choose their own passwords, by a link that's mailed to them.
-import calls
+import calls { Seen }
 import server/backend { After, Staff, Tx, User }
 import server/members
 import server/password_reset
@@ -41,6 +41,7 @@ pub data Person {
   is_invited: Bool,
   is_disabled: Bool,
   may_change: Bool,
+  commitments: List<Commitment>,
 }
 
 export query list(staff: Staff) -> List<Person> {
@@ -53,6 +54,7 @@ export query list(staff: Staff) -> List<Person> {
     is_disabled: member.disabled,
     may_change: member.role < staff.role
       or (member.role == staff.role and staff.role >= Role.admin.rank() and member.id != staff.id),
+    commitments: commitments(database.state(), member.id),
   })
 }
 
@@ -95,21 +97,20 @@ export mutation set_role(staff: Staff, edit db: State, edit tx: Tx, id: Text, ro
 
 // For someone who has left. They're signed out and can't sign in, and their rows stay. Their kilos
 // leave the batches that are gathering, and stop counting toward any shade.
-export mutation set_disabled(
-  staff: Staff,
-  edit db: State,
-  edit tx: Tx,
-  id: Text,
-  is_disabled: Bool,
-) {
-  if is_disabled {
-    members.disable(edit tx, id, members.as_staff(staff), database)
-  } else {
-    members.enable(edit tx, id, members.as_staff(staff), database)
-  }
-
+export mutation disable(staff: Staff, edit db: State, edit tx: Tx, seen: Seen<Departure>) {
+  id = seen.value.account_id
+  members.disable(edit tx, id, members.as_staff(staff), database)
+  seen.check_unchanged(Departure { account_id: id, commitments: commitments(db, id) })
   note_account(edit db, tx, id)
 }
+
+export mutation enable(staff: Staff, edit db: State, edit tx: Tx, id: Text) {
+  members.enable(edit tx, id, members.as_staff(staff), database)
+  note_account(edit db, tx, id)
+}
+
+// What the mill was told that disabling someone would free.
+pub data Departure { account_id: Text, commitments: List<Commitment> }
 
 // The kilos that a label has in one batch.
 pub data Commitment { lot: Int, kilos: Int }

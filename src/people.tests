@@ -16,13 +16,21 @@ pub fn invited(name: Str, role: Role = :designer) -> (TestClient, Text) {
   (signed_in(name), id_of(admin, name))
 }
 
-pub fn id_of(staff: TestClient, name: Str) -> Text {
+pub fn person_named(staff: TestClient, name: Str) -> Person {
   everyone = staff.send(Server.people.list())
-  copy (everyone.first_where(it => it.email == "{name}@example.com") else panic("not listed")).id
+  copy (everyone.first_where(it => it.email == "{name}@example.com") else panic("not listed"))
+}
+
+pub fn id_of(staff: TestClient, name: Str) -> Text { person_named(staff, name).id }
+
+// Returns what the People screen would send to disable them.
+pub fn departure_of(staff: TestClient, name: Str) -> Seen<Departure> {
+  Person { id, commitments: shown, .. } = person_named(staff, name)
+  Seen.of(Departure { account_id: id, commitments: shown })
 }
 
 pub fn disable_label(staff: TestClient, name: Str) {
-  staff.send(Server.people.set_disabled(id_of(staff, name), true))
+  staff.send(Server.people.disable(departure_of(staff, name)))
 }
 
 test "an admin invites someone as a planner, demotes them, and disables them"
@@ -51,17 +59,20 @@ test "planners can't give a role, or change their equals or an admin" with scena
     inviting = Server.people.invite("cy", "cy@example.com", :planner)
     expect ann.send(inviting) fails e and e.kind is :forbidden
     for person in ann.send(Server.people.list()) {
-      expect ann.send(Server.people.set_disabled(person.id, true)) fails e and e.kind is :forbidden
+      leaving = Seen.of(Departure { account_id: person.id, commitments: [] })
+      expect ann.send(Server.people.disable(leaving)) fails e and e.kind is :forbidden
+      expect ann.send(Server.people.enable(person.id)) fails e and e.kind is :forbidden
     }
   })
 }
 
 test "an admin can disable another, even the first, but not themselves" with scenarios {
   play(() => {
-    ((ann, ann_id), first) = (invited("ann", :admin), signed_in("admin"))
-    ann.send(Server.people.set_disabled(id_of(ann, "admin"), true))
+    ((ann, _), first) = (invited("ann", :admin), signed_in("admin"))
+    ann.send(Server.people.disable(departure_of(ann, "admin")))
     expect first.send(Server.people.list()) fails e and e.kind is :signed_out
-    expect ann.send(Server.people.set_disabled(ann_id, true)) fails e and e.kind is :forbidden
+    expect ann.send(Server.people.disable(departure_of(ann, "ann"))) fails e
+      and e.kind is :forbidden
   })
 }
 

@@ -1,8 +1,11 @@
 // The staff's list of accounts. For anyone else the query is refused, and they get the error page.
+import calls { Seen }
+import widgets/dialog
 import ../../src/account
-import ../../src/people { Person }
+import ../../src/people { Departure, Person }
 import ../../src/roles { Role }
 import ./layout { Field, Shell }
+import ./yarn { kg }
 
 view PeopleScreen() at "/people" in Shell {
   live everyone = await Server.people.list()
@@ -61,7 +64,9 @@ view PersonRow(person: Person, is_admin: Bool) {
       <button
         class="ghost small"
         aria-label="{verb} {person.email}"
-        on.click={await Server.people.set_disabled(person.id, not person.is_disabled)}
+        on.click={
+          if person.is_disabled { await Server.people.enable(person.id) } else { await disable(person) }
+        }
       >
         {verb}
       </button>
@@ -76,4 +81,19 @@ view PersonRow(person: Person, is_admin: Bool) {
       }
     }
   </li>
+}
+
+// Asks first if that would free any kilos. The server refuses if they're no longer the ones that
+// the question named.
+fn disable(person: Person) {
+  seen = Seen.of(Departure { account_id: person.id, commitments: person.commitments })
+  leaving = person.commitments.map(it => Text("{kg(it.kilos)} will leave lot {it.lot}."))
+  if leaving.is_empty() or await dialog.confirm(
+    "Disable {person.name}?",
+    detail: "{leaving.join(" ")} Enabling the label again won't put them back.",
+    accept: "Disable",
+    is_destructive: true,
+  ) {
+    await Server.people.disable(seen)
+  }
 }
