@@ -211,7 +211,7 @@ test "a label leaves every lot that it's in, and each lot's kilos are added up" 
     _ = first.fill_another("Ink", first.ann, [7])
     tab = first.mill.open_tab("/people")
     tab.click("Disable bo@example.com")
-    expect tab.is_visible("12 kg will leave lot 1. 1,005 kg will leave lot 2. {no_way_back}")
+    expect tab.is_visible("12 kg will leave lot 1, and 1,005 kg will leave lot 2. {no_way_back}")
     tab.click("Disable")
     expect first.mill.send(Server.batches.list()).map(it => (it.lot, it.kilos))
       == [(3, 7), (2, 0), (1, 18)]
@@ -241,7 +241,7 @@ test "no kilos are freed that the mill wasn't asked about" with test_tabs {
     expect tab.screen().contains("this has changed since you saw it")
 
     tab.click("Disable cy@example.com")
-    expect tab.is_visible("12 kg will leave lot 1. 25 kg will leave lot 2. {no_way_back}")
+    expect tab.is_visible("12 kg will leave lot 1, and 25 kg will leave lot 2. {no_way_back}")
   })
 }
 

@@ -87,10 +87,10 @@ view PersonRow(person: Person, is_admin: Bool) {
 // the question named.
 fn disable(person: Person) {
   seen = Seen.of(Departure { account_id: person.id, commitments: person.commitments })
-  leaving = person.commitments.map(it => Text("{kg(it.kilos)} will leave lot {it.lot}."))
+  leaving = person.commitments.map(it => Text("{kg(it.kilos)} will leave lot {it.lot}"))
   if leaving.is_empty() or await dialog.confirm(
     "Disable {person.name}?",
-    detail: "{leaving.join(" ")} Enabling the label again won't put them back.",
+    detail: "{leaving.join(", and ")}. Enabling the label again won't put them back.",
     accept: "Disable",
     is_destructive: true,
   ) {
