@@ -1,8 +1,9 @@
+import calls { Edit }
 import system { FakeDisk, FakeEnv }
 import test_tabs { open_tab }
 import server/saved_state
-import server/scenarios { TestClient, anonymous, checkpoint }
-import ./account { mailed_code, signed_in }
+import server/scenarios { TestClient, anonymous, checkpoint, stored_rows }
+import ./account { joined, mailed_code, signed_in }
 import ./main { play }
 import ./people
 import ./reset
@@ -73,6 +74,45 @@ test "an admin can disable another, even the first, but not themselves" with sce
     expect first.send(Server.people.list()) fails e and e.kind is :signed_out
     expect ann.send(Server.people.disable(departure_of(ann, "ann"))) fails e
       and e.kind is :forbidden
+  })
+}
+
+test "nothing that the mill does changes the name or contact details of someone who has joined"
+    with scenarios {
+  play(() => {
+    (admin, (planner, _)) = (signed_in("admin"), invited("pat", :planner))
+    di = if each(true, false) { joined("di") } else { invited("di").0 }
+    was = di.send(Server.account.my_profile())
+    profile = account.Profile { name: "Di", contact: "07700 900123" }
+    _ = di.send(Server.account.update_profile(Edit.of(was, profile)))
+    (id, saved) = (id_of(admin, "di"), stored_rows("profiles"))
+    expect saved.any(row => row.value.contains("07700 900123"))
+
+    for (staff, call, status) in [
+      (copy planner, Server.people.invite("Zed", "di@example.com", :designer), 409),
+      (copy planner, Server.people.withdraw(id), 409),
+      (copy admin, Server.people.disable(departure_of(admin, "di")), 200),
+      (copy admin, Server.people.enable(id), 200),
+      (copy admin, Server.people.set_role(id, :planner), 200),
+    ] {
+      expect staff.post_call(call).status() == status
+      expect stored_rows("profiles") == saved
+    }
+
+    expect signed_in("di").send(Server.account.my_profile()) == profile
+  })
+}
+
+test "the mill can invite again, or delete, someone who hasn't accepted" with scenarios {
+  play(() => {
+    (planner, _) = invited("pat", :planner)
+    for name in ["Ed", "Zed"] {
+      planner.send(Server.people.invite(name, "ed@example.com", :designer))
+      expect person_named(planner, "ed").name == name
+    }
+
+    planner.send(Server.people.withdraw(id_of(planner, "ed")))
+    expect planner.send(Server.people.list()).size == 2 and stored_rows("profiles").size == 2
   })
 }
 

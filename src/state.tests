@@ -1,5 +1,6 @@
 // These tests break each rule on purpose. The mutations never do, so nothing else would notice if a
 // rule were weakened or removed.
+import system { FakeDisk, FakeEnv }
 
 fn shade(name: Str, minimum: Int = 30) -> Shade { Shade { name, color: "#aabbcc", minimum } }
 
@@ -77,6 +78,38 @@ test "only the mill can set someone else's name" {
   expect broken_by(each("ann", "mill"), db => db.profiles.put("ann", anns)) is none
   expect broken_by("bo", db => db.profiles.put("ann", anns))
     == "only the mill can set someone else's name"
+}
+
+test "only its owner changes the profile of an account that has joined" {
+  rule = "only its owner changes the profile of an account that has joined"
+  var tx = tx_of("mill"), before = sample_state()
+  di = copy members.add_account(edit tx, "di@example.com", a_password(), database).id
+  ed = copy members.add_account(edit tx, "ed@example.com", members.no_password(), database).id
+  for id in [di, ed] {
+    before.profiles.put(id, Private(id, Profile { name: "Di", contact: "07700 900123" }))
+  }
+
+  other = each(
+    some(Profile { name: "Someone", contact: "07700 900123" }),
+    some(Profile { name: "Di" }),
+    none,
+  )
+  expect broken_in(tx, before, db => set_profile(edit db, di, other)) == rule
+  expect broken_in(tx, before, db => set_profile(edit db, ed, other)) is none
+  saved_state.act_as(edit tx, di)
+  expect broken_in(tx, before, db => set_profile(edit db, di, other)) is none
+}
+
+fn a_password() -> members.PasswordHash {
+  with Fs, Disk = FakeDisk.new(),
+      Env = FakeEnv.new(),
+      saved_state.Store = database.open(store_options) {
+    members.hash_password("a-password", database)
+  }
+}
+
+fn set_profile(edit db: State, id: Str, profile: Profile?) {
+  if profile is some(it) { db.profiles.put(id, Private(id, it)) } else { db.profiles.remove(id) }
 }
 
 test "only the mill plans shades and batches" {
