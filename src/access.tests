@@ -234,8 +234,7 @@ const only_for_admins = """
 fn set_up_users(name: Str) -> Customer {
   (user, signed_out, admin) = (joined(name), joined("old-{name}"), signed_in("admin"))
   expect signed_out.post("/_calls/sign_out", "").status() == 204
-  ((clerk, _), (leaver, _)) =
-    (invited("clerk-{name}", :planner), invited("left-{name}", :planner))
+  ((clerk, _), (leaver, _)) = (invited("clerk-{name}", :planner), invited("left-{name}", :planner))
   set_up_invitees(admin, name)
   set_up_batch(admin, user, name)
   Customer {

@@ -65,7 +65,11 @@ view PersonRow(person: Person, is_admin: Bool) {
         class="ghost small"
         aria-label="{verb} {person.email}"
         on.click={
-          if person.is_disabled { await Server.people.enable(person.id) } else { await disable(person) }
+          if person.is_disabled {
+            await Server.people.enable(person.id)
+          } else {
+            await disable(person)
+          }
         }
       >
         {verb}
@@ -86,14 +90,16 @@ view PersonRow(person: Person, is_admin: Bool) {
 // Asks first if that would free any kilos. The server refuses if they're no longer the ones that
 // the question named.
 fn disable(person: Person) {
+  // allow(unchecked-edit): the question itself shows these kilos, so they're the ones that are read.
   seen = Seen.of(Departure { account_id: person.id, commitments: person.commitments })
   leaving = person.commitments.map(it => Text("{kg(it.kilos)} will leave lot {it.lot}"))
-  if leaving.is_empty() or await dialog.confirm(
-    "Disable {person.name}?",
-    detail: "{leaving.join(", and ")}. Enabling the label again won't put them back.",
-    accept: "Disable",
-    is_destructive: true,
-  ) {
+  if leaving.is_empty()
+      or await dialog.confirm(
+        "Disable {person.name}?",
+        detail: "{leaving.join(", and ")}. Enabling the label again won't put them back.",
+        accept: "Disable",
+        is_destructive: true,
+      ) {
     await Server.people.disable(seen)
   }
 }
