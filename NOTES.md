@@ -15,6 +15,7 @@ There are none.
 9. What a request's yarn is for is seen only by its label and the mill.
 10. Only the mill lists shades, invites, confirms and calls off.
 11. No batch is confirmed with kilos of a label that's disabled at that moment.
+12. Nobody but its owner changes or removes the name and contact details of an account that has joined.
 
 ### Who may see and do what
 | Person | Sees | Does |
@@ -26,6 +27,7 @@ There are none.
 
 ## Other rules
 - Anyone may join as a label, under any name.
+- The mill may invite again, under any name, or delete someone who hasn't accepted.
 - Kilos are whole numbers from 1 to 5,000, and a request is never split between batches.
 - A request names one favorite and up to 30 other shades. A label can have 25 uncommitted requests before it's refused another.
 - The mill's own people can't post requests, and a label that has requests can't be given a role at the mill.

@@ -4,3 +4,6 @@ import server/members { Members }
 
 pub fn role(accounts: Members, id: Str) -> Int? { accounts.get(id)?.role }
 pub fn is_disabled(accounts: Members, id: Str) -> Bool { accounts.get(id)?.disabled else false }
+
+// This is false of someone who hasn't accepted their invitation, or whose invitation was deleted.
+pub fn has_joined(accounts: Members, id: Str) -> Bool { accounts.get(id)?.invited == false }

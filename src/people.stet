@@ -73,6 +73,7 @@ Invitation is backend.Change {
     if @role is not :designer { roles.check_at_least(staff.role, :admin) }
     member = password_reset.invite(edit tx, @email, members.as_staff(staff), database)
     members.set_role(edit tx, member.id, @role.rank(), members.as_staff(staff), database)
+    check_not_joined(tx, member.id)
     db.profiles.put(member.id, Private(member.id, Profile { name: @name }))
   }
 }
@@ -80,8 +81,14 @@ Invitation is backend.Change {
 // Removes someone who hasn't accepted, which ends their link and frees their address.
 export mutation withdraw(staff: Staff, edit db: State, edit tx: Tx, id: Text) {
   members.withdraw_invitation(edit tx, id, members.as_staff(staff), database)
+  check_not_joined(tx, id)
   db.profiles.remove(id)
   db.disabled.remove(id)
+}
+
+// The library has already refused anyone who has joined, but a proof can't see that.
+fn check_not_joined(tx: Tx, id: Str) {
+  if account_facts.has_joined(tx.members, id) { panic("only an invitee gets this far") }
 }
 
 export mutation set_role(staff: Staff, edit db: State, edit tx: Tx, id: Text, role: Role) {

@@ -53,6 +53,19 @@ pub proof fn a_new_mill_is_valid() { claim owners_are_right(State {}) }
 
 // ## Accounts
 
+// `accounts` are as the change leaves them, so package.stet keeps it from removing one that joined.
+pub fn joined_profiles_are_left_alone(
+  before: State,
+  after: State,
+  user_id: Str,
+  accounts: Members,
+) -> Bool {
+  after.profiles.all_changes(
+    before.profiles,
+    (id, _, _) => id == user_id or not account_facts.has_joined(accounts, id),
+  )
+}
+
 pub fn disabled_ids_follow_accounts(before: State, after: State, accounts: Members) -> Bool {
   after.disabled.all_changes(
     before.disabled,

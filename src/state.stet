@@ -55,6 +55,12 @@ pub State is saved_state.Stored {
     )
     proved require kept_names
 
+    kept_joined = tx.keeps_rule(
+      "only its owner changes the profile of an account that has joined",
+      rules.joined_profiles_are_left_alone(before, after, tx.user_id, tx.members),
+    )
+    proved require kept_joined
+
     kept_planning = tx.keeps_rule(
       "only the mill plans shades and batches",
       is_planner or rules.leaves_planning_alone(before, after),
@@ -119,7 +125,7 @@ pub State is saved_state.Stored {
     )
     proved require kept_out
 
-    // These two are only checked, since a proof can't follow the members.
+    // These two are only checked, since a proof can't follow a change to the members.
     tx.guard_rule(
       "no batch is confirmed with a disabled label's kilos",
       rules.no_yarn_for_disabled_labels(before, after, tx.members),
