@@ -174,8 +174,10 @@ pub fn free_label(edit db: State, label_id: Str) {
 
     invariant every id: Text {
       identical(db.requests.row(id), (old db.requests).row(id))
-        or (has_to_leave(old db, (old db.requests).row(id), label_id)
-          and (old db.requests).row(id) is some(was)
+        or ((old db.requests).row(id) is some(was)
+          and was.label_id == label_id
+          and was.batch_id is some(left)
+          and (old db.batches).row(left)?.status == :gathering
           and identical(db.requests.row(id), some(Request { ..was, batch_id: none })))
     }
 
@@ -200,5 +202,5 @@ spec fn has_to_leave(db: State, request: Request?, label_id: Str) -> Bool {
   request is some(it)
     and it.label_id == label_id
     and it.batch_id is some(batch_id)
-    and db.batches.row(batch_id)?.status == :gathering
+    and not rules.has_ended(db, batch_id)
 }

@@ -49,7 +49,10 @@ pub spec fn owners_are_right(db: State) -> Bool {
     }
 }
 
-pub proof fn a_new_mill_is_valid() { claim owners_are_right(State {}) }
+pub proof fn a_new_mill_is_valid() {
+  claim owners_are_right(State {})
+  claim disabled_labels_are_out(State {})
+}
 
 // ## Accounts
 
@@ -90,6 +93,32 @@ pub fn disabled_labels_leave_batches(before: State, after: State) -> Bool {
 
 fn is_in_gathering(db: State, request: Request) -> Bool {
   request.batch_id is some(batch_id) and db.batches.get(batch_id)?.status == :gathering
+}
+
+// This says the same of all the rows. It's true once `main` has freed an earlier release's kilos.
+pub spec fn disabled_labels_are_out(db: State) -> Bool {
+  every id: Text {
+    if disabled_labels_batch(db, id) is some(batch_id) { has_ended(db, batch_id) }
+  }
+}
+
+// So a batch that ends in this change has no kilos of a label that's listed as disabled.
+pub spec fn batches_end_without_disabled_labels(before: State, after: State) -> Bool {
+  every id: Text {
+    if disabled_labels_batch(after, id) is some(batch_id) and has_ended(after, batch_id) {
+      has_ended(before, batch_id)
+    }
+  }
+}
+
+// Returns the batch that a request is in, if its label is disabled.
+spec fn disabled_labels_batch(db: State, request_id: Str) -> Text? {
+  request = try db.requests.row(request_id)
+  if db.disabled.row(request.label_id) is none { none } else { request.batch_id }
+}
+
+pub spec fn has_ended(db: State, batch_id: Str) -> Bool {
+  db.batches.row(batch_id) is some(batch) and batch.status is not :gathering
 }
 
 // This asks the accounts themselves, so it holds even if one is missing from `disabled`.

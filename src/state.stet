@@ -136,9 +136,13 @@ pub State is saved_state.Stored {
       rules.disabled_ids_follow_accounts(before, after, tx.members),
     )
 
-    // This says what the first of the invariants below does, in the form that a proof needs.
     if not tx.skips_proof {
+      // This says what the first of the invariants below does, in the form that a proof needs.
       proved require rules.kilos_move_together(before, after)
+      proved require if rules.disabled_labels_are_out(before) {
+        rules.disabled_labels_are_out(after)
+          and rules.batches_end_without_disabled_labels(before, after)
+      }
     }
   }
 
