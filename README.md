@@ -15,11 +15,11 @@ This needs Node 22.15 or later.
     ADMIN_EMAIL=you@example.com ADMIN_PASSWORD=… stet run --watch    # http://127.0.0.1:8081
     stet prove --thorough && stet test --thorough --scripts
 
-The admin can do all that a planner does, and invites planners on the People screen. Admins can demote or disable each other. Anyone can join as a label, with a code that's mailed to them. `stet run` prints the mail.
+The admin can do all that a planner does, and invites planners on the People screen. Admins can demote or disable each other. Anyone can join as a label, with a code that's mailed to them. `stet run` prints the mail. Disabling a label on that screen takes its kilos out of the batches that haven't been confirmed.
 
 ## Limits
 - **Anyone may join, under any name.** A rival can take another label's name, or commit 1 kg to learn who is in a batch once it's confirmed. A stranger with many addresses can slow the board until each account is disabled. share/joining.stet can make joining by invitation only.
-- **Kilos and favorites are shown to every label.** So someone who has met a partner, or knows what a rival wants, may recognize its request under another shade or on another batch.
+- **Kilos and favorites are shown to every label.** So someone who has met a partner, or knows what a rival wants, may recognize its request under another shade or on another batch. Someone who watches the board may also guess that a label which reads "Declined" was disabled, since its kilos leave every other shade too.
 - **Keeping names out of the terms is up to the planner,** who gets only a hint under the field. Every invited label reads the terms, and they can't be changed, so a name that's typed there gets out before confirmation.
 
 ## What's proved
@@ -27,14 +27,18 @@ The proofs take Stet's store and sign-in on trust, and say nothing of a call tha
 
 ### Saved data
 These are proved for every change that the server can make, and are also checked as each one is saved. A server that refused everything would keep them too, so that allowed actions succeed is tested.
-- Committed kilos can't be edited, removed or moved to a second batch. They can only be freed, by their label or by calling off the batch, and not from a confirmed one.
+- Committed kilos can't be edited, removed or moved to a second batch. They can only be freed by their label, while it's listed as disabled, or by calling off the batch, and never from a confirmed one.
+- A label that gets listed as disabled is left with no kilos in a batch that's gathering, and commits none while it's listed.
 - A batch's weight moves by just the kilos that join or leave it, and it isn't confirmed below its shade's minimum.
 - A request is only committed to a shade that it accepts, by its own label, on an invitation that's still open. Committing changes nothing else about it. Only that label can decline the invitation, and a request that has declined isn't in the batch.
 - A called-off batch holds no request.
 - A shade's name and color never change, and it isn't removed while a request or a batch names it.
 - A batch's lot, shade and terms never change, its time to answer is never cut short, and a batch that has ended stays as it is.
 - Only the mill changes shades, invites, confirms, calls off, or sets someone else's name.
+- Nobody but its owner changes or removes the name and contact details of an account that has joined. For inviting and deleting, that's because each checks it on every call. The compiler checks that no code of ours removes such an account or clears its password.
 - The private row for a name belongs to that account, and the one for what the yarn is for belongs to the request's label.
+
+It's also proved that no batch is confirmed with kilos of a label that's listed as disabled, once a start has freed those that an earlier release left in. That a start does so, and that disabling an account lists it, are only tested. So each confirmation is checked against the accounts themselves as well.
 
 Rows that an earlier release saved are checked at a start for weights, accepted and listed shades, committed requests' invitations, called-off batches and owners. It's proved that rows which pass have the right owners. The other rules are only about changes.
 
@@ -46,6 +50,9 @@ Rows that an earlier release saved are checked at a start for weights, accepted 
 
 These don't cover how long a reply takes, or the limits above.
 
+### A disabled label's place in a batch
+A request whose label is listed as disabled never has the answer "No answer yet", and only the mill is given the answer "Label disabled". Adding up the kilos that are yet to answer is only tested, and so is that other labels see the same as for a withdrawal.
+
 ### The suggested group
 A request counts toward a shade only if it's committed to that shade's open batch, or is uncommitted, accepts the shade, and its label isn't listed as disabled. Every such uncommitted request counts, unless it has declined that batch. That committed ones all count, declined ones don't and none counts twice is only tested, and so is keeping the list of disabled labels.
 
@@ -55,6 +62,7 @@ Given a shade's requests, a group is suggested exactly when they reach its minim
 Everything else, including these:
 - That allowed actions succeed, and what the board, the batches and the reminders show. src/model.tests compares generated seasons with a plain model.
 - That no label is sent another's email address, account id or request ids, or can tell what its yarn is for in some other way. The model test searches replies for them, and src/access.tests plays scenes twice with a different secret.
+- That the mill is asked before kilos are freed, and is told the right lots and kilos.
 - That the mill's people have no requests, and who may change accounts and roles.
 - The emails, and all that the page shows. src/layout.tests needs Chromium, in which it looks for text that's cut off.
 - That a label's screens keep up with 20,000 requests. The board sends each request once for each shade that it accepts, so 4,250 requests that each accept 31 shades make a reply of 19 MB, which takes 0.4 s.
