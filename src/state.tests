@@ -204,6 +204,15 @@ test "the mill frees kilos only by calling off their batch, or disabling their l
     == "committed kilos stay in their batch"
 }
 
+test "a start, which has no user, frees only a disabled label's kilos" {
+  var before = sample_after(db => move_ann(edit db, "first"))
+  expect broken_by("", before, db => move_ann(edit db, none)) == "only a label says what it wants"
+  before.disabled.put("ann", ())
+  expect broken_by("", before, db => move_ann(edit db, none)) is none
+  expect broken_by("", before, db => db.requests.put("anns", request("ann", 5)))
+    == "only a label says what it wants"
+}
+
 test "a committed request is invited, and hasn't declined" {
   rule = "a committed request is invited, and hasn't declined"
   anns: (Text, Text) = ("first", "anns")
