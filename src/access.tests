@@ -235,6 +235,7 @@ fn set_up_users(name: Str) -> Customer {
   (user, signed_out, admin) = (joined(name), joined("old-{name}"), signed_in("admin"))
   expect signed_out.post("/_calls/sign_out", "").status() == 204
   ((clerk, _), (leaver, _)) = (invited("clerk-{name}", :planner), invited("left-{name}", :planner))
+  leaving = departure_of(admin, "left-{name}")
   set_up_invitees(admin, name)
   set_up_batch(admin, user, name)
   Customer {
@@ -247,7 +248,7 @@ fn set_up_users(name: Str) -> Customer {
       "/_calls/shades/* except /_calls/shades/list",
     ],
     refused: [(signed_out, "/_calls/account/my_profile"), (clerk, only_for_admins)],
-    leavers: [(leaver, admin.new_call(Server.people.disable(departure_of(admin, "left-{name}"))))],
+    leavers: [(leaver, admin.new_call(Server.people.disable(leaving)))],
   }
 }
 
@@ -260,9 +261,11 @@ fn set_up_invitees(admin: TestClient, name: Str) {
 
   id = id_of(admin, "new-{name}")
   for role in [Role.admin, :planner, :designer] { admin.send(Server.people.set_role(id, role)) }
-  admin.send(Server.people.disable(departure_of(admin, "new-{name}")))
-  admin.send(Server.people.enable(id))
   admin.send(Server.people.withdraw(id))
+
+  // These can be sent again, since this account stays.
+  admin.send(Server.people.disable(departure_of(admin, "spare-{name}")))
+  admin.send(Server.people.enable(id_of(admin, "spare-{name}")))
 }
 
 // Leaves the label with a batch of each kind, to which it committed one of two requests.
