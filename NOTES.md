@@ -16,13 +16,15 @@ There are none.
 10. Only the mill lists shades, invites, confirms and calls off.
 11. No batch is confirmed with kilos of a label that's disabled at that moment.
 12. Nobody but its owner changes or removes the name and contact details of an account that has joined.
+13. No plan puts a request in two vats or in a shade that it doesn't accept, or has a vat below its minimum.
+14. Sending a plan makes all of its invitations, exactly as the planner saw them, or none.
 
 ### Who may see and do what
 | Person | Sees | Does |
 |-|-|-|
 | A visitor | The sign-in screen | Joins as a label |
 | A designer, whose account is one label | The board without names, their own requests, and the batches that they're invited to | Posts, edits and removes their requests. Commits, declines and withdraws |
-| A planner | Every request and batch, with names | Keeps the shades. Invites, extends, confirms and calls off. Takes down an uncommitted request. Invites and disables designers |
+| A planner | Every request and batch, with names, and the plan | Keeps the shades. Invites by hand or sends the plan. Extends, confirms and calls off. Takes down an uncommitted request. Invites and disables designers |
 | An admin | The same | The same, and gives roles |
 
 ## Other rules
@@ -49,3 +51,15 @@ There are none.
 - A disabled label gets no emails. Its uncommitted requests stay in the planner's list, but count toward no shade and can't be invited.
 - While a label is disabled, a batch doesn't show or count its unanswered or freed requests as yet to answer. The mill reads "Label disabled". Other labels read "Declined", as they would if it had withdrawn.
 - Enabling a label commits nothing. Its freed requests count toward their shades again, are still invited, and can be committed while the invitation is open.
+
+### The plan
+- It plans with every shade that isn't retired and has no batch gathering. The planner can leave shades out and put them back, and that choice isn't saved.
+- It plans with every uncommitted request, except a disabled label's, and one that's yet to answer in a gathering batch, even an overdue one. One that has declined, or no longer accepts that batch's shade, is free for other shades. Only those that are yet to answer are counted as set aside.
+- It has one vat at most for each shade. The best plan dyes the most kilos, then has the fewest compromises, and then the fewest vats. The same data gives the same plan.
+- A request compromises whenever it's placed outside its favorite, even if that's retired, gathering or left out. One that accepts none of the shades is left over, and counts among the kilos planned with.
+- With up to 8 shades and 14 requests, the plan is the best. A larger one says that it may not be, unless it's known to be.
+- At any size, it dyes no fewer kilos than inviting the board's first suggested group again and again would, if each group committed and no shade was invited twice.
+- At any size, no request is left over that accepts one of its vats, and those left over couldn't fill another of the shades. Nobody compromises whose favorite is in the plan, if their vat would be full without them.
+- Its vats are in order of shade name, whatever the capitals or accents, and sending numbers the lots in that order. Each becomes an ordinary batch with its own terms and the usual emails, and all have the same time to answer.
+- The plan on the screen doesn't follow other people's changes, so that what's sent is what was read. It's worked out again when a shade is left out or put back, when the planner asks, and when sending is refused. The terms that were typed are kept.
+- Sending is refused if one of its requests has other kilos or shades than it was planned with, one of its shades has another minimum, or any of them can no longer be planned with. Nothing else stops it, such as a new request, a change to one that's left over, or a change that has been undone.
