@@ -1,0 +1,73 @@
+// Shares requests out among the shades' vats. Nothing here knows about the store or about names.
+import ./drafting { Draft }
+import ./puzzle { Entry, Places, Puzzle }
+import ./rows { Kilos }
+
+// A shade that can be planned with.
+pub data Dye { id: Text, minimum: Kilos }
+
+// A request. `favorite` and `alternatives` are shades' ids, which needn't be among those planned
+// with.
+pub data Wish { id: Text, kilos: Kilos, favorite: Text, alternatives: List<Text> }
+
+pub data Group { dye: Dye, members: List<Wish> }
+
+pub data Allotment { groups: List<Group>, left_over: List<Wish> }
+
+// `dyes` are in the order that they were listed and `wishes` oldest first, as on the board.
+pub fn allot(dyes: [Dye], wishes: [Wish]) -> Allotment {
+  fillable = could_be_filled(dyes, wishes)
+  puzzle = numbered(fillable, wishes)
+  var draft = Draft.from_the_board(puzzle)
+  draft.tidy(puzzle)
+  (groups, left_over) = grouped(fillable, wishes, draft.places)
+  Allotment { groups, left_over }
+}
+
+fn could_be_filled(dyes: [Dye], wishes: [Wish]) -> List<Dye> {
+  var wanted = Map<Text, Int>()
+  for wish in wishes {
+    wanted.get_or_insert(wish.favorite, 0) += wish.kilos
+    for id in wish.alternatives { wanted.get_or_insert(id, 0) += wish.kilos }
+  }
+
+  dyes.filter(dye => wanted.get(dye.id) is some(kilos) and kilos >= dye.minimum)
+}
+
+fn numbered(dyes: [Dye], wishes: [Wish]) -> Puzzle {
+  var positions = Map<Text, Int>()
+  for at, dye in dyes { positions[dye.id] = at }
+  requests = wishes.map(wish => Entry {
+    kilos: wish.kilos,
+    favorite: positions.get(wish.favorite),
+    shades: (wish.alternatives + [wish.favorite]).filter_map(id => copy positions.get(id)),
+  })
+
+  Puzzle(dyes.map(dye => Int(dye.minimum)), requests)
+}
+
+// Whichever way the places were found, they only get out through these checks.
+fn grouped(dyes: [Dye], wishes: [Wish], places: Places) -> (List<Group>, List<Wish>) {
+  var groups = List<Group>()
+  for shade, dye in dyes {
+    members = placed_in(wishes, places, shade)
+    if members.is_empty() { continue }
+    if members.sum(it => it.kilos) < dye.minimum { panic("a planned vat is short") }
+    if not members.all(it => it.favorite == dye.id or it.alternatives.has(dye.id)) {
+      panic("a request is planned in a shade that it doesn't accept")
+    }
+
+    groups.push(Group { dye, members })
+  }
+
+  (groups, placed_in(wishes, places, none))
+}
+
+fn placed_in(wishes: [Wish], places: Places, place: Int?) -> List<Wish> {
+  var found = List<Wish>()
+  for at, wish in wishes {
+    if places[at] == place { found.push(wish) }
+  }
+
+  found
+}
