@@ -1,5 +1,6 @@
 // Shares requests out among the shades' vats. Nothing here knows about the store or about names.
 import ./drafting { Draft }
+import ./exact
 import ./puzzle { Entry, Places, Puzzle }
 import ./rows { Kilos }
 
@@ -12,16 +13,22 @@ pub data Wish { id: Text, kilos: Kilos, favorite: Text, alternatives: List<Text>
 
 pub data Group { dye: Dye, members: List<Wish> }
 
-pub data Allotment { groups: List<Group>, left_over: List<Wish> }
+// If `is_known_best` is false, there may or may not be a better one.
+pub data Allotment { groups: List<Group>, left_over: List<Wish>, is_known_best: Bool }
 
 // `dyes` are in the order that they were listed and `wishes` oldest first, as on the board.
 pub fn allot(dyes: [Dye], wishes: [Wish]) -> Allotment {
   fillable = could_be_filled(dyes, wishes)
-  puzzle = numbered(fillable, wishes)
+  (places, is_known_best) = solve(numbered(fillable, wishes))
+  (groups, left_over) = grouped(fillable, wishes, places)
+  Allotment { groups, left_over, is_known_best }
+}
+
+fn solve(puzzle: Puzzle) -> (Places, Bool) {
+  if exact.best_places(puzzle) is some(places) { return (places, true) }
   var draft = Draft.from_the_board(puzzle)
   draft.tidy(puzzle)
-  (groups, left_over) = grouped(fillable, wishes, draft.places)
-  Allotment { groups, left_over }
+  (draft.places, false)
 }
 
 fn could_be_filled(dyes: [Dye], wishes: [Wish]) -> List<Dye> {

@@ -44,7 +44,6 @@ fn within(edit rng: random.Rng, range: (Int, Int)) -> Int {
 
 fn takes(wish: Wish, dye: Dye) -> Bool { wish.favorite == dye.id or wish.alternatives.has(dye.id) }
 fn weight(wishes: [Wish]) -> Int { wishes.sum(wish => wish.kilos) }
-fn dyed(plan: Allotment) -> Int { plan.groups.sum(group => weight(group.members)) }
 
 // The board puts the fewest compromises first, and otherwise keeps the shades in order.
 fn dyed_by_the_board(demand: Demand) -> Int {
@@ -83,7 +82,7 @@ pub fn expect_the_rules_for_any_size(demand: Demand, plan: Allotment) {
   }
 
   expect demand.dyes.all(dye => weight(left_over.filter(it => takes(it, dye))) < dye.minimum)
-  expect dyed(plan) >= dyed_by_the_board(demand)
+  expect weight(placed) >= dyed_by_the_board(demand)
 }
 
 type Shades = Int where 0 <= it <= 12
@@ -108,4 +107,121 @@ test "the first draft dyes just what the board's groups would" (seed: u32) {
 
   draft = Draft.from_the_board(numbered(demand.dyes, demand.wishes))
   expect draft.loads.sum() == dyed_by_the_board(demand)
+}
+
+// ## The best plan
+
+// The greater is the better.
+type Worth = (Int, Int, Int)
+
+fn worth(groups: [Group]) -> Worth {
+  compromises = groups.sum(group => group.members.count(it => it.favorite != group.dye.id))
+  (groups.sum(group => weight(group.members)), -compromises, -groups.size)
+}
+
+// Tries each request in each shade that it accepts, and left over.
+fn best_worth(edit vats: List<Group>, wishes: [Wish]) -> Worth {
+  wish = wishes.first() else {
+    is_short = vats.any(vat => 0 < weight(vat.members) < vat.dye.minimum)
+    return if is_short { (0, 0, 0) } else { worth(vats.filter(vat => not vat.members.is_empty())) }
+  }
+
+  var best = best_worth(edit vats, wishes[1..])
+  for at in 0..vats.size {
+    if not takes(wish, vats[at].dye) { continue }
+    vats[at].members.push(wish)
+    found = best_worth(edit vats, wishes[1..])
+    if found > best { best = found }
+    _ = vats[at].members.pop()
+  }
+
+  best
+}
+
+fn best_worth_of(demand: Demand) -> Worth {
+  var vats = demand.dyes.map(dye => Group { dye, members: [] })
+  best_worth(edit vats, demand.wishes)
+}
+
+type FewShades = Int where 0 <= it <= 8
+type FewRequests = Int where 0 <= it <= 8
+
+test "no way of placing a few requests beats the plan" (
+  seed: u32,
+  shades: FewShades,
+  requests: FewRequests,
+) {
+  set_time_limit(2m)
+  demand =
+    drawn(seed, Shape { shades, requests, minimums: (1, 16), kilos: (1, 8), alternatives: (0, 3) })
+
+  plan = allot(demand.dyes, demand.wishes)
+  expect_the_rules_for_any_size(demand, plan)
+  expect plan.is_known_best and worth(plan.groups) == best_worth_of(demand)
+}
+
+test "no way of placing 14 requests in 8 shades beats the plan" {
+  set_time_limit(2m)
+  demand = drawn(each(0..4), Shape {
+    shades: 8,
+    requests: 14,
+    minimums: (15, 35),
+    kilos: (4, 20),
+    alternatives: (0, 2),
+  })
+
+  plan = allot(demand.dyes, demand.wishes)
+  expect plan.is_known_best and worth(plan.groups) == best_worth_of(demand)
+}
+
+test "the plan is still the best when all 14 requests accept all 8 shades" {
+  set_time_limit(2m)
+  dyes = List.filled_by(8, at => Dye { id: "{at}", minimum: 2 })
+  wishes = List.filled_by(14, at => Wish {
+    id: "{at}",
+    kilos: 1,
+    favorite: "{at % 8}",
+    alternatives: dyes.map(dye => copy dye.id).filter(id => id != "{at % 8}"),
+  })
+
+  // Six shades are the favorite of two. The other two requests needn't both compromise.
+  plan = allot(dyes, wishes)
+  expect plan.is_known_best and worth(plan.groups) == (14, -1, -7)
+}
+
+fn wanting(id: Str, kilos: Int, favorite: Str, alternatives: List<Text> = []) -> Wish {
+  Wish { id, kilos, favorite, alternatives }
+}
+
+fn vats_of(plan: Allotment) -> List<(Text, Int)> {
+  plan.groups.map(group => (copy group.dye.id, weight(group.members)))
+}
+
+test "compromises count before vats, and vats count too" {
+  dyes = [
+    Dye { id: "ecru", minimum: 20 },
+    Dye { id: "slate", minimum: 20 },
+    Dye { id: "ink", minimum: 60 },
+  ]
+  wishes = [
+    wanting("a", 12, "ecru", ["slate"]),
+    wanting("b", 12, "ecru", ["slate"]),
+    wanting("c", 12, "slate", ["ecru"]),
+    wanting("d", 12, "slate", ["ecru"]),
+  ]
+  (four, three) = (allot(dyes, wishes), allot(dyes, wishes[..3]))
+  expect vats_of(four) == [("ecru", 24), ("slate", 24)] and worth(four.groups) == (48, 0, -2)
+  expect vats_of(three) == [("ecru", 36)] and worth(three.groups) == (36, -1, -1)
+
+  inky = allot(dyes, wishes.map(it => wanting(it.id, 12, "ink", ["ecru", "slate"])))
+  expect worth(inky.groups) == (48, -4, -1) and inky.groups[0].dye.id is "ecru" | "slate"
+}
+
+test "two vats are filled when only one split of the requests does it" {
+  dyes = [Dye { id: "ecru", minimum: 30 }, Dye { id: "slate", minimum: 30 }]
+  either = [13, 11, 9, 7].map(kilos => wanting("{kilos}", kilos, "ecru", ["slate"]))
+  plan = allot(dyes, either + [wanting("e", 10, "ecru"), wanting("s", 10, "slate")])
+  expect vats_of(plan) == [("ecru", 30), ("slate", 30)] and worth(plan.groups) == (60, -2, -2)
+  expect plan.groups.map(group => group.members.map(it => Int(it.kilos))).sorted()
+    == [[11, 9, 10], [13, 7, 10]]
 }
