@@ -1,8 +1,8 @@
 // Shares requests out among the shades' vats. Nothing here knows about the store or about names.
-import ./drafting { Draft }
 import ./exact
 import ./puzzle { Entry, Places, Puzzle }
 import ./rows { Kilos }
+import ./searching
 
 // A shade that can be planned with.
 pub data Dye { id: Text, minimum: Kilos }
@@ -25,10 +25,7 @@ pub fn allot(dyes: [Dye], wishes: [Wish]) -> Allotment {
 }
 
 fn solve(puzzle: Puzzle) -> (Places, Bool) {
-  if exact.best_places(puzzle) is some(places) { return (places, true) }
-  var draft = Draft.from_the_board(puzzle)
-  draft.tidy(puzzle)
-  (draft.places, false)
+  if exact.best_places(puzzle) is some(best) { (best, true) } else { searching.good_places(puzzle) }
 }
 
 fn could_be_filled(dyes: [Dye], wishes: [Wish]) -> List<Dye> {

@@ -1,4 +1,6 @@
 import random
+import tasks
+import ./drafting { Draft }
 import ./matching { Candidate }
 
 // ## Seasons to plan
@@ -89,6 +91,7 @@ type Shades = Int where 0 <= it <= 12
 type Requests = Int where 0 <= it <= 60
 
 test "a plan of any size keeps the rules" (seed: u32, shades: Shades, requests: Requests) {
+  set_time_limit(5m)
   demand =
     drawn(seed, Shape { shades, requests, minimums: (1, 80), kilos: (1, 20), alternatives: (0, 3) })
 
@@ -224,4 +227,74 @@ test "two vats are filled when only one split of the requests does it" {
   expect vats_of(plan) == [("ecru", 30), ("slate", 30)] and worth(plan.groups) == (60, -2, -2)
   expect plan.groups.map(group => group.members.map(it => Int(it.kilos))).sorted()
     == [[11, 9, 10], [13, 7, 10]]
+}
+
+// ## The search
+
+fn searched(demand: Demand) -> Allotment {
+  fillable = could_be_filled(demand.dyes, demand.wishes)
+  (places, is_known_best) = searching.good_places(numbered(fillable, demand.wishes))
+  (groups, left_over) = grouped(fillable, demand.wishes, places)
+  Allotment { groups, left_over, is_known_best }
+}
+
+test "the search nearly always finds the best plan, and never wrongly says that it has" {
+  set_time_limit(2m)
+  minimums = each((20, 50), (5, 25))
+  var found = 0
+  for seed in 0..50 {
+    shape = Shape { shades: 8, requests: 14, minimums, kilos: (4, 20), alternatives: (0, 3) }
+    demand = drawn(seed, shape)
+    plan = searched(demand)
+    expect_the_rules_for_any_size(demand, plan)
+    is_best = worth(plan.groups) == worth(allot(demand.dyes, demand.wishes).groups)
+    expect is_best or not plan.is_known_best
+    if is_best { found += 1 }
+  }
+
+  expect found >= 48
+}
+
+test "a large plan is known to be the best if everyone can have their favorite" {
+  dyes = [Dye { id: "ecru", minimum: 20 }, Dye { id: "slate", minimum: 20 }]
+  wishes = List.filled_by(40, at => wanting("{at}", 1, dyes[at % 2].id, [dyes[1 - at % 2].id]))
+  plan = allot(dyes, wishes + [wanting("odd", 9, "ink"), wanting("easy", 5, "ink", ["ecru"])])
+  expect plan.is_known_best and worth(plan.groups) == (45, -1, -2)
+  expect not allot(dyes, wishes[1..]).is_known_best
+}
+
+pub const busy_season = Shape {
+  shades: 30,
+  requests: 500,
+  minimums: (150, 400),
+  kilos: (4, 20),
+  alternatives: (0, 4),
+}
+
+// A test counts CPU time in steps, so this doesn't depend on the machine.
+test "30 shades are planned within two seconds, by the rules, and the same way each time" {
+  set_time_limit(2m)
+  largest = Shape { ..busy_season, requests: 2_000 }
+  demand = drawn(
+    1,
+    each(
+      busy_season,
+      largest,
+      Shape { ..largest, minimums: (600, 1_600) },
+      Shape { ..largest, minimums: (600, 5_000), alternatives: (30, 30) },
+      Shape { ..largest, minimums: (4_000, 5_000), kilos: (1, 5), alternatives: (30, 30) },
+      Shape { ..largest, minimums: (60, 140), kilos: (1, 2), alternatives: (0, 6) },
+      Shape { ..busy_season, requests: 14, minimums: (5, 30), alternatives: (30, 30) },
+    ),
+  )
+
+  limits = tasks.Limits { cpu: :total(2s) }
+  plan = tasks.isolated(limits: limits, () => allot(demand.dyes, demand.wishes))
+  expect_the_rules_for_any_size(demand, plan)
+  expect plan == allot(demand.dyes, demand.wishes)
+}
+
+test "in a busy season, the plan dyes a tenth more than the board's groups would" {
+  demand = drawn(each(0..3), busy_season)
+  expect worth(allot(demand.dyes, demand.wishes).groups).0 * 10 >= dyed_by_the_board(demand) * 11
 }

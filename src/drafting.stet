@@ -16,9 +16,8 @@ pub fn Draft.from_the_board(puzzle: Puzzle) -> Draft {
     is_open: List.filled(puzzle.minimums.size, false),
   }
 
-  shades = List.filled_by(puzzle.minimums.size, shade => Int(shade))
   loop {
-    suggestions = shades.filter_map(shade => draft.suggestion(puzzle, shade))
+    suggestions = puzzle.shades().filter_map(shade => draft.suggestion(puzzle, shade))
     first = suggestions.min_by(it => (it.compromises, it.shade)) else return draft
     draft.open(first.shade)
     for request in first.group { draft.move(puzzle, request, first.shade) }
@@ -46,6 +45,14 @@ fn Draft.suggestion(self, puzzle: Puzzle, shade: Int) -> Suggestion? {
 }
 
 pub fn Draft.open(edit self, shade: Int) { @is_open[shade] = true }
+
+// Those who were in it are left over.
+pub fn Draft.close(edit self, puzzle: Puzzle, shade: Int) {
+  @is_open[shade] = false
+  for request in puzzle.takers[shade] {
+    if @places[request] == shade { @move(puzzle, request, none) }
+  }
+}
 
 pub fn Draft.move(edit self, puzzle: Puzzle, request: Int, to: Int?) {
   kilos = puzzle.requests[request].kilos

@@ -20,5 +20,7 @@ pub fn Puzzle.new(take minimums: List<Int>, take requests: List<Entry>) -> Puzzl
   Puzzle { minimums, requests, takers }
 }
 
+pub fn Puzzle.shades(self) -> List<Int> { List.filled_by(@minimums.size, shade => Int(shade)) }
+
 // The shade that each request is dyed in, or none if it's left over.
 pub type Places = List<Int?>

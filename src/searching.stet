@@ -1,0 +1,129 @@
+// Looks for a good plan when there are too many to try. It disturbs a plan, mends the vats that this
+// leaves short, and goes on from there unless that's worse. It counts steps and not time, and its
+// seed is fixed, so a puzzle always gets the same answer.
+import random { Rng }
+import ./drafting { Draft }
+import ./puzzle { Places, Puzzle }
+
+// A step is one look at a request.
+const max_steps = 20_000_000
+const max_tries = 10_000
+
+// After this many tries that lead nowhere, it goes on from a worse plan.
+const patience = 300
+
+// The kilos, and then the compromises and the vats as negatives, so the greater is the better.
+type Worth = (Int, Int, Int)
+
+// `sweep` is the steps that it takes to look at each request for each of its shades.
+type Search { rng: Rng, sweep: Int, steps: Int = 0 }
+
+// Returns the best that it finds, and whether it knows that there's none better.
+pub fn good_places(puzzle: Puzzle) -> (Places, Bool) {
+  var best = Draft.from_the_board(puzzle)
+  best.tidy(puzzle)
+  var best_worth = worth(puzzle, best)
+
+  ideal = ideal_worth(puzzle)
+  sweep = puzzle.requests.sum(request => max(1, request.shades.size))
+  var search = Search { rng: random.new(1), sweep }
+  var current = copy best, current_worth = best_worth, idle_tries = 0
+  for _ in 0..max_tries {
+    if best_worth == ideal or search.steps > max_steps { break }
+    idle_tries += 1
+    least: Worth = if idle_tries > patience { (0, 0, 0) } else { current_worth }
+    trial = search.varied(puzzle, current, least_kilos: least.0) else continue
+    found = worth(puzzle, trial)
+    if found < least { continue }
+    if found != current_worth { idle_tries = 0 }
+    if found > best_worth { (best, best_worth) = (copy trial, found) }
+    (current, current_worth) = (trial, found)
+  }
+
+  (best.places, best_worth == ideal)
+}
+
+fn worth(puzzle: Puzzle, draft: Draft) -> Worth {
+  var compromises = 0
+  for at, place in draft.places {
+    if place is not none and place != puzzle.requests[at].favorite { compromises += 1 }
+  }
+
+  (draft.loads.sum(), -compromises, -draft.is_open.count(it => it))
+}
+
+// No plan does better than to dye every request that it could, each in its favorite if that's among
+// the shades, with no vat besides those.
+fn ideal_worth(puzzle: Puzzle) -> Worth {
+  placeable = puzzle.requests.filter(it => not it.shades.is_empty())
+  favorites = placeable.filter_map(it => it.favorite)
+  (placeable.sum(it => it.kilos), favorites.size - placeable.size, -Set.of(favorites).size)
+}
+
+// Returns a tidy plan that's near `draft`, or none if this try leads nowhere.
+fn Search.varied(edit self, puzzle: Puzzle, take draft: Draft, least_kilos: Int) -> Draft? {
+  @steps += @sweep
+  @disturb(puzzle, edit draft)
+  draft.place_left_over(puzzle)
+  if draft.loads.sum() < least_kilos or not @mend(puzzle, edit draft) { return none }
+
+  @steps += @sweep
+  draft.tidy(puzzle)
+  draft
+}
+
+// Closes up to two vats that compete with a shade. Then it usually opens that shade, and moves in
+// all whose favorite it is.
+fn Search.disturb(edit self, puzzle: Puzzle, edit draft: Draft) {
+  shade = @rng.below(puzzle.minimums.size)
+  takers = puzzle.takers[shade]
+  for _ in 0..@rng.below(3) {
+    rival = draft.places[takers[@rng.below(takers.size)]] else continue
+    draft.close(puzzle, rival)
+  }
+
+  if @rng.below(8) == 0 { return }
+  draft.open(shade)
+  for at in takers {
+    if puzzle.requests[at].favorite == shade { draft.move(puzzle, at, shade) }
+  }
+}
+
+// Pulls requests into short vats, even if that leaves others short, until the shortfall has reached
+// vats with kilos to spare. Returns false if it gives up first.
+fn Search.mend(edit self, puzzle: Puzzle, edit draft: Draft) -> Bool {
+  vats = puzzle.shades().filter(shade => draft.is_open[shade])
+  if vats.sum(shade => draft.spare(puzzle, shade)) < 0 { return false }
+
+  // The last few are left where they were put, or two vats would pass one back and forth.
+  var recent = List<Int>()
+  for _ in 0..30 + puzzle.requests.size / 8 {
+    @steps += vats.size
+    short = @rng.choice(vats.filter(shade => draft.spare(puzzle, shade) < 0)) else return true
+    request = @best_to_pull(puzzle, draft, short, recent) else return false
+    draft.move(puzzle, request, short)
+    recent.push(request)
+    if recent.size > 3 { _ = recent.remove(0) }
+  }
+
+  false
+}
+
+// Prefers a request that lessens the total shortfall, and then one that costs no compromise.
+fn Search.best_to_pull(edit self, puzzle: Puzzle, draft: Draft, short: Int, recent: [Int]) -> Int? {
+  @steps += puzzle.takers[short].size
+  needed = -draft.spare(puzzle, short)
+  var best: Int? = none, least = (Int.max_value(), 0, 0, 0)
+  for at in puzzle.takers[short] {
+    from = draft.places[at] else panic("nobody who accepts an open vat is left over")
+    if from == short or recent.has(at) { continue }
+    request = puzzle.requests[at]
+    opened = max(0, request.kilos - max(0, draft.spare(puzzle, from)))
+    shortfall = opened - min(request.kilos, needed)
+    compromises = Int(request.favorite == from) - Int(request.favorite == short)
+    cost = (shortfall.clamp(-1, 1), compromises, shortfall, @rng.below(1_000))
+    if cost < least { (best, least) = (at, cost) }
+  }
+
+  best
+}
