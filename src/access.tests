@@ -243,6 +243,7 @@ fn set_up_users(name: Str) -> Customer {
     staff: [copy admin, copy clerk],  // They may see every user's data.
     staff_only: [
       "/_calls/people/*",
+      "/_calls/plan/*",
       "/_calls/planning/*",
       "/_calls/requests/uncommitted",
       "/_calls/shades/* except /_calls/shades/list",

@@ -17,6 +17,7 @@ import ./account
 import ./batches
 import ./board
 import ./people
+import ./plan
 import ./privacy
 import ./requests
 import ./routes
@@ -34,6 +35,7 @@ claim never uses access.profile except [
   board.vat,
   board.vats,
   people.list,
+  plan.work_out,
   requests.uncommitted,
 ]
 

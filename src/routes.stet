@@ -8,6 +8,7 @@ import ./batches
 import ./board
 import ./notices
 import ./people
+import ./plan
 import ./planning
 import ./requests
 import ./reset
@@ -28,6 +29,7 @@ pub fn add(edit router: backend.Router) {
   batches.add_routes(edit router)
   board.add_routes(edit router)
   people.add_routes(edit router)
+  plan.add_routes(edit router)
   planning.add_routes(edit router)
   requests.add_routes(edit router)
   reset.add_routes(edit router)

@@ -1,0 +1,175 @@
+// What the mill's plan has in it. The weights are worked out by hand.
+import calls { Edit, Seen }
+import server/scenarios { TestClient, anonymous, wait }
+import ./account { signed_in }
+import ./board
+import ./main { play }
+import ./people { disable_label, id_of }
+import ./planning
+import ./requests { edit_request, posted }
+import ./season { Label }
+import ./shades { listed }
+import ./batches
+
+with scenarios
+
+//   Label  Kilos  Favorite  Would accept      Shade  Minimum
+//   ann    20     Oat       Moss              Oat    30
+//   bo     18     Oat                         Moss   25
+//   cy     12     Oat                         Rust   40
+//   di     10     Moss
+//   ed      6     Rust      Oat
+//   flo     9     Rust
+pub data SixLabels {
+  mill: TestClient,
+  oat: Text,
+  moss: Text,
+  rust: Text,
+  ann: Label,
+  bo: Label,
+  cy: Label,
+  di: Label,
+  ed: Label,
+  flo: Label,
+}
+
+pub fn SixLabels.new() -> SixLabels {
+  mill = signed_in("admin")
+  (oat, moss, rust) = (listed(mill, "Oat", 30), listed(mill, "Moss", 25), listed(mill, "Rust", 40))
+  ann = Label("ann", "Scarves", 20, oat, [moss])
+  bo = Label("bo", "Hats", 18, oat, [])
+  cy = Label("cy", "Cardigans", 12, oat, [])
+  di = Label("di", "Gloves", 10, moss, [])
+  ed = Label("ed", "Socks", 6, rust, [oat])
+  flo = Label("flo", "Vests", 9, rust, [])
+  SixLabels { mill, oat, moss, rust, ann, bo, cy, di, ed, flo }
+}
+
+pub fn SixLabels.plan(self, left_out: List<Text> = []) -> Plan {
+  @mill.send(Server.plan.work_out(left_out))
+}
+
+pub fn SixLabels.invite(self, shade: Str, labels: [Label]) -> Text {
+  @mill.send(Server.planning.invite(shade, labels.map(label => copy label.request), 7, ""))
+}
+
+pub fn SixLabels.tally(self, batch: Str) -> Seen<planning.Tally> {
+  Seen.of(@mill.send(Server.batches.one(batch)).tally else panic("the batch has ended"))
+}
+
+// A label that compromises has its favorite in brackets.
+pub fn outline(plan: Plan) -> Text {
+  vats = plan.vats.map(vat => {
+    labels = vat.shares.map(share => match share.prefers {
+      some(favorite) => Text("{share.who?.label else "?"} ({favorite.name})")
+      none => Text(share.who?.label else "?")
+    })
+
+    Text("{vat.shade.name} {vat.kilos}: {labels.join(" ")}; ")
+  })
+
+  left_over = plan.left_over.map(it => Text(" {it.label}"))
+  "{vats.join("")}left:{left_over.join("")}; aside: {plan.set_aside}"
+}
+
+pub const first_plan = "Moss 30: di ann (Oat); Oat 36: bo cy ed (Rust); left: flo; aside: 0"
+
+test "the plan fills two vats where the board's group would fill one" {
+  play(() => {
+    six = SixLabels()
+    expect outline(six.plan()) == first_plan and six.plan().is_known_best
+    suggested =
+      six.mill.send(Server.board.vat(six.oat)).shares.filter(it => it.standing is :suggested)
+    expect suggested.map(share => share.who?.label else "?") == ["ann", "bo", "cy"]
+
+    expect six.ann.client.send(Server.plan.work_out([])) fails e and e.kind is :forbidden
+    expect anonymous().send(Server.plan.work_out([])) fails e and e.kind is :signed_out
+  })
+}
+
+test "shades can be left out, and that isn't saved" {
+  play(() => {
+    six = SixLabels()
+    expect outline(six.plan([six.moss])) == "Oat 56: ann bo cy ed (Rust); left: di flo; aside: 0"
+    neither = six.plan([six.moss, six.oat, "no such shade"])
+    expect outline(neither) == "left: ann bo cy di ed flo; aside: 0"
+    expect neither.shades.map(shade => copy shade.name) == ["Moss", "Oat", "Rust"]
+    expect outline(six.plan()) == first_plan
+  })
+}
+
+test "a retired shade isn't planned with, but is still a favorite to give up" {
+  play(() => {
+    six = SixLabels()
+    six.mill.send(Server.shades.set_retired(six.oat, true))
+    expect outline(six.plan()) == "Moss 30: di ann (Oat); left: bo cy ed flo; aside: 0"
+    expect six.plan().shades.map(shade => copy shade.name) == ["Moss", "Rust"]
+  })
+}
+
+test "a request is set aside until it answers, however late that is" {
+  play(() => {
+    six = SixLabels()
+    batch = six.invite(six.oat, [six.ann, six.bo, six.cy])
+    wait(each(0s, 24h * 8))
+    expect outline(six.plan()) == "left: di ed flo; aside: 3"
+    six.ann.decline(batch)
+    expect outline(six.plan()) == "Moss 30: di ann (Oat); left: ed flo; aside: 2"
+  })
+}
+
+test "a request that declines one batch is still set aside for another" {
+  play(() => {
+    six = SixLabels()
+    (oat, _) = (six.invite(six.oat, [six.ann, six.bo]), six.invite(six.moss, [six.ann, six.di]))
+    six.ann.decline(oat)
+    expect outline(six.plan()) == "left: cy ed flo; aside: 3"
+  })
+}
+
+test "a request that has dropped a batch's shade has nothing to answer" {
+  play(() => {
+    six = SixLabels()
+    _ = six.invite(six.oat, [six.ann, six.bo, six.cy])
+    edit_request(six.ann.client, six.ann.request, it => {
+      (it.favorite, it.alternatives) = (copy six.moss, [])
+    })
+
+    expect outline(six.plan()) == "Moss 30: ann di; left: ed flo; aside: 2"
+  })
+}
+
+test "committed kilos are out of the plan, and a batch that has ended holds nobody else" {
+  play(() => {
+    six = SixLabels()
+    batch = six.invite(six.oat, [six.ann, six.bo, six.cy])
+    for label in [six.bo, six.cy] { label.commit(batch) }
+    expect outline(six.plan()) == "left: di ed flo; aside: 1"
+
+    (ending, after) = each(
+      (Server.planning.confirm(six.tally(batch)), "Moss 30: di ann (Oat); left: ed flo; aside: 0"),
+      (Server.planning.call_off(six.tally(batch)), first_plan),
+    )
+    six.mill.send(ending)
+    expect outline(six.plan()) == after and six.plan().shades.size == 3
+  })
+}
+
+test "a disabled label's request is neither planned with nor waited for" {
+  play(() => {
+    six = SixLabels()
+    _ = six.invite(six.oat, [six.bo, six.cy])
+    for name in ["bo", "di"] { disable_label(six.mill, name) }
+    expect outline(six.plan()) == "left: ann ed flo; aside: 1"
+    for name in ["bo", "di"] { six.mill.send(Server.people.enable(id_of(six.mill, name))) }
+    expect outline(six.plan()) == "Moss 30: di ann (Oat); left: ed flo; aside: 2"
+  })
+}
+
+test "vats are in order of name, whatever its capitals or accents" {
+  play(() => {
+    six = SixLabels()
+    for name in ["Zinc", "nut", "Écru"] { _ = posted(six.flo.client, 5, listed(six.mill, name, 5)) }
+    expect six.plan().vats.map(vat => copy vat.shade.name) == ["Écru", "Moss", "nut", "Oat", "Zinc"]
+  })
+}
