@@ -8,10 +8,12 @@ import ./account { joined, mailed_code, signed_in }
 import ./batches
 import ./main { play }
 import ./people { departure_of, id_of, invited }
+import ./plan { Proposal, VatTerms }
 import ./planning { Tally }
 import ./requests { Details, posted }
 import ./roles { Role }
 import ./season { Label, Season }
+import ./sending { sending }
 import ./shades { listed }
 import ./reset
 
@@ -53,6 +55,10 @@ fn pry(season: Season, outsider: TestClient, batch: Str) {
   Season { oat, ink, ann, bo, .. } = season
   tally = Seen.of(Tally { batch_id: batch, kilos: 30, request_ids: [ann.request, bo.request] })
   _ = outsider.post_call(Server.planning.invite(ink, [ann.request], 7, ""))
+  proposals = [Proposal { shade_id: ink, request_ids: [ann.request], basis: "" }]
+  _ = outsider.post_call(
+    Server.plan.send(Seen.of(proposals), [VatTerms { shade_id: ink, terms: "" }], 7)
+  )
   _ = outsider.post_call(Server.planning.invite_more(batch, [ann.request]))
   _ = outsider.post_call(Server.planning.give_another_week(batch))
   _ = outsider.post_call(Server.planning.confirm(tally))
@@ -238,6 +244,7 @@ fn set_up_users(name: Str) -> Customer {
   leaving = departure_of(admin, "left-{name}")
   set_up_invitees(admin, name)
   set_up_batch(admin, user, name)
+  set_up_plan(admin, user, name)
   Customer {
     people: [user],
     staff: [copy admin, copy clerk],  // They may see every user's data.
@@ -276,6 +283,7 @@ fn set_up_batch(mill: TestClient, client: TestClient, name: Str) {
   for ending in ["confirmed", "called off", "still open"] {
     group = List.filled_by(2, _ => posted(client, 30, shade, purpose: "{name}'s scarves"))
     batch = mill.send(Server.planning.invite(shade, group, 7, "Terms for {name}"))
+    mill.send(Server.planning.invite_more(batch, group))
     label = Label { client, request: group[0] }
     label.decline(batch)
     label.commit(batch)
@@ -283,4 +291,10 @@ fn set_up_batch(mill: TestClient, client: TestClient, name: Str) {
     if ending == "confirmed" { mill.send(Server.planning.confirm(tally)) }
     if ending == "called off" { mill.send(Server.planning.call_off(tally)) }
   }
+}
+
+// Leaves the label with a batch that came from a plan.
+fn set_up_plan(mill: TestClient, client: TestClient, name: Str) {
+  _ = posted(client, 30, listed(mill, "Planned {name.first_bytes(1)}"), purpose: "{name}'s hats")
+  mill.send(sending(mill.send(Server.plan.work_out([]))))
 }

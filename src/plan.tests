@@ -1,5 +1,5 @@
 // What the mill's plan has in it. The weights are worked out by hand.
-import calls { Edit, Seen }
+import calls { Seen }
 import server/scenarios { TestClient, anonymous, wait }
 import ./account { signed_in }
 import ./board
@@ -55,6 +55,16 @@ pub fn SixLabels.invite(self, shade: Str, labels: [Label]) -> Text {
 
 pub fn SixLabels.tally(self, batch: Str) -> Seen<planning.Tally> {
   Seen.of(@mill.send(Server.batches.one(batch)).tally else panic("the batch has ended"))
+}
+
+// Makes a proposal whose hash is right, whether or not the planner would have made it.
+pub fn SixLabels.proposal(self, shade_id: Str, labels: [Label]) -> Proposal {
+  members = labels.map(label => {
+    details = label.client.send(Server.requests.one(label.request)).details
+    Wish { id: label.request, kilos: details.kilos, favorite: details.favorite, alternatives: details.alternatives }
+  })
+
+  Proposal(Group { dye: dye_of(@mill.send(Server.board.vat(shade_id)).shade), members })
 }
 
 // A label that compromises has its favorite in brackets.

@@ -26,6 +26,17 @@ export mutation invite(
   days: ReplyDays,
   terms: Terms,
 ) -> Text {
+  start_batch(edit db, edit tx, shade_id, group, days, terms)
+}
+
+pub fn start_batch(
+  edit db: State,
+  edit tx: Tx,
+  shade_id: Str,
+  group: [Text],
+  days: ReplyDays,
+  terms: Terms,
+) -> Text {
   shade = access.offered_shade(db, shade_id)
   if db.gathering_batch(shade_id) is not none {
     fail calls.invalid("{shade.name} already has an open invitation.")
