@@ -62,7 +62,9 @@ pub fn Draft.move(edit self, puzzle: Puzzle, request: Int, to: Int?) {
 }
 
 // Returns the kilos that a vat has over its minimum, which are negative if it's short.
-pub fn Draft.spare(self, puzzle: Puzzle, shade: Int) -> Int { @loads[shade] - puzzle.minimums[shade] }
+pub fn Draft.spare(self, puzzle: Puzzle, shade: Int) -> Int {
+  @loads[shade] - puzzle.minimums[shade]
+}
 
 // Takes a draft with no short vat, and leaves nothing in it that could plainly be bettered.
 pub fn Draft.tidy(edit self, puzzle: Puzzle) {

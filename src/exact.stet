@@ -4,7 +4,8 @@ import ./puzzle { Places, Puzzle }
 
 const max_requests = 14
 
-// This is what 8 shades take if all 14 requests accept them all, so a puzzle of that size always fits.
+// This is what 8 shades take if all 14 requests accept them all, so a puzzle of that size always
+// fits.
 const max_steps = 8 * Int(3).pow(max_requests)
 
 // The compromises and then the vats that it takes to dye a set of requests.
@@ -19,10 +20,11 @@ pub fn best_places(puzzle: Puzzle) -> Places? {
 
   if placeable.size > max_requests or steps(puzzle, placeable.size) > max_steps { return none }
   sets = 1 << placeable.size
-  weights = List.filled_by(sets, set => members(placeable, set).sum(at => puzzle.requests[at].kilos))
+  weights =
+    List.filled_by(sets, set => members(placeable, set).sum(at => puzzle.requests[at].kilos))
 
-  // `costs` has the cheapest way to dye exactly each set in the shades so far, and `groups` has which
-  // part of the set each shade took for that.
+  // `costs` has the cheapest way to dye exactly each set in the shades so far, and `groups` has
+  // which part of the set each shade took for that.
   var costs = List<Cost?>.filled(sets, none), groups = List<List<Int>>()
   costs[0] = (0, 0)
   for shade, minimum in puzzle.minimums {
@@ -33,7 +35,8 @@ pub fn best_places(puzzle: Puzzle) -> Places? {
 
   var best = 0
   for set, cost in costs {
-    if cost is some(found) and costs[best] is some(least)
+    if cost is some(found)
+        and costs[best] is some(least)
         and (-weights[set], found) < (-weights[best], least) {
       best = set
     }

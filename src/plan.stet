@@ -79,13 +79,21 @@ export mutation send(
   for proposal in proposals {
     written = terms.first_where(it => it.shade_id == proposal.shade_id)
       else fail calls.invalid("One of those vats has no terms.")
-    _ = planning.start_batch(edit db, edit tx, proposal.shade_id, proposal.request_ids, days, written.terms)
+    _ = planning.start_batch(
+      edit db,
+      edit tx,
+      proposal.shade_id,
+      proposal.request_ids,
+      days,
+      written.terms,
+    )
   }
 }
 
 // The order of a request's other shades means nothing.
 fn Proposal.new(group: Group) -> Proposal {
-  asked = group.members.map(it => Text("{it.kilos} {it.favorite} {it.alternatives.sorted().join(" ")}"))
+  asked =
+    group.members.map(it => Text("{it.kilos} {it.favorite} {it.alternatives.sorted().join(" ")}"))
   Proposal {
     shade_id: group.dye.id,
     request_ids: group.members.map(wish => copy wish.id),

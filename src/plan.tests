@@ -61,7 +61,12 @@ pub fn SixLabels.tally(self, batch: Str) -> Seen<planning.Tally> {
 pub fn SixLabels.proposal(self, shade_id: Str, labels: [Label]) -> Proposal {
   members = labels.map(label => {
     details = label.client.send(Server.requests.one(label.request)).details
-    Wish { id: label.request, kilos: details.kilos, favorite: details.favorite, alternatives: details.alternatives }
+    Wish {
+      id: label.request,
+      kilos: details.kilos,
+      favorite: details.favorite,
+      alternatives: details.alternatives,
+    }
   })
 
   Proposal(Group { dye: dye_of(@mill.send(Server.board.vat(shade_id)).shade), members })

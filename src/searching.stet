@@ -1,6 +1,6 @@
-// Looks for a good plan when there are too many to try. It disturbs a plan, mends the vats that this
-// leaves short, and goes on from there unless that's worse. It counts steps and not time, and its
-// seed is fixed, so a puzzle always gets the same answer.
+// Looks for a good plan when there are too many to try. It disturbs a plan, mends the vats that
+// this leaves short, and goes on from there unless that's worse. It counts steps and not time, and
+// its seed is fixed, so a puzzle always gets the same answer.
 import random { Rng }
 import ./drafting { Draft }
 import ./puzzle { Places, Puzzle }
