@@ -11,6 +11,11 @@ nav .badge { border-radius: 1rem; background: var(--primary-text); color: var(--
 .account { display: flex; gap: 0.5rem; align-items: center; color: inherit; text-decoration: none }
 .account .wide-only { max-width: 12rem; overflow: hidden; text-overflow: ellipsis; white-space: nowrap }
 
+/* On a tablet, the mill's six links only fit in the bar without these. */
+@media (48rem < width < 72rem) {
+  .shell > header nav svg, .account .wide-only { display: none }
+}
+
 /* What people have typed is shown whole. The look would end a list's small print after one line. */
 main :is(h1, h2, h3, p, strong, .shade-tag):not(td *) { overflow-wrap: anywhere }
 main .list small { white-space: normal; overflow-wrap: anywhere }

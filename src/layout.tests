@@ -64,8 +64,15 @@ test "no screen cuts off the longest text that people can enter" {
       mill.send(Server.planning.confirm(Seen.of(tally)))
     }
 
+    // The plan then has a vat with a compromise, and a request that's left over.
+    wool = listed(mill, longest("w{piece}", 40), 2)
+    for (kilos, others) in [(2, List.filled(1, wool)), (1, List<Text>())] {
+      _ = posted(ann, kilos, ink, others, longest(piece, 80))
+    }
+
+    _ = mill.send(Server.shades.set_minimum(ink, Edit.of(2, 99)))
     expect cut_off(ann, paths + ["/requests", "/requests/new"])
-        + cut_off(mill, paths + ["/all-requests", "/people"])
+        + cut_off(mill, paths + ["/all-requests", "/people", "/plan"])
       == []
   })
 }
@@ -83,4 +90,16 @@ fn cut_off(client: TestClient, paths: [Text]) -> List<(Text, Int)> {
   }
 
   found
+}
+
+test "the mill's links fit in the bar at any width" {
+  play(() => {
+    mill = signed_in("admin")
+    set_profile(mill, Profile { name: longest("w", 100), contact: "" })
+    tab = mill.open_tab("/plan")
+    for width in [360, 768, 769, 820, 1151, 1152] {
+      tab.resize(width, 800)
+      expect not tab.overflows_horizontally(css("html, nav"))
+    }
+  })
 }

@@ -10,6 +10,7 @@ import ./batches_screen
 import ./board_screen
 import ./my_requests_screen
 import ./people_screen
+import ./plan_screen
 import ./request_form
 import ./reset_screens
 import ./shades_screen

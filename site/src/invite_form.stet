@@ -92,19 +92,10 @@ view FirstInvitation(shade: Shade, group: List<Text>, kilos: Int) {
       <label>
         "Terms"
         <textarea name="terms" placeholder="Price, yarn count and delivery"></textarea>
-        <small>
-          "Every invited label reads this, so leave out their names. It can't be changed later."
-        </small>
+        <small>{terms_hint}</small>
       </label>
     </div>
-    <label>
-      "Time to answer"
-      <select name="days" value="7">
-        <option value="3">"3 days"</option>
-        <option value="7">"A week"</option>
-        <option value="14">"Two weeks"</option>
-      </select>
-    </label>
+    <DaysField/>
     <div class="row">
       <button class="primary" disabled={kilos < shade.minimum}>"Send invitations"</button>
       <span role="status">
@@ -113,6 +104,20 @@ view FirstInvitation(shade: Shade, group: List<Text>, kilos: Int) {
       </span>
     </div>
   </form>
+}
+
+pub const terms_hint =
+  "Every invited label reads this, so leave out their names. It can't be changed later."
+
+pub view DaysField() {
+  <label>
+    "Time to answer"
+    <select name="days" value="7">
+      <option value="3">"3 days"</option>
+      <option value="7">"A week"</option>
+      <option value="14">"Two weeks"</option>
+    </select>
+  </label>
 }
 
 view InviteMore(batch_id: Text, group: List<Text>, kilos: Int) {

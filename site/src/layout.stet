@@ -48,6 +48,9 @@ pub view Shell(children: view()) in Layout {
           }
         </a>
         if @is_planner {
+          <a href="/plan" aria-current={current("plan")}>
+            <Icon name={icons.clipboard_list}/>"Plan"
+          </a>
           <a href="/all-requests" aria-current={current("all-requests")}>
             <Icon name={icons.spool}/>"Requests"
           </a>
