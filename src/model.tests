@@ -9,8 +9,10 @@ import ./batches
 import ./board
 import ./main { play }
 import ./people { departure_of, invited }
+import ./plan { Plan }
 import ./planning { Tally }
 import ./requests { Details }
+import ./sending { sending }
 import ./shades { listed }
 
 with scenarios
@@ -25,6 +27,8 @@ type Action =
   | ask(Name, kilos: Weight, favorite: Color, takes_either: Bool)
   | remove(Name)
   | invite(Color, leaving_out: Name?)
+  | open_plan(leaving_out: Color?)
+  | send_plan
   | commit(Name, Color)
   | decline(Name, Color)
   | everyone_commits(Color)
@@ -63,12 +67,16 @@ data Lot {
   ending: Ending? = none,
 }
 
+// A plan on the planner's screen, with the requests and the shades as they were then.
+data OpenPlan { plan: Plan, wishes: List<Wish>, vats: List<Vat> }
+
 data Mill {
   planner: TestClient,
   members: List<Member>,
   vats: List<Vat>,
   wishes: List<Wish> = [],
   lots: List<Lot> = [],
+  open_plan: OpenPlan? = none,
 }
 
 fn Mill.new() -> Mill {
@@ -135,6 +143,43 @@ fn Mill.shown_answers(self, lot: Int, is_for_mill: Bool) -> List<(Int, Int)> {
     .sorted()
 }
 
+fn Mill.is_set_aside(self, wish: Wish) -> Bool {
+  @can_sign_in(wish.name) and Color.all.any(color => {
+    @gathering(color) is some(at)
+      and @lots[at].invited.has(wish.id)
+      and @answer(wish, at) is :waiting
+  })
+}
+
+fn Mill.to_plan_with(self) -> List<Wish> {
+  @wishes.filter(wish => wish.lot is none and @can_sign_in(wish.name) and not @is_set_aside(wish))
+}
+
+// Tries each request in each color and left over. Gives the best plan's kilos, and its compromises
+// and vats as negatives.
+fn Mill.best_plan(self, colors: [Color]) -> (Int, Int, Int) {
+  var plans: List<List<(Wish, Color)>> = [[]]
+  for wish in @to_plan_with() {
+    for plan in copy plans {
+      for color in colors {
+        if wish.accepts(color) { plans.push(plan + [(copy wish, color)]) }
+      }
+    }
+  }
+
+  var best = (0, 0, 0)
+  for plan in plans {
+    loads =
+      Color.all.map(color => plan.sum(((wish, at)) => if at == color { wish.kilos } else { 0 }))
+    if Color.all.any(color => 0 < loads[Int(color)] < @vats[Int(color)].minimum) { continue }
+    compromises = plan.count(((wish, color)) => wish.favorite != color)
+    worth = (loads.sum(), -compromises, -loads.count(kilos => kilos > 0))
+    if worth > best { best = worth }
+  }
+
+  best
+}
+
 // ## Acting
 
 // Returns whether the action was carried out, which it has to be exactly when the model allows it.
@@ -150,6 +195,12 @@ fn Mill.act(edit self, action: Action) {
       @ask(Wish { id: "", name, kilos, favorite, takes_either })
     :remove(name) => @remove(name)
     :invite(color, leaving_out) => @invite(color, leaving_out)
+    :open_plan(leaving_out) => @open_plan = OpenPlan {
+      plan: @checked_plan(leaving_out),
+      wishes: @wishes,
+      vats: @vats,
+    }
+    :send_plan => @send_plan()
     :commit(name, color) => @reply(name, color, is_commitment: true)
     :decline(name, color) => @reply(name, color, is_commitment: false)
     :everyone_commits(color) => {
@@ -221,6 +272,30 @@ fn Mill.invite(edit self, color: Color, leaving_out: Name?) {
     id = copy @planner.send(Server.batches.list())[0].id
     @lots.push(Lot { id, color, invited: ids })
   }
+}
+
+// Sends the plan that's open, however old it is.
+fn Mill.send_plan(edit self) {
+  if @open_plan is none { @act(:open_plan(none)) }
+  OpenPlan { plan, wishes, vats } = @open_plan.take() else panic("it has just been opened")
+  groups = plan.vats.map(vat => (color_of(vat), planned_ids(vat)))
+  is_unchanged = groups.all(((color, ids)) => {
+    @gathering(color) is none
+      and @vats[Int(color)] == vats[Int(color)]
+      and wishes.all(wish => not ids.has(wish.id) or @to_plan_with().has(wish))
+  })
+
+  if not @went(@planner.post_call(sending(plan)), is_unchanged and not groups.is_empty()) { return }
+  listed_lots = @planner.send(Server.batches.list()).reversed()
+  for (color, ids) in groups {
+    @lots.push(Lot { id: listed_lots[@lots.size].id, color, invited: ids })
+  }
+}
+
+fn color_of(vat: board.Vat) -> Color { Color.from_name(vat.shade.name) else panic("it's listed") }
+
+fn planned_ids(vat: board.Vat) -> List<Text> {
+  vat.shares.filter_map(it => copy it.who?.request_id)
 }
 
 fn Mill.reply(edit self, name: Name, color: Color, is_commitment: Bool) {
@@ -350,7 +425,21 @@ fn Mill.check_batches(self, viewer: Name) {
   }
 }
 
+fn Mill.checked_plan(self, leaving_out: Color?) -> Plan {
+  left_out = Color.all.filter(color => color == leaving_out).map(color => copy @vats[Int(color)].id)
+  plan = @planner.send(Server.plan.work_out(left_out))
+  colors = Color.all.filter(color => color != leaving_out and @gathering(color) is none)
+  compromises = plan.vats.sum(vat => vat.shares.count(share => share.prefers is not none))
+  expect (plan.vats.sum(vat => vat.kilos), -compromises, -plan.vats.size) == @best_plan(colors)
+  expect (plan.vats.flat_map(planned_ids) + plan.left_over.map(it => copy it.id)).sorted()
+    == @to_plan_with().map(wish => copy wish.id).sorted()
+  expect plan.set_aside == @wishes.count(wish => @is_set_aside(wish))
+  plan
+}
+
 fn Mill.check_planner(self) {
+  _ = @checked_plan(leaving_out: none)
+  expect @planner.send(Server.batches.list()).size == @lots.size
   for at, lot in @lots {
     batch = @planner.send(Server.batches.one(lot.id))
     expect batch.summary.kilos == @kilos_in(at)
@@ -441,5 +530,33 @@ test "it agrees through a season in which labels are disabled, before and after 
     :commit(:arran, :oat),
     :confirm(:oat),
     :disable_or_enable(:arran),
+  ])
+}
+
+test "it agrees through a season that's planned, with changes between reading and sending" {
+  expect_agreement([
+    :send_plan,
+    :call_off(:oat),
+    :decline(:arran, :ink),
+    :decline(:cumbrae, :ink),
+    :open_plan(none),
+    :commit(:cumbrae, :ink),
+    :send_plan,
+    :call_off(:ink),
+    :ask(:arran, 3, :oat, true),
+    :open_plan(none),
+    :disable_or_enable(:bute),
+    :send_plan,
+    :disable_or_enable(:bute),
+    :open_plan(:ink),
+    :set_minimum(:oat, 2),
+    :send_plan,
+    :set_minimum(:oat, 1),
+    :open_plan(none),
+    :crash,
+    :send_plan,
+    :everyone_commits(:oat),
+    :everyone_commits(:ink),
+    :confirm(:ink),
   ])
 }
