@@ -296,5 +296,5 @@ fn set_up_batch(mill: TestClient, client: TestClient, name: Str) {
 // Leaves the label with a batch that came from a plan.
 fn set_up_plan(mill: TestClient, client: TestClient, name: Str) {
   _ = posted(client, 30, listed(mill, "Planned {name.first_bytes(1)}"), purpose: "{name}'s hats")
-  mill.send(sending(mill.send(Server.plan.work_out([]))))
+  _ = mill.send(sending(mill.send(Server.plan.work_out([]))))
 }

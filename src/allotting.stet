@@ -18,10 +18,34 @@ pub data Allotment { groups: List<Group>, left_over: List<Wish>, is_known_best: 
 
 // `dyes` are in the order that they were listed and `wishes` oldest first, as on the board.
 pub fn allot(dyes: [Dye], wishes: [Wish]) -> Allotment {
+  claim every group in result.groups { is_sound(group, dyes, wishes) }
+  claim if wishes.all_distinct(it => it.id) { share_nobody(result.groups) }
+
   fillable = could_be_filled(dyes, wishes)
+  prove every dye in fillable { dyes.has(dye) }
   (places, is_known_best) = solve(numbered(fillable, wishes))
   (groups, left_over) = grouped(fillable, wishes, places)
   Allotment { groups, left_over, is_known_best }
+}
+
+spec fn is_sound(group: Group, dyes: [Dye], wishes: [Wish]) -> Bool {
+  dyes.has(group.dye)
+    and group.members.sum(it => it.kilos) >= group.dye.minimum
+    and every member in group.members {
+      wishes.has(member)
+        and (member.favorite == group.dye.id or member.alternatives.has(group.dye.id))
+    }
+}
+
+// No request is in a vat twice, or in two of them.
+spec fn share_nobody(groups: [Group]) -> Bool {
+  every j in 0..groups.size {
+    groups[j].members.all_distinct(it => it.id) and every i in 0..j {
+      every a in groups[i].members {
+        every b in groups[j].members { a.id != b.id }
+      }
+    }
+  }
 }
 
 fn solve(puzzle: Puzzle) -> (Places, Bool) {
@@ -52,8 +76,21 @@ fn numbered(dyes: [Dye], wishes: [Wish]) -> Puzzle {
 
 // Whichever way the places were found, they only get out through these checks.
 fn grouped(dyes: [Dye], wishes: [Wish], places: Places) -> (List<Group>, List<Wish>) {
+  claim every group in result.0 { is_sound(group, dyes, wishes) }
+  claim if wishes.all_distinct(it => it.id) { share_nobody(result.0) }
+
   var groups = List<Group>()
   for shade, dye in dyes {
+    invariant every group in groups { is_sound(group, dyes, wishes) }
+    invariant if wishes.all_distinct(it => it.id) { share_nobody(groups) }
+    invariant every group in groups {
+      every member in group.members {
+        any at in 0..wishes.size {
+          wishes[at] == member and places[at] is some(it) and it < shade
+        }
+      }
+    }
+
     members = placed_in(wishes, places, shade)
     if members.is_empty() { continue }
     if members.sum(it => it.kilos) < dye.minimum { panic("a planned vat is short") }
@@ -68,8 +105,20 @@ fn grouped(dyes: [Dye], wishes: [Wish], places: Places) -> (List<Group>, List<Wi
 }
 
 fn placed_in(wishes: [Wish], places: Places, place: Int?) -> List<Wish> {
+  claim every member in result {
+    any i in 0..wishes.size { wishes[i] == member and places[i] == place }
+  }
+
+  claim if wishes.all_distinct(it => it.id) { result.all_distinct(it => it.id) }
+
   var found = List<Wish>()
   for at, wish in wishes {
+    invariant every member in found {
+      any i in 0..at { wishes[i] == member and places[i] == place }
+    }
+
+    invariant if wishes.all_distinct(it => it.id) { found.all_distinct(it => it.id) }
+
     if places[at] == place { found.push(wish) }
   }
 

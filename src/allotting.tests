@@ -1,4 +1,5 @@
 import random
+import sim
 import tasks
 import ./drafting { Draft }
 import ./matching { Candidate }
@@ -110,6 +111,19 @@ test "the first draft dyes just what the board's groups would" (seed: u32) {
 
   draft = Draft.from_the_board(numbered(demand.dyes, demand.wishes))
   expect draft.loads.sum() == dyed_by_the_board(demand)
+}
+
+test "a short vat, or a request in a shade that it doesn't accept, never gets out" {
+  dyes = [Dye { id: "ecru", minimum: 20 }]
+  wishes = [wanting("a", 19, "ecru"), wanting("b", 1, "ink", ["ecru"]), wanting("c", 1, "ink")]
+  expect grouped(dyes, wishes, [0, 0, none]).0 == [Group { dye: dyes[0], members: wishes[..2] }]
+
+  sim.allow_panics(2)
+  (short, unaccepted): (Places, Places) = ([0, none, none], [0, none, 0])
+  for places in [short, unaccepted] {
+    expect tasks.isolated(() => grouped(dyes, wishes, places)) fails e
+      and "{e}" == "the work panicked"
+  }
 }
 
 // ## The best plan

@@ -9,7 +9,7 @@ import ./allotting { Dye, Group, Wish }
 import ./answers { Offer }
 import ./board { Share, Vat, Who }
 import ./planning { ReplyDays }
-import ./rows { Kilos, Request, Terms }
+import ./rows { Invitation, Kilos, Request, Terms }
 import ./shades { Shade }
 import ./state { State }
 
@@ -55,7 +55,8 @@ export query work_out(staff: Staff, db: State, left_out: List<Text>) -> Plan {
   }
 }
 
-// Starts a batch for each vat, in order. It's one change, so a refusal leaves none of them.
+// Starts a batch for each vat, in order, and returns their ids. It's one change, so a refusal
+// leaves none of them.
 export mutation send(
   _: Staff,
   edit db: State,
@@ -63,7 +64,11 @@ export mutation send(
   seen: Seen<List<Proposal>>,
   terms: List<VatTerms>,
   days: ReplyDays,
-) {
+) -> List<Text> {
+  claim if succeeds {
+    result.size == seen.value.size and were_started(old db, db, seen.value, result, terms)
+  }
+
   proposals = seen.value
   if proposals.is_empty() { fail calls.invalid("There's no vat to send.") }
   request_ids = proposals.flat_map(proposal => copy proposal.request_ids)
@@ -76,10 +81,25 @@ export mutation send(
     message: "Nothing was sent, since a request or a shade in that plan has changed.",
   )
 
-  for proposal in proposals {
+  var batch_ids = List<Text>()
+  for done, proposal in proposals {
+    invariant batch_ids.size == done and were_started(old db, db, proposals, batch_ids, terms)
+    invariant every ids: (Text, Text) {
+      identical(db.invitations.row(ids), (old db.invitations).row(ids))
+        or ((old db.invitations).row(ids) is none and db.invitations.row(ids) == Invitation {})
+    }
+
+    invariant every id: Text {
+      identical(db.batches.row(id), (old db.batches).row(id))
+        or ((old db.batches).row(id) is none
+          and db.batches.row(id) is some(batch)
+          and batch.status is :gathering
+          and batch.kilos == 0)
+    }
+
     written = terms.first_where(it => it.shade_id == proposal.shade_id)
       else fail calls.invalid("One of those vats has no terms.")
-    _ = planning.start_batch(
+    batch_id = planning.start_batch(
       edit db,
       edit tx,
       proposal.shade_id,
@@ -87,7 +107,35 @@ export mutation send(
       days,
       written.terms,
     )
+    batch_ids.push(batch_id)
   }
+
+  batch_ids
+}
+
+// Each of `batch_ids` is a new batch for the proposal at its position, and the invitations that
+// were added are exactly those proposals'.
+spec fn were_started(
+  before: State,
+  after: State,
+  proposals: [Proposal],
+  batch_ids: [Text],
+  terms: [VatTerms],
+) -> Bool {
+  batch_ids.size <= proposals.size
+    and (every at in 0..batch_ids.size {
+      before.batches.row(batch_ids[at]) is none
+        and after.batches.row(batch_ids[at]) is some(batch)
+        and batch.shade_id == proposals[at].shade_id
+        and terms.has(VatTerms { shade_id: batch.shade_id, terms: batch.terms })
+        and every earlier in 0..at { batch_ids[earlier] != batch_ids[at] }
+    })
+    and every ids: (Text, Text) {
+      (after.invitations.row(ids) is not none)
+        == (before.invitations.row(ids) is not none or any at in 0..batch_ids.size {
+          batch_ids[at] == ids.0 and proposals[at].request_ids.has(ids.1)
+        })
+    }
 }
 
 // The order of a request's other shades means nothing.
@@ -123,6 +171,12 @@ fn can_plan_shade(db: State, id: Str) -> Bool {
 type Availability = free | yet_to_answer | unavailable
 
 fn availability(db: State, id: Str, request: Request) -> Availability {
+  claim (result is :unavailable)
+    == (request.batch_id is not none or db.disabled.row(request.label_id) is not none)
+  claim if result is not :unavailable {
+    (result is :yet_to_answer) == any batch_id: Text { is_awaited(db, batch_id, id, request) }
+  }
+
   if request.batch_id is not none or db.disabled.has(request.label_id) { return :unavailable }
   for (batch_id, _) in db.invitations_for(id) {
     batch = db.batches.get(batch_id) else panic("a batch is never removed")
@@ -135,10 +189,28 @@ fn availability(db: State, id: Str, request: Request) -> Availability {
   :free
 }
 
+spec fn is_awaited(db: State, batch_id: Str, id: Str, request: Request) -> Bool {
+  db.invitations.row((batch_id, id))?.is_declined == false
+    and db.batches.row(batch_id) is some(batch)
+    and batch.status is :gathering
+    and request.accepts(batch.shade_id)
+}
+
 // Gives them oldest first, and how many were set aside.
 fn wishes_to_plan(db: State) -> (List<Wish>, Int) {
+  claim every wish in result.0 { is_free(db, wish.id) and is_as_saved(db, wish) }
+  claim every id: Text {
+    if is_free(db, id) { result.0.any(wish => wish.id == id) }
+  }
+
   var wishes = List<Wish>(), set_aside = 0
-  for (id, request) in db.requests.all_by(it => it.uncommitted).to_list() {
+  uncommitted = db.requests.all_by(it => it.uncommitted).to_list()
+  for done, (id, request) in uncommitted {
+    invariant every wish in wishes { is_free(db, wish.id) and is_as_saved(db, wish) }
+    invariant every i in 0..done {
+      if is_free(db, uncommitted[i].0) { wishes.any(wish => wish.id == uncommitted[i].0) }
+    }
+
     match availability(db, id, request) {
       :free => wishes.push(wish_of(id, request))
       :yet_to_answer => set_aside += 1
@@ -148,6 +220,20 @@ fn wishes_to_plan(db: State) -> (List<Wish>, Int) {
 
   wishes.sort_by(wish => copy wish.id)
   (wishes, set_aside)
+}
+
+spec fn is_free(db: State, id: Str) -> Bool {
+  db.requests.row(id) is some(request)
+    and request.batch_id is none
+    and db.disabled.row(request.label_id) is none
+    and not any batch_id: Text { is_awaited(db, batch_id, id, request) }
+}
+
+spec fn is_as_saved(db: State, wish: Wish) -> Bool {
+  db.requests.row(wish.id) is some(request)
+    and wish.kilos == request.kilos
+    and wish.favorite == request.favorite
+    and wish.alternatives == request.alternatives
 }
 
 fn dye_of(shade: Shade) -> Dye { Dye { id: shade.id, minimum: shade.minimum } }

@@ -37,6 +37,26 @@ pub fn start_batch(
   days: ReplyDays,
   terms: Terms,
 ) -> Text {
+  claim if succeeds {
+    (old db.batches).row(result) is none
+      and db.batches.differs_only_at(old db.batches, result)
+      and db.batches.row(result) is some(batch)
+      and batch.shade_id == shade_id
+      and batch.terms == terms
+      and batch.status is :gathering
+      and batch.kilos == 0
+  }
+
+  claim if succeeds {
+    every ids: (Text, Text) {
+      if ids.0 == result and group.has(ids.1) and (old db.invitations).row(ids) is none {
+        db.invitations.row(ids) == Invitation {}
+      } else {
+        identical(db.invitations.row(ids), (old db.invitations).row(ids))
+      }
+    }
+  }
+
   shade = access.offered_shade(db, shade_id)
   if db.gathering_batch(shade_id) is not none {
     fail calls.invalid("{shade.name} already has an open invitation.")
@@ -51,10 +71,13 @@ pub fn start_batch(
   })
 
   var kilos = 0
-  for request_id in group {
+  for done, request_id in group {
     invariant every ids: (Text, Text) {
-      identical(db.invitations.row(ids), (old db.invitations).row(ids))
-        or ((old db.invitations).row(ids) is none and db.invitations.row(ids) == Invitation {})
+      if ids.0 == batch_id and group[..done].has(ids.1) and (old db.invitations).row(ids) is none {
+        db.invitations.row(ids) == Invitation {}
+      } else {
+        identical(db.invitations.row(ids), (old db.invitations).row(ids))
+      }
     }
 
     kilos += add_invitation(edit db, batch_id, shade_id, request_id)

@@ -16,7 +16,7 @@ import ./planning
 with scenarios
 
 // Each vat's terms name its shade. They're given backwards, since their order mustn't matter.
-pub fn sending(plan: Plan, days: Int = 7) -> ExportCall<()> {
+pub fn sending(plan: Plan, days: Int = 7) -> ExportCall<List<Text>> {
   terms = plan.vats.map(vat => VatTerms { shade_id: vat.shade.id, terms: "For {vat.shade.name}" })
   Server.plan.send(Seen.of(plan.proposals), terms.reversed(), days)
 }
@@ -45,7 +45,7 @@ test "sending makes an ordinary batch of each vat, whose labels meet only each o
     edit_request(flo.client, flo.request, it => { it.kilos = 10 })
     expect ann.client.send(sending(plan)) fails e and e.kind is :forbidden
     sent_at = Clock.now()
-    mill.send(sending(plan, days))
+    _ = mill.send(sending(plan, days))
     expect clerk.send(sending(plan)) fails e and e.code == "changed_elsewhere"
     expect lots(six) == both_lots and outline(six.plan()) == "left: flo; aside: 5"
     expect ["ann", "bo", "cy", "di", "ed", "flo"].map(name => emails_since(since, name))
@@ -136,7 +136,7 @@ test "other changes don't stop a plan, and add nobody to it" {
     _ = mill.send(Server.shades.set_minimum(rust, Edit.of(40, 9)))
     _ = listed(mill, "Ink")
     disable_label(mill, "flo")
-    mill.send(sending(plan))
+    _ = mill.send(sending(plan))
     expect lots(six) == both_lots
   })
 }
@@ -194,7 +194,7 @@ test "a crash while sending leaves both lots or neither" {
     expect made == both_lots or made == []
 
     // The page sends it again if it had no answer.
-    same_call.send(call)
+    _ = same_call.send(call)
     kill()
     start([])
     expect lots(six) == both_lots
@@ -217,7 +217,7 @@ test "a busy season's plan is the same each time, and makes one lot for each vat
 
     plan = six.plan([six.oat, six.moss, six.rust])
     expect plan == six.plan([six.oat, six.moss, six.rust]) and plan.vats.size >= 15
-    six.mill.send(sending(plan))
+    _ = six.mill.send(sending(plan))
     expect lots(six) == List.filled_by(plan.vats.size, at => {
       (name, shares) = (plan.vats[at].shade.name, plan.vats[at].shares)
       labels = shares.map(share => Text(share.who?.label else "?")).sorted()

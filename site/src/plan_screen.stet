@@ -49,7 +49,7 @@ view PlanScreen() at "/plan" in Shell {
 
   fn send(shown: Plan, written: List<VatTerms>, days: ReplyDays) {
     // allow(unchecked-edit): no refresh changes the plan, so it's the one that was read.
-    await Server.plan.send(Seen.of(shown.proposals), written, days) catch e {
+    _ = await Server.plan.send(Seen.of(shown.proposals), written, days) catch e {
       if e.code != "changed_elsewhere" { fail e }
       work_out(is_after_refusal: true)
       return
