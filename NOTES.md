@@ -61,5 +61,5 @@ There are none.
 - At any size, it dyes no fewer kilos than inviting the board's first suggested group again and again would, if each group committed and no shade was invited twice.
 - At any size, no request is left over that accepts one of its vats, and those left over couldn't fill another of the shades. Nobody compromises whose favorite is in the plan, if their vat would be full without them.
 - Its vats are in order of shade name, whatever the capitals or accents, and sending numbers the lots in that order. Each becomes an ordinary batch with its own terms and the usual emails, and all have the same time to answer.
-- The plan on the screen doesn't follow other people's changes, so that what's sent is what was read. It's worked out again when a shade is left out or put back, when the planner asks, and when sending is refused. The terms that were typed are kept.
+- The plan on the screen doesn't follow other people's changes, so that what's sent is what was read. It's worked out again when a shade is left out or put back, when the planner asks, and when sending is refused. The terms that were typed for a shade are kept until they're sent or the page is reloaded.
 - Sending is refused if one of its requests has other kilos or shades than it was planned with, one of its shades has another minimum, or any of them can no longer be planned with. Nothing else stops it, such as a new request, a change to one that's left over, or a change that has been undone.

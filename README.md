@@ -5,7 +5,8 @@ A cashmere mill's board that brings together small knitwear labels whose colors 
 1. The mill's planner lists shades and their minimums.
 2. Each label posts the kilos that it wants, its favorite shade, and others that it would accept. The form shows which vats those kilos would fill.
 3. The board draws a vat for each shade, and says who would have to compromise. The planner invites a group, and is warned if that would leave another shade short.
-4. Labels commit or decline. Once the vat is full the planner confirms it, and its labels meet.
+4. Or the planner opens the Plan screen, which says which vats to run across all the shades and who goes in each, and invites them in one go.
+5. Labels commit or decline. Once the vat is full the planner confirms it, and its labels meet.
 
 NOTES.md has the rules, and what was decided where SPEC.md is silent.
 
@@ -21,6 +22,8 @@ The admin can do all that a planner does, and invites planners on the People scr
 - **Anyone may join, under any name.** A rival can take another label's name, or commit 1 kg to learn who is in a batch once it's confirmed. A stranger with many addresses can slow the board until each account is disabled. share/joining.stet can make joining by invitation only.
 - **Kilos and favorites are shown to every label.** So someone who has met a partner, or knows what a rival wants, may recognize its request under another shade or on another batch. Someone who watches the board may also guess that a label which reads "Declined" was disabled, since its kilos leave every other shade too.
 - **Keeping names out of the terms is up to the planner,** who gets only a hint under the field. Every invited label reads the terms, and they can't be changed, so a name that's typed there gets out before confirmation.
+- **A plan is always the best with up to 8 shades and 14 requests.** Shades that couldn't be filled even by themselves don't count toward that, nor do requests for only those. Beyond it the plan comes from a search with a fixed number of steps, and the screen says that it may not be the best. It doesn't say so if every plan could still be tried, or if each request that could be dyed is, in its favorite wherever that could be filled.
+- **A plan takes two seconds at most for 30 shades and 2,000 requests.** The server took about 0.1 s for that, and Chromium had drawn it in 1 s. Larger ones aren't refused, and 20,000 requests that each accept 30 shades took the server 0.7 s. A plan with over some 55,000 requests in its vats is too large to send, so leave out some shades and send it in parts.
 
 ## What's proved
 The proofs take Stet's store and sign-in on trust, and say nothing of a call that panics.
@@ -58,12 +61,21 @@ A request counts toward a shade only if it's committed to that shade's open batc
 
 Given a shade's requests, a group is suggested exactly when they reach its minimum. It reaches the minimum too, has every request whose favorite the shade is, has none that wasn't given, and repeats none. No other group of them fills the vat with fewer compromises. Passing it those requests, choosing between equally good groups and showing the result are only tested.
 
+### The plan
+- It's worked out from exactly the requests that are uncommitted, whose label isn't listed as disabled, and that aren't yet to answer in a gathering batch, with the kilos and shades that are saved. Choosing the shades and counting those set aside are only tested.
+- Given requests with different ids, no plan has one in two vats, or has a request or a shade that wasn't given.
+- No plan has a request in a shade that it doesn't accept, or a vat below its minimum. That's because each plan is checked for these before it's given out.
+- When sending succeeds, each vat that was sent has a new batch of its own, with its shade and the terms that were sent for it. The invitations that are added are exactly those vats' requests. That a refusal saves nothing rests on Stet's store.
+
+An empty plan would keep those too. So these are only tested: that a small plan is the best, the three rules for any size, and that a plan which is called the best is. src/allotting.tests compares them with trying every plan, and with the board's own groups. It's also only tested that the screen shows the plan that it sends, that one which is out of date is refused, the lots' order and the time to answer.
+
 ## What's only tested
 Everything else, including these:
 - That allowed actions succeed, and what the board, the batches and the reminders show. src/model.tests compares generated seasons with a plain model.
 - That no label is sent another's email address, account id or request ids, or can tell what its yarn is for in some other way. The model test searches replies for them, and src/access.tests plays scenes twice with a different secret.
 - That the mill is asked before kilos are freed, and is told the right lots and kilos.
 - That the mill's people have no requests, and who may change accounts and roles.
+- How long a plan takes. test/largest_plan.mjs plans and sends 2,000 requests on the built server.
 - The emails, and all that the page shows. src/layout.tests needs Chromium, in which it looks for text that's cut off.
 - That a label's screens keep up with 20,000 requests. The board sends each request once for each shade that it accepts, so 4,250 requests that each accept 31 shades make a reply of 19 MB, which takes 0.4 s.
 
@@ -71,8 +83,9 @@ The tests cover stale screens, races, lost replies, crashes and passed deadlines
 
 ## The code
 - src/ is the server. Start with rows.stet for the data, rules.stet for its rules, and access.stet for who may see it. matching.stet chooses a group, and privacy.stet proves that names stay hidden.
+- src/plan.stet makes and sends the plan. allotting.stet shares out its requests, by exact.stet if there are few and searching.stet if there are many.
 - site/ is the page, which starts in site/src/app.stet.
-- The page uses Stet's look, data table, dialogs, menus, toasts and icons. It leaves out MultiSelect, since a designer has to see the colors side by side to choose among them. The few requests in a vat or a batch are a plain list and not a data table, since their order is that of the layers in the drawing.
+- The page uses Stet's look, data table, dialogs, menus, toasts and icons. It leaves out MultiSelect, since a designer has to see the colors side by side to choose among them, and so does a planner to leave some out. The requests in a vat or a batch are a plain list and not a data table, since their order is that of the layers in the drawing.
 
 ## Putting it online
 Stet's pages are experimental, and `stet doc KNOWN.pages` lists their known bugs.
