@@ -293,8 +293,17 @@ fn set_up_batch(mill: TestClient, client: TestClient, name: Str) {
   }
 }
 
-// Leaves the label with a batch that came from a plan.
+// Calls off the plan's batch, which leaves a shade and a request that can be invited again.
 fn set_up_plan(mill: TestClient, client: TestClient, name: Str) {
-  _ = posted(client, 30, listed(mill, "Planned {name.first_bytes(1)}"), purpose: "{name}'s hats")
-  _ = mill.send(sending(mill.send(Server.plan.work_out([]))))
+  shade = listed(mill, "Planned {name.first_bytes(1)}")
+  _ = posted(client, 30, shade, purpose: "{name}'s hats")
+
+  // The second user's plan has the first's vat too, and both have to send the same.
+  var own = mill.send(Server.plan.work_out([]))
+  own.vats.retain(vat => vat.shade.id == shade)
+  own.proposals.retain(proposal => proposal.shade_id == shade)
+  for batch in mill.send(sending(own)) {
+    tally = Seen.of(mill.send(Server.batches.one(batch)).tally else panic("it's still open"))
+    mill.send(Server.planning.call_off(tally))
+  }
 }
