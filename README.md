@@ -22,7 +22,7 @@ The admin can do all that a planner does, and invites planners on the People scr
 - **Anyone may join, under any name.** A rival can take another label's name, or commit 1 kg to learn who is in a batch once it's confirmed. A stranger with many addresses can slow the board until each account is disabled. share/joining.stet can make joining by invitation only.
 - **Kilos and favorites are shown to every label.** So someone who has met a partner, or knows what a rival wants, may recognize its request under another shade or on another batch. Someone who watches the board may also guess that a label which reads "Declined" was disabled, since its kilos leave every other shade too.
 - **Keeping names out of the terms is up to the planner,** who gets only a hint under the field. Every invited label reads the terms, and they can't be changed, so a name that's typed there gets out before confirmation.
-- **A plan is always the best with up to 8 shades and 14 requests.** Shades that couldn't be filled even by themselves don't count toward that, nor do requests for only those. Beyond it the plan comes from a search with a fixed number of steps, and the screen says that it may not be the best. It doesn't say so if every plan could still be tried, or if each request that could be dyed is, in its favorite wherever that could be filled.
+- **A plan is always the best with up to 8 shades and 14 requests.** Shades that couldn't be filled even by themselves don't count toward that, nor do requests for only those. Beyond it the plan comes from a search with a fixed number of steps, and the screen says that it may not be the best. It doesn't say so if every plan could still be tried, or if this one dyes all that could be dyed, gives everyone whose favorite could be filled that favorite, and has no other vat.
 - **A plan takes two seconds at most for 30 shades and 2,000 requests.** The server took about 0.1 s for that, and Chromium had drawn it in 1 s. Larger ones aren't refused, and 20,000 requests that each accept 30 shades took the server 0.7 s. A plan with over some 55,000 requests in its vats is too large to send, so leave out some shades and send it in parts.
 
 ## What's proved
@@ -62,7 +62,7 @@ A request counts toward a shade only if it's committed to that shade's open batc
 Given a shade's requests, a group is suggested exactly when they reach its minimum. It reaches the minimum too, has every request whose favorite the shade is, has none that wasn't given, and repeats none. No other group of them fills the vat with fewer compromises. Passing it those requests, choosing between equally good groups and showing the result are only tested.
 
 ### The plan
-- It's worked out from exactly the requests that are uncommitted, whose label isn't listed as disabled, and that aren't yet to answer in a gathering batch, with the kilos and shades that are saved. Choosing the shades and counting those set aside are only tested.
+- The requests that are found for it are exactly those that are uncommitted, whose label isn't listed as disabled, and that aren't yet to answer in a gathering batch, with the kilos and shades that are saved. Passing them on, choosing the shades and counting the requests set aside are only tested.
 - Given requests with different ids, no plan has one in two vats, or has a request or a shade that wasn't given.
 - No plan has a request in a shade that it doesn't accept, or a vat below its minimum. That's because each plan is checked for these before it's given out.
 - When sending succeeds, each vat that was sent has a new batch of its own, with its shade and the terms that were sent for it. The invitations that are added are exactly those vats' requests. That a refusal saves nothing rests on Stet's store.
