@@ -1,7 +1,7 @@
 # Notes
 
 ## Open questions
-There are none.
+- Should a label be able to move its kilos out of a confirmed batch? The ticket on moving asks for a button wherever an open invitation says "These kilos are committed to another batch", and it says that of kilos in a confirmed batch too. Rule 7 forbids that move, so there's no button and it's refused.
 
 ## Rules that always hold
 1. A request's kilos are committed to one batch at most, however many shades or invitations it counts toward.
@@ -9,7 +9,7 @@ There are none.
 3. Nobody's kilos are in a batch of a shade that they didn't accept.
 4. A shade's name and color never change, and it isn't removed while a request or a batch names it, so it stays the shade that people accepted.
 5. Only a label answers its invitations, and it can commit its kilos only while one is open. Committing changes nothing else about the request.
-6. A committed request can't be changed or removed. It leaves its batch only if its label withdraws or is disabled, or the batch is called off.
+6. A committed request can't be changed or removed. It leaves its batch only if its label withdraws, moves it or is disabled, or the batch is called off.
 7. A batch that has been confirmed or called off stays so, nobody joins or leaves a confirmed one, and a called-off one holds no request.
 8. A label is shown another's name and contact details only on a confirmed batch that both are in, and never on another batch or on the board.
 9. What a request's yarn is for is seen only by its label and the mill.
@@ -18,12 +18,14 @@ There are none.
 12. Nobody but its owner changes or removes the name and contact details of an account that has joined.
 13. No plan puts a request in two vats or in a shade that it doesn't accept, or has a vat below its minimum.
 14. Sending a plan makes all of its invitations, exactly as the planner saw them, or none.
+15. A move happens whole or not at all. It never leaves the kilos in both batches, or in neither.
+16. Only a label moves its own kilos, and only to a batch that the request is invited to, in a shade that it accepts.
 
 ### Who may see and do what
 | Person | Sees | Does |
 |-|-|-|
 | A visitor | The sign-in screen | Joins as a label |
-| A designer, whose account is one label | The board without names, their own requests, and the batches that they're invited to | Posts, edits and removes their requests. Commits, declines and withdraws |
+| A designer, whose account is one label | The board without names, their own requests, and the batches that they're invited to | Posts, edits and removes their requests. Commits, declines, withdraws and moves its kilos |
 | A planner | Every request and batch, with names, and the plan | Keeps the shades. Invites by hand or sends the plan. Extends, confirms and calls off. Takes down an uncommitted request. Invites and disables designers |
 | An admin | The same | The same, and gives roles |
 
@@ -51,6 +53,13 @@ There are none.
 - A disabled label gets no emails. Its uncommitted requests stay in the planner's list, but count toward no shade and can't be invited.
 - While a label is disabled, a batch doesn't show or count its unanswered or freed requests as yet to answer. The mill reads "Label disabled". Other labels read "Declined", as they would if it had withdrawn.
 - Enabling a label commits nothing. Its freed requests count toward their shades again, are still invited, and can be committed while the invitation is open.
+
+### Moving kilos
+- An open invitation offers to move a request's kilos to it from another batch, unless that batch is confirmed or the request no longer accepts this shade. Plain committing refuses such kilos.
+- The label is asked first. The question names the shade and lot that the kilos would leave, and warns that the others there may be left short.
+- A move changes nothing else about the request, and nobody is emailed. The batch that it leaves may fall below its minimum, and may have run out of time.
+- On the batch that it left, the request reads "In another batch", and can be moved back while that invitation is open. If its kilos are later freed, it's as if it had withdrawn from there, so it reads "Declined".
+- A move is refused, with the reason, if by the time of the yes this invitation has closed, the kilos have changed or left the batch that the question named, or that batch has been confirmed. Other labels' answers don't stop it, and nor does a change that has been undone, such as a deadline that passed and was extended.
 
 ### The plan
 - It plans with every shade that isn't retired and has no batch gathering. The planner can leave shades out and put them back, and that choice isn't saved.
