@@ -210,7 +210,7 @@ pub fn commitments_were_invited(before: State, after: State, now: Moment) -> Boo
 pub fn commitments_are_as_asked(before: State, after: State) -> Bool {
   after.requests.all_changes(before.requests, (_, old_request, new_request) => {
     now = new_request else return true
-    now.batch_id is none or old_request == Request { ..now, batch_id: none }
+    now.batch_id is none or old_request == Request { ..now, batch_id: old_request?.batch_id }
   })
 }
 
@@ -236,14 +236,22 @@ pub fn kilos_leave_for_a_reason(before: State, after: State, user_id: Str) -> Bo
   })
 }
 
-// All that can happen to a committed request is to be freed from a batch that's still gathering. So
-// it can't be edited, removed, or moved to a second batch.
+// All that can happen to a committed request is to be freed or moved from a batch that's still
+// gathering. So it can't be edited or removed.
 pub fn commitments_stand(before: State, after: State) -> Bool {
   after.requests.all_changes(before.requests, (_, old_request, new_request) => {
     was = old_request else return true
     batch_id = was.batch_id else return true
     before.batches.get(batch_id)?.status == :gathering
-      and new_request == Request { ..was, batch_id: none }
+      and new_request == Request { ..was, batch_id: new_request?.batch_id }
+  })
+}
+
+// Otherwise, once its kilos were freed, the batch would wait for a label that had chosen to leave.
+pub fn moves_decline_what_they_leave(before: State, after: State) -> Bool {
+  after.requests.all_changes(before.requests, (id, old_request, new_request) => {
+    (some(left), some(joined)) = (old_request?.batch_id, new_request?.batch_id) else return true
+    left == joined or after.has_declined(left, id)
   })
 }
 

@@ -91,9 +91,17 @@ pub State is saved_state.Stored {
     )
     proved require kept_invited
 
-    kept_commitments =
-      tx.keeps_rule("committed kilos stay in their batch", rules.commitments_stand(before, after))
+    kept_commitments = tx.keeps_rule(
+      "committed kilos stay as they are, and only leave a batch that's gathering",
+      rules.commitments_stand(before, after),
+    )
     proved require kept_commitments
+
+    kept_left = tx.keeps_rule(
+      "a move declines the batch that it leaves",
+      rules.moves_decline_what_they_leave(before, after),
+    )
+    proved require kept_left
 
     kept_asked = tx.keeps_rule(
       "a request is committed as it stood",

@@ -166,13 +166,35 @@ test "only its label answers an invitation" {
   expect broken_by(each("bo", "mill"), db => db.invitations.put(anns, declined)) == rule
 }
 
-test "committed kilos stay in their batch" {
-  rule = "committed kilos stay in their batch"
-  var before = sample_after(db => move_ann(edit db, "first"))
-  before.batches.put("second", batch("ink"))
-  before.invitations.put(("second", "anns"), Invitation {})
+// Ann has committed to Oat's batch. She accepts Ink too, and is invited to its batch.
+fn invited_twice() -> State {
+  var sample = sample_state()
+  sample.shades.put("ink", shade("Ink"))
+  sample.requests.put("anns", Request { ..request("ann", 20), alternatives: ["ink"] })
+  sample.batches.put("second", batch("ink"))
+  sample.invitations.put(("second", "anns"), Invitation {})
+  move_ann(edit sample, "first")
+  sample
+}
+
+fn move_to_ink(edit db: State) {
+  move_ann(edit db, "second")
+  db.invitations.put(("first", "anns"), Invitation { is_declined: true })
+}
+
+const commitments_stand =
+  "committed kilos stay as they are, and only leave a batch that's gathering"
+
+test "committed kilos stay as they are, and only leave a batch that's gathering" {
+  rule = commitments_stand
+  var before = invited_twice()
   expect broken_by("ann", before, db => move_ann(edit db, none)) is none
-  expect broken_by("ann", before, db => move_ann(edit db, "second")) == rule
+  expect broken_by("ann", before, db => move_to_ink(edit db)) is none
+  expect broken_by("ann", before, db => {
+    move_to_ink(edit db)
+    _ = db.requests.update("anns", it => { it.favorite = "ink" })
+  }) == rule
+
   expect broken_by("ann", before, db => db.requests.remove("anns")) == rule
   expect broken_by("ann", before, db => {
     _ = db.requests.update("anns", it => { it.kilos = 1 })
@@ -180,6 +202,37 @@ test "committed kilos stay in their batch" {
 
   confirm(edit before, 20)
   expect broken_by(each("ann", "mill"), before, db => move_ann(edit db, none)) == rule
+  expect broken_by("ann", before, db => move_to_ink(edit db)) == rule
+}
+
+test "only its label moves a request, and only to an open invitation in a shade that it accepts" {
+  expect broken_by(each("bo", "mill"), invited_twice(), db => move_to_ink(edit db))
+    == "only a label says what it wants"
+
+  var uninvited = invited_twice(), overdue = invited_twice(), unwilling = invited_twice()
+  uninvited.invitations.remove(("second", "anns"))
+  overdue.batches.put("second", Batch { ..batch("ink"), reply_by: Moment.epoch() })
+  for before in [uninvited, overdue] {
+    expect broken_by("ann", before, db => move_to_ink(edit db))
+      == "a commitment needs an open invitation"
+  }
+
+  _ = unwilling.requests.update("anns", it => { it.alternatives = [] })
+  expect broken_by("ann", unwilling, db => move_to_ink(edit db))
+    == "nobody is in a shade that they didn't accept"
+}
+
+test "a move declines the batch that it leaves" {
+  expect broken_by("ann", invited_twice(), db => move_ann(edit db, "second"))
+    == "a move declines the batch that it leaves"
+}
+
+test "moved kilos can't be weighed in both batches, or in neither" {
+  (id, kilos) = each(("first", 20), ("second", 0))
+  expect broken_by("ann", invited_twice(), db => {
+    move_to_ink(edit db)
+    _ = db.batches.update(id, it => { it.kilos = kilos })
+  }) == "a batch weighs what's committed to it"
 }
 
 test "a request is committed as it stood" {
@@ -200,8 +253,7 @@ test "the mill frees kilos only by calling off their batch, or disabling their l
   expect broken_by("mill", before, db => move_ann(edit db, none)) is none
 
   confirm(edit before, 20)
-  expect broken_by("mill", before, db => move_ann(edit db, none))
-    == "committed kilos stay in their batch"
+  expect broken_by("mill", before, db => move_ann(edit db, none)) == commitments_stand
 }
 
 test "a start, which has no user, frees only a disabled label's kilos" {
