@@ -5,6 +5,7 @@ import server/request_search
 import server/scenarios { Reply, TestClient, anonymous, checkpoint }
 import server/two_worlds
 import ./account { joined, mailed_code, signed_in }
+import ./answers { Lot, Move }
 import ./batches
 import ./main { play }
 import ./people { departure_of, id_of, invited }
@@ -63,6 +64,12 @@ fn pry(season: Season, outsider: TestClient, batch: Str) {
   _ = outsider.post_call(Server.planning.give_another_week(batch))
   _ = outsider.post_call(Server.planning.confirm(tally))
   _ = outsider.post_call(Server.planning.call_off(tally))
+  leaving = Lot { batch_id: batch, number: 1, shade_name: "Oat" }
+  for request_id in [ann.request, season.di.request] {
+    move = Move { batch_id: batch, request_id, kilos: 18, leaving }
+    _ = outsider.post_call(Server.answers.move(Seen.of(move)))
+  }
+
   _ = outsider.post_call(Server.shades.add("Arran", "#aabbcc", 30))
   _ = outsider.post_call(Server.people.invite("Arran", "ed@example.com", :designer))
   _ = outsider.post_call(Server.requests.post(Details {
@@ -245,6 +252,7 @@ fn set_up_users(name: Str) -> Customer {
   set_up_invitees(admin, name)
   set_up_batch(admin, user, name)
   set_up_plan(admin, user, name)
+  set_up_move(admin, user, name)
   Customer {
     people: [user],
     staff: [copy admin, copy clerk],  // They may see every user's data.
@@ -291,6 +299,16 @@ fn set_up_batch(mill: TestClient, client: TestClient, name: Str) {
     if ending == "confirmed" { mill.send(Server.planning.confirm(tally)) }
     if ending == "called off" { mill.send(Server.planning.call_off(tally)) }
   }
+}
+
+// Leaves the label with kilos that it has moved, and can move back.
+fn set_up_move(mill: TestClient, client: TestClient, name: Str) {
+  (from, to) =
+    (listed(mill, "From {name.first_bytes(1)}"), listed(mill, "To {name.first_bytes(1)}"))
+  label = Label { client, request: posted(client, 30, from, [to], "{name}'s gloves") }
+  both = [from, to].map(shade => mill.send(Server.planning.invite(shade, [label.request], 7, "")))
+  label.commit(both[0])
+  label.move(both[1])
 }
 
 // Calls off the plan's batch, which leaves a shade and a request that can be invited again.

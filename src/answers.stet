@@ -2,7 +2,7 @@
 import calls { Seen }
 import server/backend { Tx, User }
 import ./access
-import ./rows { Invitation, Request }
+import ./rows { Batch, Invitation, Request }
 import ./state { State }
 
 // A batch lists its places in this order. `disabled` takes the place of `waiting` while a label
@@ -30,20 +30,37 @@ pub fn Offer.new(
   Offer { batch_id, request_id, kilos: request.kilos, answer }
 }
 
+// A move as a label was asked about it. Neither batch's weight is here, so other labels' answers
+// don't stop it.
+pub data Move { batch_id: Text, request_id: Text, kilos: Int, leaving: Lot }
+
+pub data Lot { batch_id: Text, number: Int, shade_name: Text }
+
+// Returns the move that would bring a request's kilos to this batch while it's open, if one could.
+pub fn possible_move(
+  db: State,
+  batch_id: Str,
+  shade_id: Str,
+  request_id: Str,
+  request: Request,
+) -> Move? {
+  left_id = try request.batch_id
+  if left_id == batch_id or not request.accepts(shade_id) { return none }
+  left = db.batches.get(left_id) else panic("a batch is never removed")
+  if left.status is not :gathering { return none }
+  shade = db.shades.get(left.shade_id) else panic("a batch's shade is listed")
+  leaving = Lot { batch_id: left_id, number: left.lot, shade_name: shade.name }
+  Move { batch_id, request_id, kilos: request.kilos, leaving }
+}
+
 export mutation commit(user: User, edit db: State, edit tx: Tx, seen: Seen<Offer>) {
   Offer { batch_id, request_id, .. } = seen.value
   request = access.invited_request(db, user, batch_id, request_id)
   var batch = access.gathering_batch(db, user, batch_id)
   offer = Offer(db, batch_id, batch.shade_id, request_id, request)
   check_can_answer(offer.answer)
-  if offer.answer is :committed {
-    fail calls.invalid("You've already committed to this batch.")
-  }
-
-  if tx.now >= batch.reply_by {
-    fail calls.invalid("The time to answer has run out. Ask the mill for longer.")
-  }
-
+  if offer.answer is :committed { fail calls.invalid(already_committed) }
+  check_in_time(batch, tx.now)
   seen.check_unchanged(offer)
   batch.kilos += request.kilos
   db.batches.put(batch_id, batch)
@@ -68,11 +85,48 @@ export mutation decline(user: User, edit db: State, seen: Seen<Offer>) {
   db.invitations.put((batch_id, request_id), Invitation { is_declined: true })
 }
 
+// Takes committed kilos out of their batch and commits them to another, in one change.
+export mutation move(user: User, edit db: State, edit tx: Tx, seen: Seen<Move>) {
+  Move { batch_id, request_id, kilos, leaving } = seen.value
+  request = access.invited_request(db, user, batch_id, request_id)
+  batch = access.gathering_batch(db, user, batch_id)
+  check_in_time(batch, tx.now)
+  if request.batch_id == batch_id { fail calls.invalid(already_committed) }
+  if request.batch_id != leaving.batch_id {
+    fail calls.invalid("Those kilos are no longer in lot {leaving.number}.")
+  }
+
+  if request.kilos != kilos {
+    fail calls.invalid("Your request has changed from {kilos} kg to {request.kilos} kg.")
+  }
+
+  if not request.accepts(batch.shade_id) { fail calls.invalid(dropped_shade) }
+  left = db.batches.get(leaving.batch_id) else panic("a batch is never removed")
+  if left.status is not :gathering {
+    fail calls.invalid("Lot {left.lot} has been confirmed, so those kilos can't leave it.")
+  }
+
+  db.batches.put(leaving.batch_id, Batch { ..left, kilos: left.kilos - kilos })
+  db.invitations.put((leaving.batch_id, request_id), Invitation { is_declined: true })
+  db.batches.put(batch_id, Batch { ..batch, kilos: batch.kilos + kilos })
+  db.invitations.put((batch_id, request_id), Invitation { is_declined: false })
+  db.requests.put(request_id, Request { ..request, batch_id })
+}
+
+const already_committed = "You've already committed to this batch."
+const dropped_shade = "Your request no longer accepts this shade."
+
+fn check_in_time(batch: Batch, now: Moment) {
+  if now >= batch.reply_by {
+    fail calls.invalid("The time to answer has run out. Ask the mill for longer.")
+  }
+}
+
 fn check_can_answer(answer: Answer) {
   match answer {
     :committed_elsewhere =>
       fail calls.invalid("Those kilos are already committed to another batch.")
-    :dropped_shade => fail calls.invalid("Your request no longer accepts this shade.")
+    :dropped_shade => fail calls.invalid(dropped_shade)
     :disabled => panic("access gave out a disabled label's invitation")
     :committed | :waiting | :declined => {}
   }

@@ -3,7 +3,7 @@ import fields
 import server/backend { Now, User }
 import ./access
 import ./account { Profile }
-import ./answers { Answer, Offer }
+import ./answers { Answer, Move, Offer }
 import ./board { Who }
 import ./planning { Tally }
 import ./roles { Role }
@@ -30,7 +30,7 @@ pub data Summary {
 pub Summary is fields.Fields
 
 // An invited request. `who` is none if it's another label's, and `offer` is there if it's the
-// user's to answer.
+// user's to answer. `move` is there too if its kilos could come here from another batch.
 pub data Place {
   who: Who?,
   partner: Profile?,
@@ -38,6 +38,7 @@ pub data Place {
   prefers: Shade?,
   answer: Answer,
   offer: Offer?,
+  move: Move?,
 }
 
 // `tally` is there if the user can confirm the batch or call it off.
@@ -127,12 +128,18 @@ pub fn Place.new(
   claim if result.answer is :disabled { user.role > Role.designer.rank() }
 
   offer = Offer(db, batch_id, saved.shade_id, request_id, request)
+  may_answer = access.is_own(user, request) and saved.status is :gathering
   Place {
     who: board.who(db, user, request_id, request),
     partner: access.partner(db, user, batch_id, request).map(profile => Profile(profile)),
     kilos: request.kilos,
     prefers: board.preference(db, request, saved.shade_id),
     answer: access.shown_answer(user, offer.answer),
-    offer: if access.is_own(user, request) and saved.status is :gathering { offer } else { none },
+    offer: if may_answer { offer } else { none },
+    move: if may_answer {
+      answers.possible_move(db, batch_id, saved.shade_id, request_id, request)
+    } else {
+      none
+    },
   }
 }

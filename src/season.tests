@@ -8,7 +8,7 @@
 import calls { Seen }
 import server/scenarios { TestClient }
 import ./account { joined, signed_in }
-import ./answers { Offer }
+import ./answers { Move, Offer }
 import ./batches
 import ./planning { Tally }
 import ./requests { posted }
@@ -82,5 +82,16 @@ pub fn Label.offer(self, batch: Str) -> Seen<Offer> {
   Seen.of(offers.first_where(offer => offer.request_id == @request) else panic("not invited"))
 }
 
+// Returns the move that the label would be asked about on this batch, if there is one.
+pub fn Label.possible_move(self, batch: Str) -> Move? {
+  moves = @client.send(Server.batches.one(batch)).places.filter_map(place => copy place.move)
+  moves.first_where(move => move.request_id == @request)
+}
+
+pub fn Label.question(self, batch: Str) -> Seen<Move> {
+  Seen.of(@possible_move(batch) else panic("there's nothing to move"))
+}
+
+pub fn Label.move(self, batch: Str) { @client.send(Server.answers.move(@question(batch))) }
 pub fn Label.commit(self, batch: Str) { @client.send(Server.answers.commit(@offer(batch))) }
 pub fn Label.decline(self, batch: Str) { @client.send(Server.answers.decline(@offer(batch))) }
