@@ -92,6 +92,20 @@ fn cut_off(client: TestClient, paths: [Text]) -> List<(Text, Int)> {
   found
 }
 
+test "the question before a move fits the longest shade name" {
+  play(() => {
+    season = Season()
+    shade = listed(season.mill, longest("w", 40), 2)
+    ann = Label { ..season.ann, request: posted(season.ann.client, 5_000, shade, [season.oat]) }
+    (first, second) = (season.invite(shade, [ann]), season.invite(season.oat, [ann]))
+    ann.commit(first)
+    tab = ann.client.open_tab("/batches/{second}")
+    tab.resize(each(390, 1280), 800)
+    tab.click("Move 5,000 kg here")
+    expect not tab.overflows_horizontally(css("html, dialog, dialog h2"))
+  })
+}
+
 test "the mill's links fit in the bar at any width" {
   play(() => {
     mill = signed_in("admin")

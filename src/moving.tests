@@ -7,7 +7,8 @@
 //   di     10     Moss                    lot 2       lot 2
 import calls { Seen }
 import tasks
-import server/scenarios { TestClient, kill, start, wait }
+import test_tabs { BrowserTab, css }
+import server/scenarios { TestClient, becomes_true, checkpoint, kill, start, wait }
 import ./account { signed_in }
 import ./answers { Answer, Lot, Move }
 import ./batches
@@ -224,5 +225,161 @@ test "of a move and something that it clashes with, sent at once, only one succe
     expect replies.count(reply => reply.status() == 200) == 1
     has_moved = replies[leader].status() == 200
     expect lots.kilos() == if has_moved { (30, 30) } else { kilos_otherwise }
+  })
+}
+
+// ## On the screen
+
+const button = "Move 20 kg here"
+const elsewhere = "These kilos are committed to another batch."
+
+fn open(label: Label, batch: Str) -> BrowserTab { label.client.open_tab("/batches/{batch}") }
+
+fn TwoLots.ask_ann(self) -> BrowserTab {
+  tab = open(@ann, @second)
+  tab.click(button)
+  expect tab.is_visible("Move your 20 kg out of Oat, lot 1?")
+  tab
+}
+
+test "a label is asked first, and its move fills both lots without an email" with test_tabs {
+  play(() => {
+    lots = TwoLots()
+    TwoLots { first, second, ann, bo, .. } = lots
+    wait(30s)
+    since = checkpoint()
+    tab = lots.ask_ann()
+    expect tab.screen().contains("The others there may be left short of a batch.")
+    if each(true, false) { tab.click("Cancel") } else { tab.press("escape") }
+    expect lots.kilos() == (50, 10) and tab.is_visible(elsewhere)
+
+    tab.click(button)
+    tab.click("Move them")
+    expect tab.is_visible("30 of 25 kg") and tab.is_visible("Ready to confirm")
+    expect tab.is_visible("Withdraw") and not tab.is_visible(button)
+    wait(30s)
+    expect since.outgoing_calls("MAIL").is_empty()
+
+    bos = open(bo, first)
+    expect bos.is_visible("30 of 30 kg") and bos.is_visible("Ready to confirm")
+    expect bos.texts(css(".who strong")) == ["You", "Another label", "Another label"]
+    expect bos.texts(css(".standing")) == ["Committed", "Committed", "In another batch"]
+    expect bos.texts(css(".shares .number")) == ["18 kg", "12 kg", "20 kg"]
+    expect not bos.is_visible(button)
+
+    for batch in [first, second] { lots.confirm(batch) }
+    expect open(ann, second).texts(css(".who strong")) == ["You", "di"]
+    expect open(ann, first).texts(css(".who strong")) == ["Another label", "Another label"]
+  })
+}
+
+test "a label moves back from the screen of the lot that it left" with test_tabs {
+  play(() => {
+    lots = TwoLots()
+    TwoLots { first, ann, .. } = lots
+    was = ann.client.send(Server.requests.one(ann.request))
+    tab = lots.ask_ann()
+    tab.click("Move them")
+    tab.visit("/batches/{first}")
+    expect tab.is_visible(elsewhere)
+    tab.click(button)
+    expect tab.is_visible("Move your 20 kg out of Moss, lot 2?")
+    tab.click("Move them")
+    expect lots.kilos() == (50, 10) and tab.is_visible("50 of 30 kg")
+    expect ann.client.send(Server.requests.one(ann.request)) == was
+
+    tab.click("Withdraw")
+    tab.click("Take them back")
+    expect lots.kilos() == (30, 10) and lots.anns_answers() == (:declined, :declined)
+  })
+}
+
+test "other labels' answers don't stop a move, though it leaves a lot short" with test_tabs {
+  play(() => {
+    lots = TwoLots()
+    tab = lots.ask_ann()
+    lots.cy.decline(lots.first)
+    lots.di.decline(lots.second)
+    lots.di.commit(lots.second)
+    if each(false, true) { wait(15s) }
+    tab.click("Move them")
+    expect lots.kilos() == (18, 30)
+    expect lots.confirm(lots.first) fails e
+      and e.message == "Only 18 kg is committed, and Oat needs 30 kg."
+  })
+}
+
+const too_late = "The time to answer has run out. Ask the mill for longer."
+
+test "kilos can leave a lot that's out of time, and return once it's given longer" with test_tabs {
+  play(() => {
+    lots = TwoLots()
+    TwoLots { mill, first, ann, .. } = lots
+    wait(24h * 4)
+    lots.ask_ann().click("Move them")
+    expect lots.kilos() == (30, 30)
+
+    tab = open(ann, first)
+    expect tab.is_visible(elsewhere) and not tab.is_visible(button)
+    expect ann.move(first) fails e and e.message == too_late
+    expect lots.kilos() == (30, 30)
+
+    mill.send(Server.planning.give_another_week(first))
+    tab.reload()
+    tab.click(button)
+    tab.click("Move them")
+    expect lots.kilos() == (50, 10)
+  })
+}
+
+// What can happen while Ann's question is open, with what she's then told and the lots' kilos.
+table Mishap  | reason: Str                                     | kilos: (Int, Int) {
+  out_of_time | too_late                                        | (50, 10)
+  called_off  | "That batch has been called off."               | (50, 0)
+  withdrawn   | "Those kilos are no longer in lot 1."           | (30, 10)
+  reweighed   | "Your request has changed from 20 kg to 22 kg." | (52, 10)
+  confirmed   | "Lot 1 has been confirmed, so those kilos can't leave it." | (50, 10)
+}
+
+test "a move that's overtaken while its question is open is refused in words" with test_tabs {
+  set_time_limit(2m)
+  play(() => {
+    (lots, mishap) = (TwoLots(), each(Mishap.all))
+    if mishap is :out_of_time { wait(24h * 7 - 1m) }
+    tab = lots.ask_ann()
+
+    // The screen may or may not hear of it before she answers.
+    has_heard = each(false, true)
+    if not has_heard { tab.set_network(:offline) }
+    match mishap {
+      :out_of_time => wait(1m)
+      :called_off => lots.call_off(lots.second)
+      :withdrawn => lots.ann.decline(lots.first)
+      :reweighed => lots.recommit_ann(it => { it.kilos = 22 })
+      :confirmed => lots.confirm(lots.first)
+    }
+
+    if has_heard { wait(15s) }
+    tab.click("Move them")
+    tab.set_network(:ok)
+    expect becomes_true(15s, () => tab.is_visible(mishap.reason))
+    expect lots.kilos() == mishap.kilos
+    expect becomes_true(15s, () => not tab.is_visible(button))
+    expect tab.is_visible("Commit 20 kg") == (mishap is :withdrawn)
+    expect tab.is_visible("Move 22 kg here") == (mishap is :reweighed)
+  })
+}
+
+test "a label whose new lot is called off has declined the old, and can commit" with test_tabs {
+  play(() => {
+    lots = TwoLots()
+    lots.ann.move(lots.second)
+    lots.call_off(lots.second)
+    tab = open(lots.ann, lots.first)
+    expect tab.is_visible("30 of 30 kg") and not tab.screen().contains("yet to answer")
+    expect tab.texts(css(".who strong")) == ["Another label", "Another label", "You"]
+    expect tab.texts(css(".standing")) == ["Committed", "Committed", "Declined"]
+    tab.click("Commit 20 kg")
+    expect tab.is_visible("50 of 30 kg")
   })
 }

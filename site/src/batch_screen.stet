@@ -1,9 +1,10 @@
 // One batch, and who is in it.
-import ../../src/answers { Answer }
+import ../../src/answers { Answer, Move }
 import ../../src/batches { Batch, Place, Stage }
 import ./batch_decisions { BatchDecisions }
 import ./batches_screen { batch_title, StageStatus, timing }
 import ./layout { Shell }
+import ./move_question { MoveQuestion }
 import ./offer_card { OfferCard }
 import ./vat_views { Layer, Layers, Preference, Weight, WhoIs }
 import ./yarn { Dyed, kg }
@@ -11,6 +12,9 @@ import ./yarn { Dyed, kg }
 view BatchScreen(id: Text) at "/batches/{id}" in Shell {
   live batch = await Server.batches.one(id)
   live summary = @batch.summary
+
+  // This doesn't follow the batch, so that a yes sends just the move that was asked about.
+  var asked: Move? = none
 
   <title>{batch_title(@summary)}</title>
   <Dyed shade={@summary.shade} class="knit banner"/>
@@ -32,7 +36,7 @@ view BatchScreen(id: Text) at "/batches/{id}" in Shell {
       for place in @batch.places.filter(it => it.offer is not none)
           key place.offer?.request_id else "" {
         offer = place.offer else continue
-        <OfferCard offer={offer} purpose={place.who?.purpose else ""} batch={@summary}/>
+        <OfferCard offer={offer} move={place.move} purpose={place.who?.purpose else ""} batch={@summary} on.move={@asked = value}/>
       }
       if not @batch.places.is_empty() {
         <h2>
@@ -44,6 +48,7 @@ view BatchScreen(id: Text) at "/batches/{id}" in Shell {
       }
     </div>
   </div>
+  if @asked is some(move) { <MoveQuestion move={move} on.close={@asked = none}/> }
 }
 
 table explanation(stage: Stage) -> Str {

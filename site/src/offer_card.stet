@@ -1,11 +1,11 @@
 // Where a label answers an invitation for one of its requests.
 import calls
 import widgets/dialog
-import ../../src/answers { Answer, Offer }
+import ../../src/answers { Answer, Move, Offer }
 import ../../src/batches { Summary }
 import ./yarn { kg }
 
-pub view OfferCard(offer: Offer, purpose: Str, batch: Summary) {
+pub view OfferCard(offer: Offer, move: Move?, purpose: Str, batch: Summary, on.move: Move) {
   live decision = calls.deciding_on(offer)
 
   <div class="card stack">
@@ -16,6 +16,9 @@ pub view OfferCard(offer: Offer, purpose: Str, batch: Summary) {
         <button class="primary" on.click={await Server.answers.commit(@decision.seen)}>
           "Commit {kg(offer.kilos)}"
         </button>
+      }
+      if batch.is_open and move is some(possible) {
+        <button on.click={on.move(possible)}>"Move {kg(possible.kilos)} here"</button>
       }
       if offer.answer is :waiting {
         <button on.click={await Server.answers.decline(@decision.seen)}>"Decline"</button>
