@@ -4,7 +4,7 @@
 import calls { Edit, Seen }
 import server/scenarios { Reply, TestClient, checkpoint, kill, start, wait }
 import ./account { signed_in }
-import ./answers { Answer, Offer }
+import ./answers { Answer, Move, Offer }
 import ./batches
 import ./board
 import ./main { play }
@@ -31,6 +31,8 @@ type Action =
   | send_plan
   | commit(Name, Color)
   | decline(Name, Color)
+  | ask_to_move(Name)
+  | move(Name)
   | everyone_commits(Color)
   | confirm(Color)
   | call_off(Color)
@@ -40,7 +42,13 @@ type Action =
   | pass_a_week
   | crash
 
-data Member { client: TestClient, account_id: Text, is_disabled: Bool = false }
+data Member {
+  client: TestClient,
+  account_id: Text,
+  is_disabled: Bool = false,
+  question: Question? = none,
+}
+
 data Vat { id: Text, minimum: Int }
 
 // `lot` is the batch that it's committed to, as a position in `Mill.lots`.
@@ -69,6 +77,9 @@ data Lot {
 
 // A plan on the planner's screen, with the requests and the shades as they were then.
 data OpenPlan { plan: Plan, wishes: List<Wish>, vats: List<Vat> }
+
+// A question on a label's screen. `from` and `to` are positions in `Mill.lots`.
+data Question { request_id: Text, kilos: Int, from: Int, to: Int }
 
 data Mill {
   planner: TestClient,
@@ -143,6 +154,27 @@ fn Mill.shown_answers(self, lot: Int, is_for_mill: Bool) -> List<(Int, Int)> {
     .sorted()
 }
 
+// This leaves out the time to answer, which the screen is sent separately.
+fn Mill.could_move(self, wish: Wish, to: Int) -> Bool {
+  wish.lot is some(from)
+    and from != to
+    and @lots[from].ending is none
+    and @lots[to].ending is none
+    and @lots[to].invited.has(wish.id)
+    and wish.accepts(@lots[to].color)
+}
+
+fn Mill.as_move(self, question: Question) -> Move {
+  Question { request_id, kilos, from, to } = question
+  leaving = answers.Lot {
+    batch_id: @lots[from].id,
+    number: from + 1,
+    shade_name: @lots[from].color.name,
+  }
+
+  Move { batch_id: @lots[to].id, request_id, kilos, leaving }
+}
+
 fn Mill.is_set_aside(self, wish: Wish) -> Bool {
   @can_sign_in(wish.name) and Color.all.any(color => {
     @gathering(color) is some(at)
@@ -203,6 +235,8 @@ fn Mill.act(edit self, action: Action) {
     :send_plan => @send_plan()
     :commit(name, color) => @reply(name, color, is_commitment: true)
     :decline(name, color) => @reply(name, color, is_commitment: false)
+    :ask_to_move(name) => @ask_to_move(name)
+    :move(name) => @move(name)
     :everyone_commits(color) => {
       for name in Name.all { @reply(name, color, is_commitment: true) }
     }
@@ -316,6 +350,38 @@ fn Mill.reply(edit self, name: Name, color: Color, is_commitment: Bool) {
   if not is_commitment { @lots[lot_at].declined.push(wish.id) }
 }
 
+// Asks about moving the label's newest committed request to the other color, whether or not it can.
+fn Mill.ask_to_move(edit self, name: Name) {
+  wish = copy @wishes.last_where(it => it.name == name and it.lot is not none) else return
+  from = wish.lot else panic("it's committed")
+  to = @newest_lot(if @lots[from].color is :oat { :ink } else { :oat }) else return
+  @members[Int(name)].question = Question { request_id: wish.id, kilos: wish.kilos, from, to }
+}
+
+// Says yes to the label's question, however old it is. With none open, it commits if it has to, and
+// asks, or else few generated seasons would have a move.
+fn Mill.move(edit self, name: Name) {
+  if @members[Int(name)].question is none {
+    if @wishes.all(it => it.name != name or it.lot is none) { @act(:commit(name, :oat)) }
+    @ask_to_move(name)
+  }
+
+  question = @members[Int(name)].question.take() else return
+  Question { request_id, kilos, from, to } = question
+  is_allowed = @can_sign_in(name) and not @lots[to].is_overdue and @wishes.any(wish => {
+    wish.id == request_id and wish.kilos == kilos and wish.lot == from and @could_move(wish, to)
+  })
+
+  reply = @client(name).post_call(Server.answers.move(Seen.of(@as_move(question))))
+  if not @went(reply, is_allowed, by: name) { return }
+  for edit wish in @wishes {
+    if wish.id == request_id { wish.lot = to }
+  }
+
+  @lots[from].declined.push(request_id)
+  @lots[to].declined.retain(id => id != request_id)
+}
+
 fn Mill.end(edit self, color: Color, ending: Ending) {
   at = @newest_lot(color) else return
   request_ids = @in_lot(at).map(wish => copy wish.id)
@@ -417,6 +483,10 @@ fn Mill.check_batches(self, viewer: Name) {
     batch = client.send(Server.batches.one(lot.id))
     expect batch.summary.kilos == @kilos_in(at) and batch.summary.is_open == is_open
     expect answers_on(batch) == @shown_answers(at, is_for_mill: false)
+    expect batch.places.filter_map(place => copy place.move) == own.filter_map(wish => {
+      if not @could_move(wish, at) { return none }
+      @as_move(Question { request_id: wish.id, kilos: wish.kilos, from: try wish.lot, to: at })
+    })
   }
 
   for (query, ids) in [(Server.batches.list(), visible), (Server.batches.to_do(), waiting)] {
@@ -444,6 +514,7 @@ fn Mill.check_planner(self) {
     batch = @planner.send(Server.batches.one(lot.id))
     expect batch.summary.kilos == @kilos_in(at)
     expect answers_on(batch) == @shown_answers(at, is_for_mill: true)
+    expect batch.places.all(place => place.move is none)
   }
 }
 
@@ -558,5 +629,37 @@ test "it agrees through a season that's planned, with changes between reading an
     :everyone_commits(:oat),
     :everyone_commits(:ink),
     :confirm(:ink),
+  ])
+}
+
+test "it agrees through a season of moves, with changes between the question and the yes" {
+  expect_agreement([
+    :everyone_commits(:oat),
+    :ask_to_move(:arran),
+    :decline(:bute, :oat),
+    :move(:arran),
+    :ask_to_move(:arran),
+    :decline(:arran, :ink),
+    :ask(:arran, 3, :ink, true),
+    :commit(:arran, :ink),
+    :move(:arran),
+    :pass_a_week,
+    :move(:arran),
+    :extend(:oat),
+    :crash,
+    :move(:arran),
+    :extend(:ink),
+    :ask_to_move(:cumbrae),
+    :disable_or_enable(:cumbrae),
+    :move(:cumbrae),
+    :disable_or_enable(:cumbrae),
+    :move(:cumbrae),
+    :ask(:bute, 1, :oat, false),
+    :move(:bute),
+    :ask_to_move(:arran),
+    :confirm(:oat),
+    :move(:arran),
+    :move(:cumbrae),
+    :call_off(:ink),
   ])
 }
