@@ -87,6 +87,9 @@ export mutation decline(user: User, edit db: State, seen: Seen<Offer>) {
 
 // Takes committed kilos out of their batch and commits them to another, in one change.
 export mutation move(user: User, edit db: State, edit tx: Tx, seen: Seen<Move>) {
+  claim succeeds == may_move(old db, user.id, tx.now, seen.value)
+  claim if succeeds { has_moved(old db, db, seen.value) } else { identical(db, old db) }
+
   Move { batch_id, request_id, kilos, leaving } = seen.value
   request = access.invited_request(db, user, batch_id, request_id)
   batch = access.gathering_batch(db, user, batch_id)
@@ -106,11 +109,48 @@ export mutation move(user: User, edit db: State, edit tx: Tx, seen: Seen<Move>) 
     fail calls.invalid("Lot {left.lot} has been confirmed, so those kilos can't leave it.")
   }
 
+  if not db.invitations.has((leaving.batch_id, request_id)) {
+    panic("a committed request is invited")
+  }
+
   db.batches.put(leaving.batch_id, Batch { ..left, kilos: left.kilos - kilos })
   db.invitations.put((leaving.batch_id, request_id), Invitation { is_declined: true })
   db.batches.put(batch_id, Batch { ..batch, kilos: batch.kilos + kilos })
   db.invitations.put((batch_id, request_id), Invitation { is_declined: false })
   db.requests.put(request_id, Request { ..request, batch_id })
+}
+
+// No batch's weight or minimum is here, and nor is the time to answer in the one that's left.
+spec fn may_move(db: State, label_id: Str, now: Moment, asked: Move) -> Bool {
+  db.requests.row(asked.request_id) is some(request)
+    and request.label_id == label_id
+    and db.disabled.row(label_id) is none
+    and request.kilos == asked.kilos
+    and request.batch_id == asked.leaving.batch_id
+    and db.batches.row(asked.leaving.batch_id)?.status == :gathering
+    and asked.batch_id != asked.leaving.batch_id
+    and db.invitations.row((asked.batch_id, asked.request_id)) is not none
+    and db.batches.row(asked.batch_id) is some(batch)
+    and batch.status is :gathering
+    and now < batch.reply_by
+    and request.accepts(batch.shade_id)
+}
+
+// The kilos are in the new batch and out of the old, and no other request or batch has changed.
+spec fn has_moved(before: State, after: State, asked: Move) -> Bool {
+  before.requests.row(asked.request_id) is some(was)
+    and after.requests.row(asked.request_id) == Request { ..was, batch_id: asked.batch_id }
+    and after.requests.differs_only_at(before.requests, asked.request_id)
+    and every id: Text {
+      gained = if id == asked.batch_id { was.kilos } else { 0 }
+      lost = if was.batch_id == id { was.kilos } else { 0 }
+      match (before.batches.row(id), after.batches.row(id)) {
+        (some(batch), some(now)) => now.kilos == batch.kilos + gained - lost
+          and now == Batch { ..batch, kilos: now.kilos }
+        (none, none) => gained == 0 and lost == 0
+        else => false
+      }
+    }
 }
 
 const already_committed = "You've already committed to this batch."

@@ -5,7 +5,7 @@ import calls { Edit, Seen }
 import server/backend { Now, Tx, User }
 import server/private_rows { Private }
 import ./account
-import ./answers { Offer }
+import ./answers { Move, Offer }
 import ./batches
 import ./board
 import ./requests { Details }
@@ -246,6 +246,24 @@ pub fn declining_names_nobody(
 
   // allow(lost-edit): this is a dry run.
   after = outcome(() => answers.decline(user, edit other, seen))
+  proof_only(identical(before, after) and differ_only_in(db, other, renaming.label_id))
+}
+
+pub fn moving_names_nobody(
+  edit db: State,
+  user: User,
+  renaming: Renaming,
+  edit tx: Tx,
+  seen: Seen<Move>,
+) -> ProofOnly<Bool> fails nothing {
+  claim result
+
+  var other = renamed(db, user, renaming) else return proof_only(true)
+  var other_tx = copy tx
+  before = outcome(() => answers.move(user, edit db, edit tx, seen))
+
+  // allow(lost-edit): this is a dry run.
+  after = outcome(() => answers.move(user, edit other, edit other_tx, seen))
   proof_only(identical(before, after) and differ_only_in(db, other, renaming.label_id))
 }
 

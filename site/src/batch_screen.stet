@@ -36,7 +36,13 @@ view BatchScreen(id: Text) at "/batches/{id}" in Shell {
       for place in @batch.places.filter(it => it.offer is not none)
           key place.offer?.request_id else "" {
         offer = place.offer else continue
-        <OfferCard offer={offer} move={place.move} purpose={place.who?.purpose else ""} batch={@summary} on.move={@asked = value}/>
+        <OfferCard
+          offer={offer}
+          move={place.move}
+          purpose={place.who?.purpose else ""}
+          batch={@summary}
+          on.move={@asked = value}
+        />
       }
       if not @batch.places.is_empty() {
         <h2>
