@@ -6,7 +6,7 @@ A cashmere mill's board that brings together small knitwear labels whose colors 
 2. Each label posts the kilos that it wants, its favorite shade, and others that it would accept. The form shows which vats those kilos would fill.
 3. The board draws a vat for each shade, and says who would have to compromise. The planner invites a group, and is warned if that would leave another shade short.
 4. Or the planner opens the Plan screen, which says which vats to run across all the shades and who goes in each, and invites them in one go.
-5. Labels commit or decline. Once the vat is full the planner confirms it, and its labels meet.
+5. Labels commit or decline, and can move their kilos to another invitation until their batch is confirmed. Once the vat is full the planner confirms it, and its labels meet.
 
 NOTES.md has the rules, and what was decided where SPEC.md is silent.
 
@@ -30,10 +30,10 @@ The proofs take Stet's store and sign-in on trust, and say nothing of a call tha
 
 ### Saved data
 These are proved for every change that the server can make, and are also checked as each one is saved. A server that refused everything would keep them too, so that allowed actions succeed is tested.
-- Committed kilos can't be edited, removed or moved to a second batch. They can only be freed by their label, while it's listed as disabled, or by calling off the batch, and never from a confirmed one.
+- Committed kilos can't be edited or removed, and never leave a confirmed batch. They can only be freed by their label, while it's listed as disabled, or by calling off the batch. Only their label can move them to another batch, and the request has then declined the one that it left.
 - A label that gets listed as disabled is left with no kilos in a batch that's gathering, and commits none while it's listed.
 - A batch's weight moves by just the kilos that join or leave it, and it isn't confirmed below its shade's minimum.
-- A request is only committed to a shade that it accepts, by its own label, on an invitation that's still open. Committing changes nothing else about it. Only that label can decline the invitation, and a request that has declined isn't in the batch.
+- A request is only committed or moved to a shade that it accepts, by its own label, on an invitation that's still open. Neither changes anything else about it. Only that label can decline the invitation, and a request that has declined isn't in the batch.
 - A called-off batch holds no request.
 - A shade's name and color never change, and it isn't removed while a request or a batch names it.
 - A batch's lot, shade and terms never change, its time to answer is never cut short, and a batch that has ended stays as it is.
@@ -55,6 +55,12 @@ These don't cover how long a reply takes, or the limits above.
 
 ### A disabled label's place in a batch
 A request whose label is listed as disabled never has the answer "No answer yet", and only the mill is given the answer "Label disabled". Adding up the kilos that are yet to answer is only tested, and so is that other labels see the same as for a withdrawal.
+
+### Moving kilos
+- A move succeeds exactly when all of these hold, whatever either batch weighs. The request is the caller's, who isn't listed as disabled. It has the kilos that were sent, and is in the batch that was named, which is neither confirmed nor called off. It's invited to this other batch, which is open, and it accepts the shade.
+- The request is then in the new batch, which has gained just the kilos that the old one lost. Nothing else about it or them changes, and nor does any other request or batch. A refused move changes nothing. That a crash can't save half of one rests on Stet's store.
+
+It's only tested that the button is offered where it should be, that the question names the right shade and lot and sends what it showed, that a refusal gives the right reason, and that nobody is emailed.
 
 ### The suggested group
 A request counts toward a shade only if it's committed to that shade's open batch, or is uncommitted, accepts the shade, and its label isn't listed as disabled. Every such uncommitted request counts, unless it has declined that batch. That committed ones all count, declined ones don't and none counts twice is only tested, and so is keeping the list of disabled labels.
@@ -85,7 +91,7 @@ The tests cover stale screens, races, lost replies, crashes and passed deadlines
 - src/ is the server. Start with rows.stet for the data, rules.stet for its rules, and access.stet for who may see it. matching.stet chooses a group, and privacy.stet proves that names stay hidden.
 - src/plan.stet makes and sends the plan. allotting.stet shares out its requests, by exact.stet if there are few and searching.stet if there are many.
 - site/ is the page, which starts in site/src/app.stet.
-- The page uses Stet's look, data table, dialogs, menus, toasts and icons. It leaves out MultiSelect, since a designer has to see the colors side by side to choose among them, and so does a planner to leave some out. The requests in a vat or a batch are a plain list and not a data table, since their order is that of the layers in the drawing.
+- The page uses Stet's look, data table, dialogs, menus, toasts and icons. It leaves out MultiSelect, since a designer has to see the colors side by side to choose among them, and so does a planner to leave some out. The question before a move is an AlertDialog and not `dialog.confirm`, which would drop it without the reason if a change took its button away. The requests in a vat or a batch are a plain list and not a data table, since their order is that of the layers in the drawing.
 
 ## Putting it online
 Stet's pages are experimental, and `stet doc KNOWN.pages` lists their known bugs.
