@@ -22,7 +22,7 @@ import ./reset
 // each export by itself, and what the app is meant to share is listed here.
 test "each route keeps users apart" with scenarios {
   set_time_limit(5m)
-  access_test.run(play, set_up_users, [
+  access_test.run(play, set_up_users_who_move, [
     :shared("/_calls/account/join"),
     :shared("/_calls/reset/*"),
     :shared("/_calls/shades/list"),
@@ -252,7 +252,6 @@ fn set_up_users(name: Str) -> Customer {
   set_up_invitees(admin, name)
   set_up_batch(admin, user, name)
   set_up_plan(admin, user, name)
-  set_up_move(admin, user, name)
   Customer {
     people: [user],
     staff: [copy admin, copy clerk],  // They may see every user's data.
@@ -266,6 +265,13 @@ fn set_up_users(name: Str) -> Customer {
     refused: [(signed_out, "/_calls/account/my_profile"), (clerk, only_for_admins)],
     leavers: [(leaver, admin.new_call(Server.people.disable(leaving)))],
   }
+}
+
+// The request search can't replay a move, and takes several times as long if its set-up has one.
+fn set_up_users_who_move(name: Str) -> Customer {
+  customer = set_up_users(name)
+  set_up_move(customer.staff[0], customer.people[0], name)
+  customer
 }
 
 // Only an account with no requests can be given a role, and only one that hasn't accepted can be
