@@ -26,54 +26,64 @@ The admin can do all that a planner does, and invites planners on the People scr
 - **A plan takes two seconds at most for 30 shades and 2,000 requests.** The server took about 0.1 s for that, and Chromium had drawn it in 1 s. Larger ones aren't refused, and 20,000 requests that each accept 30 shades took the server 0.7 s. A plan with over some 55,000 requests in its vats is too large to send, so leave out some shades and send it in parts.
 
 ## What's proved
-The proofs take Stet's store and sign-in on trust, and say nothing of a call that panics.
+The proofs are about the server, so all that the page shows or sends is only tested. They take Stet's store and sign-in on trust, including that a crash or a refusal never saves half of a change. They say nothing of a call that panics.
+
+Here a batch is *gathering* until it's confirmed or called off, and *open* while it's gathering and its time to answer hasn't run out. *Disabled* means on the app's own list of disabled labels. It's checked on every change that nobody is put on that list or taken off it wrongly. That disabling an account puts it there is only tested.
 
 ### Saved data
-These are proved for every change that the server can make, and are also checked as each one is saved. A server that refused everything would keep them too, so that allowed actions succeed is tested.
-- Committed kilos can't be edited or removed, and never leave a confirmed batch. They can only be freed by their label, while it's listed as disabled, or by calling off the batch. Only their label can move them to another batch, and the request has then declined the one that it left.
-- A label that gets listed as disabled is left with no kilos in a batch that's gathering, and commits none while it's listed.
-- A batch's weight moves by just the kilos that join or leave it, and it isn't confirmed below its shade's minimum.
-- A request is only committed or moved to a shade that it accepts, by its own label, on an invitation that's still open. Neither changes anything else about it. Only that label can decline the invitation, and a request that has declined isn't in the batch.
-- A called-off batch holds no request.
+These are proved for every change that the server can make, and are also checked as each one is saved. They say what can't happen. That allowed actions succeed is only tested, except for a move.
+- A request is committed to one batch at most. Only its label can commit or move it, and only to an open batch that it's invited to, in a shade that it accepts. Its kilos, shades and purpose stay as they were.
+- A committed request can't be edited or removed, and never leaves a confirmed batch. It leaves any other only if its label withdraws, moves it or is disabled, or if the batch is called off.
+- Only its label can decline a request's invitation, and a request that has declined isn't in that batch. A move declines the batch that it leaves.
+- A batch's weight changes by just the kilos that join or leave it, and it isn't confirmed below its shade's minimum.
+- A batch's lot, shade and terms never change, and its time to answer is never cut short. One that's confirmed or called off stays as it is, and a called-off one holds no request.
+- A label that becomes disabled is left with no kilos in a gathering batch, and commits none until it's enabled.
 - A shade's name and color never change, and it isn't removed while a request or a batch names it.
-- A batch's lot, shade and terms never change, its time to answer is never cut short, and a batch that has ended stays as it is.
 - Only the mill changes shades, invites, confirms, calls off, or sets someone else's name.
-- Nobody but its owner changes or removes the name and contact details of an account that has joined. For inviting and deleting, that's because each checks it on every call. The compiler checks that no code of ours removes such an account or clears its password.
-- The private row for a name belongs to that account, and the one for what the yarn is for belongs to the request's label.
+- Once an account has joined, nobody but its owner changes or removes its name and contact details. When the mill invites or deletes someone, that's because it's checked on every call. The compiler checks that the app's own code never removes such an account or clears its password.
+- A name and contact details are saved as private to their own account, and what the yarn is for as private to the request's label.
 
-It's also proved that no batch is confirmed with kilos of a label that's listed as disabled, once a start has freed those that an earlier release left in. That a start does so, and that disabling an account lists it, are only tested. So each confirmation is checked against the accounts themselves as well.
+It's also proved that no batch is confirmed with a disabled label's kilos, provided that the server freed any that an earlier release left in. That it does so when it starts is only tested, so each confirmation is checked against the accounts themselves as well.
 
-Rows that an earlier release saved are checked at a start for weights, accepted and listed shades, committed requests' invitations, called-off batches and owners. It's proved that rows which pass have the right owners. The other rules are only about changes.
+When the server starts, it checks what an earlier release saved: the batches' weights, that shades are accepted and listed, that committed requests are invited, that called-off batches are empty, and whom each private row belongs to. The other rules are only about changes.
 
 ### Names
-- Whatever another label's name and contact details are, a label gets the same reply or refusal from each query and mutation on shades, the board, requests, batches and its own profile, and the same rows are saved. The one exception is the screen of a confirmed batch that both labels are in. src/privacy.stet has a proof for each of those exports.
-- A partner's profile is found only for a request that's in that batch, and it's the one that's saved for the request's label. That the screen puts it beside the right kilos is only tested.
+- Nothing that a label is told about shades, the board, requests, batches or its own profile depends on another label's name or contact details, and nor does anything that it saves. The one exception is the screen of a confirmed batch that both labels are in. src/privacy.stet has a proof for each such call, and a new call has none until someone adds it.
+- A partner's name and contact details are looked up only for a request that's in that confirmed batch, and they're those of the request's label. That they're sent beside the right kilos is only tested.
 - What a request's yarn is for is opened only for its label and the mill.
-- The compiler checks that only the exports listed in src/main.stet can open a name, so no email, job or sign-in route does. It also checks that only the three files listed in package.stet can look up an account, which has an email address. A new export isn't in src/privacy.stet until someone adds it.
+- The compiler checks that only the calls listed in src/main.stet can read a label's name, so no email or sign-in can. It also checks that only the three files listed in package.stet can look up an account, which has an email address.
 
-These don't cover how long a reply takes, or the limits above.
+These don't cover how long a reply takes, or what the limits above give away, such as a name that's typed in the terms.
 
 ### A disabled label's place in a batch
-A request whose label is listed as disabled never has the answer "No answer yet", and only the mill is given the answer "Label disabled". Adding up the kilos that are yet to answer is only tested, and so is that other labels see the same as for a withdrawal.
+A disabled label's request never has the answer "No answer yet", and only the mill is given the answer "Label disabled". Adding up the kilos that are yet to answer is only tested, and so is that other labels see the same there as for a withdrawal.
 
 ### Moving kilos
-- A move succeeds exactly when all of these hold, whatever either batch weighs. The request is the caller's, who isn't listed as disabled. It has the kilos that were sent, and is in the batch that was named, which is neither confirmed nor called off. It's invited to this other batch, which is open, and it accepts the shade.
-- The request is then in the new batch, which has gained just the kilos that the old one lost. Nothing else about it or them changes, and nor does any other request or batch. A refused move changes nothing. That a crash can't save half of one rests on Stet's store.
+A move succeeds exactly when all of these hold, whatever either batch weighs:
+- The request is the caller's own, and the caller isn't disabled.
+- It still has the kilos that the move names, in the batch that the move names, and that batch is gathering.
+- It's invited to the new batch, which is open, and it accepts that shade.
 
-It's only tested that the button is offered where it should be, that the question names the right shade and lot and sends what it showed, that a refusal gives the right reason, and that nobody is emailed.
+The request is then in the new batch, which has gained just the kilos that the old one lost. No other request or batch changes, and a refused move changes nothing. The proof doesn't cover the request's answers to any third invitation.
+
+These are only tested: that the button is offered where it should be, that the question names the right shade and lot and sends what it showed, that a refusal gives the right reason, and that nobody is emailed.
 
 ### The suggested group
-A request counts toward a shade only if it's committed to that shade's open batch, or is uncommitted, accepts the shade, and its label isn't listed as disabled. Every such uncommitted request counts, unless it has declined that batch. That committed ones all count, declined ones don't and none counts twice is only tested, and so is keeping the list of disabled labels.
+A request counts toward a shade only if it's committed to that shade's gathering batch, or it's uncommitted, accepts the shade, and its label isn't disabled. Every such uncommitted request counts, unless it has declined that batch. It's only tested that the committed ones all count, that declined ones don't, and that none counts twice.
 
-Given a shade's requests, a group is suggested exactly when they reach its minimum. It reaches the minimum too, has every request whose favorite the shade is, has none that wasn't given, and repeats none. No other group of them fills the vat with fewer compromises. Passing it those requests, choosing between equally good groups and showing the result are only tested.
+Given a shade's requests, a group is suggested exactly when they reach its minimum. The group reaches the minimum too, is made of those requests with none twice, and has every one whose favorite the shade is. No other group of them fills the vat with fewer compromises. It's only tested that the board passes in the right requests and favorites, and how it chooses between equally good groups.
 
 ### The plan
-- The requests that are found for it are exactly those that are uncommitted, whose label isn't listed as disabled, and that aren't yet to answer in a gathering batch, with the kilos and shades that are saved. Passing them on, choosing the shades and counting the requests set aside are only tested.
-- Given requests with different ids, no plan has one in two vats, or has a request or a shade that wasn't given.
-- No plan has a request in a shade that it doesn't accept, or a vat below its minimum. That's because each plan is checked for these before it's given out.
-- When sending succeeds, each vat that was sent has a new batch of its own, with its shade and the terms that were sent for it. The invitations that are added are exactly those vats' requests. That a refusal saves nothing rests on Stet's store.
+- **Finding the requests.** It finds exactly those that are uncommitted, whose label isn't disabled, and that aren't yet to answer in a gathering batch, with their saved kilos and shades.
+- **Sharing them out.** Given requests with different ids, none is put in two vats, and no request or shade is made up. None is put in a shade that it doesn't accept, and no vat is below its minimum, because those two rules are checked on every call.
+- **Sending.** If it succeeds, each vat that was sent has a new batch of its own, with its shade and the terms that were sent for it. Exactly those vats' requests are invited.
 
-An empty plan would keep those too. So these are only tested: that a small plan is the best, the three rules for any size, and that a plan which is called the best is. src/allotting.tests compares them with trying every plan, and with the board's own groups. It's also only tested that the screen shows the plan that it sends, that one which is out of date is refused, the lots' order and the time to answer.
+These are only tested:
+- What joins those three steps: choosing the shades, passing on the requests, and turning the vats into the plan that's shown and sent.
+- That sending refuses a plan that's out of date, or has a short vat, a request twice, or one in a shade that it doesn't accept.
+- The count of requests set aside, the lots' order and the time to answer.
+
+Nothing is proved about how good a plan is, and an empty one would meet all of the above. It's only tested that a small plan is the best, that one which is called the best is, and that a plan of any size keeps the promises that NOTES.md makes for it. src/allotting.tests compares plans with trying every plan, and with the board's own groups.
 
 ## What's only tested
 Everything else, including these:
