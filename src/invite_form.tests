@@ -3,7 +3,10 @@ import test_tabs { BrowserTab, css, in_row }
 import server/scenarios { TestClient, wait }
 import ./account { signed_in }
 import ./batches
+import ./board
 import ./main { play }
+import ./planning
+import ./requests { edit_request }
 import ./season { Label }
 import ./shades { listed }
 
@@ -87,5 +90,94 @@ test "ticking the suggested group sends nothing, and keeps the terms and the tim
     expect marked(tab) == [] and not tab.is_visible(notice)
     tab.click(box("ann"))
     expect marked(tab) == ["ann"] and not tab.is_visible(notice)
+  })
+}
+
+// ## Any clicks and any changes
+
+type Name = ann | bo | di
+type Liking = favorite | accepted | unwanted
+type Weight = Int where 1 <= it <= 3
+type Step = tick(Name) | take_suggestion | ask(Name, Weight, Liking)
+type Steps = List<Step> where 4 <= it.size <= 10
+
+data Wish { name: Text, label: Label, liking: Liking, is_ticked: Bool, is_invited: Bool = false }
+
+fn names(wishes: [Wish]) -> List<Text> { wishes.map(wish => copy wish.name) }
+
+fn Moss.suggested(self) -> List<Text> {
+  group = @mill.send(Server.board.vat(@moss)).shares.filter(share => share.standing is :suggested)
+  group.filter_map(share => copy share.who?.label).sorted()
+}
+
+fn Moss.take_step(self, tab: BrowserTab, edit wishes: List<Wish>, step: Step) {
+  match step {
+    :tick(name) => {
+      edit wish = wishes[Int(name)]
+      if wish.liking is :unwanted { return }
+      tab.click(box(wish.name))
+      wish.is_ticked = not wish.is_ticked
+    }
+    :take_suggestion => if tab.is_visible(tick_suggested) {
+      tab.click(tick_suggested)
+      for edit wish in wishes { wish.is_ticked = @suggested().has(wish.name) }
+    }
+    :ask(name, weight, liking) => {
+      edit wish = wishes[Int(name)]
+      wish.liking = liking
+      edit_request(wish.label.client, wish.label.request, details => {
+        details.kilos = 10 * weight
+        details.favorite = if liking is :favorite { @moss } else { @oat }
+        details.alternatives = if liking is :accepted { [@moss] } else { [] }
+      })
+
+      wait(3s)
+    }
+  }
+}
+
+test "the form marks just the ticked compromises, and invites just those ticked" (
+  steps: Steps,
+  is_first: Bool,
+) {
+  set_time_limit(5m)
+  play(() => {
+    scene = Moss()
+    Moss { mill, moss, oat, di, ann } = scene
+
+    // Zed keeps the vat fillable, and so the form open, whatever the others ask for.
+    (bo, zed) = (Label("bo", "Socks", 10, oat, [moss]), Label("zed", "Socks", 25, oat, [moss]))
+    if not is_first {
+      _ = mill.send(Server.planning.invite(moss, [zed.request], 7, ""))
+    }
+
+    var wishes: List<Wish> = [
+      Wish { name: "ann", label: ann, liking: :accepted, is_ticked: false },
+      Wish { name: "bo", label: bo, liking: :accepted, is_ticked: false },
+      Wish { name: "di", label: di, liking: :favorite, is_ticked: is_first },
+      Wish {
+        name: "zed",
+        label: zed,
+        liking: :accepted,
+        is_ticked: true,
+        is_invited: not is_first,
+      },
+    ]
+
+    tab = mill.open_tab("/vats/{moss}")
+    for step in steps {
+      scene.take_step(tab, edit wishes, step)
+      chosen = wishes.filter(wish => wish.is_ticked and wish.liking is not :unwanted)
+      expect ticked(tab) == names(chosen)
+      expect marked(tab) == names(chosen.filter(it => it.liking is :accepted and not it.is_invited))
+      is_own_group = is_first and names(chosen) != scene.suggested()
+      expect tab.is_visible(notice) == is_own_group
+      expect tab.is_visible(tick_suggested) == is_own_group
+    }
+
+    (seen, send) = (ticked(tab), if is_first { "Send invitations" } else { "Invite them too" })
+    if tab.is_disabled(send) { return }
+    tab.click(send)
+    expect scene.invited() == seen
   })
 }
