@@ -20,6 +20,7 @@
 14. Sending a plan makes all of its invitations, exactly as the planner saw them, or none.
 15. A move happens whole or not at all. It never leaves the kilos in both batches, or in neither.
 16. Only a label moves its own kilos, and only to a batch that the request is invited to, in a shade that it accepts.
+17. An invitation goes to exactly the requests that the planner saw ticked, and each of those that has to compromise was marked so.
 
 ### Who may see and do what
 | Person | Sees | Does |
@@ -39,6 +40,8 @@
 - A retired shade leaves the board and can't be added to a request, but a request that already has it may keep it. If the mill retires or removes a shade that's ticked in an open form, and isn't saved yet, the tick goes with it.
 - Every label sees each request's kilos and favorite, beside "Another label", and that's all it sees of who has to compromise.
 - The suggested group is everyone whose favorite the shade is, and then the fewest other requests that fill the vat, largest first and then oldest. The planner may choose another group.
+- The invitation form starts with the suggested group ticked, and its ticks stay as they are when the suggestion changes. Of the requests that can be ticked, just those that are ticked and prefer another shade read "Has to compromise", also when inviting more. The heading above the form is about the suggested group.
+- While a first invitation's ticks aren't the group that's suggested now, the form says so and offers to tick that group. That sends nothing, and keeps the terms and the time to answer.
 - A shade has one open invitation at a time, and its first group has to be able to fill the vat. More requests can be invited later.
 - An invitation is open for 3, 7 or 14 days. After that nobody can commit, unless the planner gives another week, but commitments stand and the batch can still be confirmed.
 - Every invited label reads the terms. Keeping names out of them is up to the planner.

@@ -7,7 +7,10 @@ import ./vat_screen { ShareCells }
 import ./yarn { kg, ShadeTag }
 
 pub view InviteForm(vat: Vat) {
-  var ticked = request_ids(vat.shares.filter(share => share.standing is :suggested))
+  live suggested = request_ids(vat.shares.filter(share => share.standing is :suggested))
+
+  // The ticks don't follow the suggestion, so that what's sent is what was read.
+  var ticked = @suggested
 
   // A ticked request may have gone since, or been invited by another planner.
   live chosen = vat.shares.filter(share => can_invite(share) and is_among(share, @ticked))
@@ -24,15 +27,16 @@ pub view InviteForm(vat: Vat) {
     <ul class="list shares">
       for share in vat.shares key share.who?.request_id else "" {
         who = share.who else continue
+        is_ticked = @ticked.has(who.request_id)
         <li>
           <input
             type="checkbox"
             aria-label="Invite {who.label} for {who.purpose}"
             disabled={not can_invite(share)}
-            checked={not can_invite(share) or @ticked.has(who.request_id)}
+            checked={not can_invite(share) or is_ticked}
             on.change={tick(who.request_id, checked)}
           />
-          <ShareCells share={share}/>
+          <ShareCells share={share} is_in_group={is_ticked}/>
         </li>
       }
     </ul>
@@ -40,7 +44,13 @@ pub view InviteForm(vat: Vat) {
     if vat.batch_id is some(batch_id) {
       <InviteMore batch_id={batch_id} group={@group} kilos={@kilos}/>
     } else {
-      <FirstInvitation shade={vat.shade} group={@group} kilos={@kilos}/>
+      <FirstInvitation
+        shade={vat.shade}
+        group={@group}
+        kilos={@kilos}
+        is_suggested={@group == @suggested}
+        on.tick_suggested={@ticked = @suggested}
+      />
     }
   </div>
 }
@@ -81,7 +91,13 @@ fn shortfall(vat: Vat, without: [Text]) -> Int {
     - vat.shares.filter(share => not is_among(share, without)).sum(share => share.kilos)
 }
 
-view FirstInvitation(shade: Shade, group: List<Text>, kilos: Int) {
+view FirstInvitation(
+  shade: Shade,
+  group: List<Text>,
+  kilos: Int,
+  is_suggested: Bool,
+  on.tick_suggested,
+) {
   <form
     on.submit={
       batch_id = await Server.planning.invite(shade.id, group, form)
@@ -96,6 +112,16 @@ view FirstInvitation(shade: Shade, group: List<Text>, kilos: Int) {
       </label>
     </div>
     <DaysField/>
+    if not is_suggested {
+      <div class="alert warning">
+        <div class="row">
+          <span role="status">"This isn't the suggested group."</span>
+          <button type="button" class="small" on.click={on.tick_suggested()}>
+            "Tick the suggested group"
+          </button>
+        </div>
+      </div>
+    }
     <div class="row">
       <button class="primary" disabled={kilos < shade.minimum}>"Send invitations"</button>
       <span role="status">

@@ -147,7 +147,7 @@ view PlannedVat(vat: Vat, row: Int) {
     <div class="stack">
       <ul class="list shares">
         for share in vat.shares key share.who?.request_id else "" {
-          <li><ShareCells share={share}/></li>
+          <li><ShareCells share={share} is_in_group={true}/></li>
         }
       </ul>
       <input type="hidden" name="written[{row}].shade_id" value={vat.shade.id}/>

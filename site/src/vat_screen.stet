@@ -38,7 +38,9 @@ view VatScreen(id: Text) at "/vats/{id}" in Shell {
       <div class="stack">
         <h2>"Who would take it"</h2>
         <ul class="list shares">
-          for i, share in @vat.shares key i { <li><ShareCells share={share}/></li> }
+          for i, share in @vat.shares key i {
+            <li><ShareCells share={share} is_in_group={share.standing is :suggested}/></li>
+          }
         </ul>
       </div>
     }
@@ -56,16 +58,18 @@ fn explanation(outlook: Outlook) -> Text {
   }
 }
 
-pub view ShareCells(share: Share) {
+// `is_in_group` says whether it's among those that this screen would have invited.
+pub view ShareCells(share: Share, is_in_group: Bool) {
   <WhoIs who={share.who}/>
   <Preference prefers={share.prefers}/>
   <span class="standing">
     match share.standing {
       :committed => <span class="badge success">"Committed"</span>
       :invited => <span class="badge">"Invited"</span>
-      :suggested if share.prefers is not none => <span class="badge warning">
-        "Has to compromise"
-      </span>
+      :suggested | :spare
+        if is_in_group and share.prefers is not none => <span class="badge warning">
+          "Has to compromise"
+        </span>
       :suggested | :spare => {}
     }
   </span>
