@@ -93,6 +93,25 @@ test "ticking the suggested group sends nothing, and keeps the terms and the tim
   })
 }
 
+test "nothing is sent if a ticked request becomes a compromise while the invitation is on its way" {
+  play(() => {
+    scene = Moss()
+    tab = scene.overtaken_form()
+    tab.set_network(:late_request(5s))
+    tab.click("Send invitations")
+    edit_request(scene.di.client, scene.di.request, details => {
+      (details.favorite, details.alternatives) = (scene.oat, [scene.moss])
+    })
+
+    wait(15s)
+    expect scene.mill.send(Server.batches.list()).is_empty()
+    expect tab.is_visible("One of those requests now prefers another shade, so nothing was sent.")
+    expect ticked(tab) == ["ann", "di"] and marked(tab) == ["ann", "di"]
+    tab.click("Send invitations")
+    expect scene.invited() == ["ann", "di"] and scene.batch().terms == "£90 a kilo"
+  })
+}
+
 // ## Any clicks and any changes
 
 type Name = ann | bo | di
