@@ -37,12 +37,10 @@ fn Moss.new() -> Moss {
   Moss { mill, moss, oat, di, ann }
 }
 
-fn Moss.batch(self) -> batches.Batch {
-  @mill.send(Server.batches.one(@mill.send(Server.batches.list())[0].id))
-}
-
 fn Moss.invited(self) -> List<Text> {
-  @batch().places.filter_map(place => copy place.who?.label).sorted()
+  batch = copy @mill.send(Server.batches.list()).first() else return []
+  places = @mill.send(Server.batches.one(batch.id)).places
+  places.filter_map(place => copy place.who?.label).sorted()
 }
 
 // Flo posts 15 kg of Moss once the planner has filled in the form.
@@ -73,7 +71,7 @@ test "ticking the suggested group sends nothing, and keeps the terms and the tim
     scene = Moss()
     tab = scene.overtaken_form()
     tab.click(tick_suggested)
-    expect scene.mill.send(Server.batches.list()).is_empty()
+    expect scene.invited() == []
     expect ticked(tab) == ["di", "flo"] and tab.is_visible("25 kg chosen")
     expect marked(tab) == [] and not tab.is_visible(notice)
 
@@ -104,11 +102,11 @@ test "nothing is sent if a ticked request becomes a compromise while the invitat
     })
 
     wait(15s)
-    expect scene.mill.send(Server.batches.list()).is_empty()
+    expect scene.invited() == []
     expect tab.is_visible("One of those requests now prefers another shade, so nothing was sent.")
     expect ticked(tab) == ["ann", "di"] and marked(tab) == ["ann", "di"]
     tab.click("Send invitations")
-    expect scene.invited() == ["ann", "di"] and scene.batch().terms == "£90 a kilo"
+    expect scene.invited() == ["ann", "di"] and tab.is_visible("£90 a kilo")
   })
 }
 
@@ -117,10 +115,18 @@ test "nothing is sent if a ticked request becomes a compromise while the invitat
 type Name = ann | bo | di
 type Liking = favorite | accepted | unwanted
 type Weight = Int where 1 <= it <= 3
-type Step = tick(Name) | take_suggestion | ask(Name, Weight, Liking)
+data Change { name: Name, weight: Weight, liking: Liking }
+type Step = tick(Name) | take_suggestion | ask(Change)
 type Steps = List<Step> where 4 <= it.size <= 10
 
-data Wish { name: Text, label: Label, liking: Liking, is_ticked: Bool, is_invited: Bool = false }
+data Wish {
+  name: Text,
+  label: Label,
+  kilos: Int,
+  liking: Liking = :accepted,
+  is_ticked: Bool = false,
+  is_invited: Bool = false,
+}
 
 fn names(wishes: [Wish]) -> List<Text> { wishes.map(wish => copy wish.name) }
 
@@ -141,13 +147,13 @@ fn Moss.take_step(self, tab: BrowserTab, edit wishes: List<Wish>, step: Step) {
       tab.click(tick_suggested)
       for edit wish in wishes { wish.is_ticked = @suggested().has(wish.name) }
     }
-    :ask(name, weight, liking) => {
-      edit wish = wishes[Int(name)]
-      wish.liking = liking
+    :ask(change) => {
+      edit wish = wishes[Int(change.name)]
+      (wish.kilos, wish.liking) = (10 * change.weight, change.liking)
       edit_request(wish.label.client, wish.label.request, details => {
-        details.kilos = 10 * weight
-        details.favorite = if liking is :favorite { @moss } else { @oat }
-        details.alternatives = if liking is :accepted { [@moss] } else { [] }
+        details.kilos = 10 * change.weight
+        details.favorite = if change.liking is :favorite { @moss } else { @oat }
+        details.alternatives = if change.liking is :accepted { [@moss] } else { [] }
       })
 
       wait(3s)
@@ -155,8 +161,10 @@ fn Moss.take_step(self, tab: BrowserTab, edit wishes: List<Wish>, step: Step) {
   }
 }
 
-test "the form marks just the ticked compromises, and invites just those ticked" (
+// `unseen` happens between the press and the invitation's arrival.
+test "the form marks just the ticked compromises, and invites just those ticked, as marked" (
   steps: Steps,
+  unseen: Change,
   is_first: Bool,
 ) {
   set_time_limit(5m)
@@ -171,16 +179,10 @@ test "the form marks just the ticked compromises, and invites just those ticked"
     }
 
     var wishes: List<Wish> = [
-      Wish { name: "ann", label: ann, liking: :accepted, is_ticked: false },
-      Wish { name: "bo", label: bo, liking: :accepted, is_ticked: false },
-      Wish { name: "di", label: di, liking: :favorite, is_ticked: is_first },
-      Wish {
-        name: "zed",
-        label: zed,
-        liking: :accepted,
-        is_ticked: true,
-        is_invited: not is_first,
-      },
+      Wish { name: "ann", label: ann, kilos: 20 },
+      Wish { name: "bo", label: bo, kilos: 10 },
+      Wish { name: "di", label: di, kilos: 10, liking: :favorite, is_ticked: is_first },
+      Wish { name: "zed", label: zed, kilos: 25, is_ticked: true, is_invited: not is_first },
     ]
 
     tab = mill.open_tab("/vats/{moss}")
@@ -194,9 +196,21 @@ test "the form marks just the ticked compromises, and invites just those ticked"
       expect tab.is_visible(tick_suggested) == is_own_group
     }
 
-    (seen, send) = (ticked(tab), if is_first { "Send invitations" } else { "Invite them too" })
+    send = if is_first { "Send invitations" } else { "Invite them too" }
     if tab.is_disabled(send) { return }
+    (seen_ticked, seen_marked, already_invited) = (ticked(tab), marked(tab), scene.invited())
+    tab.set_network(:late_request(5s))
     tab.click(send)
-    expect scene.invited() == seen
+    scene.take_step(tab, edit wishes, :ask(unseen))
+    wait(15s)
+
+    group = wishes.filter(wish => seen_ticked.has(wish.name))
+    may_be_sent = group.sum(wish => wish.kilos) >= 25 and group.all(wish => match wish.liking {
+      :favorite => true
+      :accepted => wish.is_invited or seen_marked.has(wish.name)
+      :unwanted => false
+    })
+
+    expect scene.invited() == if may_be_sent { seen_ticked } else { already_invited }
   })
 }
