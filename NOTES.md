@@ -42,6 +42,7 @@
 - The suggested group is everyone whose favorite the shade is, and then the fewest other requests that fill the vat, largest first and then oldest. The planner may choose another group.
 - The invitation form starts with the suggested group ticked, and its ticks stay as they are when the suggestion changes. Of the requests that can be ticked, just those that are ticked and prefer another shade read "Has to compromise", also when inviting more. The heading above the form is about the suggested group.
 - While a first invitation's ticks aren't the group that's suggested now, the form says so and offers to tick that group. That sends nothing, and keeps the terms and the time to answer.
+- An invitation is refused whole if, by the time that it arrives, one of its requests has to compromise and wasn't marked so. The form then shows the mark, and can be sent again.
 - A shade has one open invitation at a time, and its first group has to be able to fill the vat. More requests can be invited later.
 - An invitation is open for 3, 7 or 14 days. After that nobody can commit, unless the planner gives another week, but commitments stand and the batch can still be confirmed.
 - Every invited label reads the terms. Keeping names out of them is up to the planner.

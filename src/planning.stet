@@ -16,7 +16,8 @@ pub fn Tally.new(db: State, batch_id: Str, batch: Batch) -> Tally {
   Tally { batch_id, kilos: batch.kilos, request_ids: db.committed_to(batch_id) }
 }
 
-// Starts a batch with the requests whose ids are in `group`, and returns its id.
+// Starts a batch with the requests whose ids are in `group`, and returns its id. `marked` has those
+// that the planner was shown as having to compromise.
 export mutation invite(
   _: Staff,
   edit db: State,
@@ -25,8 +26,20 @@ export mutation invite(
   group: List<Text>,
   days: ReplyDays,
   terms: Terms,
+  marked: List<Text>? = none,
 ) -> Text {
-  start_batch(edit db, edit tx, shade_id, group, days, terms)
+  batch_id = start_batch(edit db, edit tx, shade_id, group, days, terms)
+  check_marked(db, shade_id, group, marked)
+  batch_id
+}
+
+// A label may have changed its favorite since the form was drawn. `marked` is none from a tab that
+// an earlier release opened, which doesn't say what it showed.
+fn check_marked(db: State, shade_id: Str, group: [Text], marked: List<Text>?) {
+  shown = Set.of(marked else return)
+  if group.any(id => db.requests.get(id)?.favorite != shade_id and not shown.has(id)) {
+    fail calls.invalid("One of those requests now prefers another shade, so nothing was sent.")
+  }
 }
 
 pub fn start_batch(
@@ -97,6 +110,7 @@ export mutation invite_more(
   edit tx: Tx,
   batch_id: Text,
   group: List<Text>,
+  marked: List<Text>? = none,
 ) {
   batch = access.gathering_batch(db, User.of_staff(staff), batch_id)
   if tx.now >= batch.reply_by {
@@ -108,6 +122,8 @@ export mutation invite_more(
   for request_id in newcomers {
     _ = add_invitation(edit db, batch_id, batch.shade_id, request_id)
   }
+
+  check_marked(db, batch.shade_id, newcomers, marked)
 }
 
 // Returns the kilos that it adds, which are none for a request that was already invited.

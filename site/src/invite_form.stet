@@ -15,6 +15,7 @@ pub view InviteForm(vat: Vat) {
   // A ticked request may have gone since, or been invited by another planner.
   live chosen = vat.shares.filter(share => can_invite(share) and is_among(share, @ticked))
   live group = request_ids(@chosen)
+  live marked = request_ids(@chosen.filter(share => share.prefers is not none))
   live kilos = @chosen.sum(share => share.kilos)
 
   fn tick(request_id: Str, is_ticked: Bool) {
@@ -42,11 +43,12 @@ pub view InviteForm(vat: Vat) {
     </ul>
     <KnockOn shade={vat.shade} group={@group}/>
     if vat.batch_id is some(batch_id) {
-      <InviteMore batch_id={batch_id} group={@group} kilos={@kilos}/>
+      <InviteMore batch_id={batch_id} group={@group} marked={@marked} kilos={@kilos}/>
     } else {
       <FirstInvitation
         shade={vat.shade}
         group={@group}
+        marked={@marked}
         kilos={@kilos}
         is_suggested={@group == @suggested}
         on.tick_suggested={@ticked = @suggested}
@@ -94,13 +96,14 @@ fn shortfall(vat: Vat, without: [Text]) -> Int {
 view FirstInvitation(
   shade: Shade,
   group: List<Text>,
+  marked: List<Text>,
   kilos: Int,
   is_suggested: Bool,
   on.tick_suggested,
 ) {
   <form
     on.submit={
-      batch_id = await Server.planning.invite(shade.id, group, form)
+      batch_id = await Server.planning.invite(shade.id, group, form, marked: copy marked)
       router.push("/batches/{batch_id}")
     }
   >
@@ -146,13 +149,13 @@ pub view DaysField() {
   </label>
 }
 
-view InviteMore(batch_id: Text, group: List<Text>, kilos: Int) {
+view InviteMore(batch_id: Text, group: List<Text>, marked: List<Text>, kilos: Int) {
   <div class="row">
     <button
       class="primary"
       disabled={group.is_empty()}
       on.click={
-        await Server.planning.invite_more(batch_id, group)
+        await Server.planning.invite_more(batch_id, group, marked: copy marked)
         router.push("/batches/{batch_id}")
       }
     >
