@@ -1,9 +1,11 @@
 // The mill's Requests screen.
 import test_tabs { BrowserTab, css }
+import unicode
 import server/scenarios { wait }
+import ./account { signed_in }
 import ./main { play }
 import ./season { Label, Season }
-import ./shades
+import ./shades { listed }
 
 with scenarios, test_tabs
 
@@ -34,5 +36,47 @@ test "searching for a shade lists the requests that name it, even once it's reti
     expect tab.is_visible("Ink (retired)") and search(tab, "Ink") == ["ann", "cy", "di"]
     expect search(tab, "Rust") == [] and tab.is_visible("No results")
     expect search(tab, "Hats") == ["bo"]
+  })
+}
+
+table Color | shown: Str {
+  oat       | "Oat"
+  green     | "Sea Green"
+  ecru      | "Écru 2"
+}
+
+type Colors = List<Color> where it.size <= 3
+data Wish { favorite: Color, others: Colors }
+type Wishes = List<Wish> where 1 <= it.size <= 3
+
+// These are whole words and parts of words, from each column and from none. "red" is in
+// "(retired)", which is no part of a shade's name.
+const searches = [
+  "OAT", "green", "sea green", "écru", "2", "ree", "oat écru", "bo oat", "red", "75",
+]
+
+test "a search lists just the rows that show each of its words" (wishes: Wishes, retired: Color?) {
+  set_time_limit(5m)
+  play(() => {
+    mill = signed_in("admin")
+    ids = Color.all.map(color => listed(mill, color.shown))
+    var rows = List<(Text, Text)>()
+    for at, wish in wishes {
+      (name, purpose, kilos) = [("ann", "Coats", 75), ("bo", "Hats", 5), ("cy", "Socks", 12)][at]
+      Wish { favorite, others } = wish
+      _ = Label(name, purpose, kilos, ids[Int(favorite)], others.map(it => copy ids[Int(it)]))
+      shades_shown = Color.all.filter(it => it == favorite or others.has(it)).map(it => it.shown)
+      rows.push((name, "{name} {purpose} {kilos} {shades_shown.join(" ")}"))
+    }
+
+    if retired is some(color) { mill.send(Server.shades.set_retired(ids[Int(color)], true)) }
+    tab = mill.open_tab("/all-requests")
+    for words in searches {
+      found = rows.filter(((_, shown)) => {
+        unicode.lower(words).split(' ').list().all(word => unicode.lower(shown).contains(word))
+      })
+
+      expect search(tab, words) == found.map(((name, _)) => copy name)
+    }
   })
 }
