@@ -38,6 +38,7 @@
 - The mill's own people can't post requests, and a label that has requests can't be given a role at the mill.
 - No two shades share a name, whatever its capitals. A shade that no request or batch names can be removed. Any other can be retired, unless it has an open invitation.
 - A retired shade leaves the board and can't be added to a request, but a request that already has it may keep it. If the mill retires or removes a shade that's ticked in an open form, and isn't saved yet, the tick goes with it.
+- The search on the mill's Requests screen reads each row's label, purpose, kilos and shade names, including retired ones.
 - Every label sees each request's kilos and favorite, beside "Another label", and that's all it sees of who has to compromise.
 - The suggested group is everyone whose favorite the shade is, and then the fewest other requests that fill the vat, largest first and then oldest. The planner may choose another group.
 - The invitation form starts with the suggested group ticked, and its ticks stay as they are when the suggestion changes. Of the requests that can be ticked, just those that are ticked and prefer another shade read "Has to compromise", also when inviting more. The heading above the form is about the suggested group.
