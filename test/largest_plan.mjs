@@ -2,53 +2,9 @@
 // Plans and sends the largest season that's promised, on the built server: 30 shades, and 2,000
 // requests that each accept them all. REQUESTS and OTHER_SHADES try other sizes by hand.
 import assert from "node:assert/strict"
-import { spawn } from "node:child_process"
-import { randomUUID } from "node:crypto"
-import { setTimeout as sleep } from "node:timers/promises"
+import { below, call, invited, withMill } from "./built_server.mjs"
 
-const { PROGRAM, PORT, REQUESTS = 2_000, OTHER_SHADES = 29 } = process.env
-const password = "a-long-password"
-
-// It prints each mail, which is how the labels get their links.
-const env = { PORT, SMTP: "log", ADMIN_EMAIL: "admin@example.com", ADMIN_PASSWORD: password }
-const server = spawn(PROGRAM, { env, timeout: 300_000 })
-let printed = ""
-for (const stream of [server.stdout, server.stderr]) stream.on("data", text => (printed += text))
-
-async function printedSoon(pattern) {
-  for (let tries = 0; tries < 6_000; tries++) {
-    const found = printed.match(pattern)
-    if (found) return found
-    await sleep(10)
-  }
-
-  assert.fail(`the server never printed ${pattern}:\n${printed.slice(-2_000)}`)
-}
-
-async function post(cookie, path, args) {
-  const reply = await fetch(`http://127.0.0.1:${PORT}/_calls/${path}`, {
-    method: "POST",
-    headers: { cookie, "content-type": "application/json", "idempotency-key": randomUUID() },
-    body: JSON.stringify(args),
-  })
-
-  const text = await reply.text()
-  assert.equal(reply.status, 200, `${path}: ${text}`)
-  const cookies = reply.headers.getSetCookie().map(it => it.split(";")[0])
-  return { value: JSON.parse(text), cookie: cookies.join("; ") }
-}
-
-const call = async (...args) => (await post(...args)).value
-const signIn = async email => (await post("", "account/sign_in", { email, password })).cookie
-
-async function invited(mill, name) {
-  const email = `${name}@example.com`
-  printed = ""
-  await call(mill, "people/invite", { name, email, role: "designer" })
-  const [, code] = await printedSoon(/reset#([\w.-]+)[^\w.-]/)
-  await call("", "reset/set_password", { code, password })
-  return signIn(email)
-}
+const { REQUESTS = 2_000, OTHER_SHADES = 29 } = process.env
 
 async function timed(what, work) {
   const start = performance.now()
@@ -59,12 +15,7 @@ async function timed(what, work) {
   return value
 }
 
-let seed = 1
-const below = limit => (seed = (seed * 48_271) % 2_147_483_647) % limit
-
-try {
-  await printedSoon(/ready/)
-  const mill = await signIn("admin@example.com")
+await withMill(async mill => {
   const shades = []
   for (let at = 0; at < 30; at++) {
     const shade = { name: `Shade ${at}`, color: "#aabbcc", minimum: 600 + below(1_000) }
@@ -91,6 +42,4 @@ try {
   const lots = (await call(mill, "batches/list", {})).reverse()
   assert.deepEqual(lots.map(lot => lot.shade.id), plan.vats.map(vat => vat.shade.id))
   assert.equal((await workOut()).set_aside, REQUESTS - plan.left_over.length)
-} finally {
-  server.kill()
-}
+})
