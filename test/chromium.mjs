@@ -14,9 +14,9 @@ const { CHROME_PATH = "chromium", SKIP_FILE, URL: site } = process.env
 export async function withTab(cookie, work) {
   // It opens only this app, and its sandbox won't start in most containers.
   const profile = mkdtempSync(join(tmpdir(), "chromium-"))
-  const flags = ["--headless", "--no-sandbox", "--remote-debugging-pipe", `--user-data-dir=${profile}`]
-  const stdio = ["ignore", "ignore", "ignore", "pipe", "pipe"]
-  const browser = spawn(CHROME_PATH, flags, { stdio, timeout: 300_000 })
+  const flags = ["--headless", "--no-sandbox", "--remote-debugging-pipe"]
+  const options = { stdio: ["ignore", "ignore", "ignore", "pipe", "pipe"], timeout: 300_000 }
+  const browser = spawn(CHROME_PATH, [...flags, `--user-data-dir=${profile}`], options)
   const closed = new Promise(resolve => browser.on("close", resolve))
   const hasStarted = await once(browser, "spawn").then(() => true, () => false)
   const send = sender(browser, closed)
@@ -51,7 +51,8 @@ function sender(browser, closed) {
 
   return async (method, params, sessionId) => {
     const answered = new Promise(resolve => waiting.push(resolve))
-    browser.stdio[3].write(`${JSON.stringify({ id: waiting.length - 1, method, params, sessionId })}\0`)
+    const id = waiting.length - 1
+    browser.stdio[3].write(`${JSON.stringify({ id, method, params, sessionId })}\0`)
     const reply = await Promise.race([answered, closed])
     assert(reply?.result, `${method}: ${reply?.error?.message ?? "Chromium has closed"}`)
     return reply.result
@@ -62,7 +63,8 @@ function tab(send) {
   // Calls a function in the page.
   async function run(code, ...args) {
     const expression = `(${code})(...${JSON.stringify(args)})`
-    const reply = await send("Runtime.evaluate", { expression, awaitPromise: true, returnByValue: true })
+    const options = { awaitPromise: true, returnByValue: true }
+    const reply = await send("Runtime.evaluate", { expression, ...options })
     assert(!reply.exceptionDetails, reply.exceptionDetails?.exception?.description)
     return reply.result.value
   }
@@ -75,10 +77,12 @@ function tab(send) {
         if (!element || document.readyState !== "complete") return null
         element.scrollIntoView({ block: "center", behavior: "instant" })
         const { left, top, right, bottom } = element.getBoundingClientRect()
-        return [left + scrollX, top + scrollY, right + scrollX, bottom + scrollY].map(Math.round)
+        const [x, y] = [left + scrollX, top + scrollY].map(Math.round)
+        const [width, height] = [right + scrollX - x, bottom + scrollY - y].map(Math.round)
+        return { x, y, width, height }
       }, selector)
 
-      if (found) return { x: found[0], y: found[1], width: found[2] - found[0], height: found[3] - found[1] }
+      if (found) return found
       await sleep(100)
     }
 
@@ -89,7 +93,8 @@ function tab(send) {
   async function pixels(clip) {
     const { data } = await send("Page.captureScreenshot", { clip: { ...clip, scale: 1 } })
     return run(async png => {
-      const picture = await createImageBitmap(new Blob([Uint8Array.from(atob(png), it => it.charCodeAt(0))]))
+      const bytes = Uint8Array.from(atob(png), it => it.charCodeAt(0))
+      const picture = await createImageBitmap(new Blob([bytes]))
       const pen = new OffscreenCanvas(picture.width, picture.height).getContext("2d")
       pen.drawImage(picture, 0, 0)
       return Array.from({ length: picture.height }, (_, y) => {
@@ -99,5 +104,6 @@ function tab(send) {
     }, data)
   }
 
-  return { visit: path => send("Page.navigate", { url: new URL(path, site).href }), run, box, pixels }
+  const visit = path => send("Page.navigate", { url: new URL(path, site).href })
+  return { visit, run, box, pixels }
 }
