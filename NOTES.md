@@ -21,6 +21,7 @@
 15. A move happens whole or not at all. It never leaves the kilos in both batches, or in neither.
 16. Only a label moves its own kilos, and only to a batch that the request is invited to, in a shade that it accepts.
 17. An invitation goes to exactly the requests that the planner saw ticked, and each of those that has to compromise was marked so.
+18. A vat's drawing agrees with the kilos beside it, for any number of requests.
 
 ### Who may see and do what
 | Person | Sees | Does |
@@ -39,6 +40,7 @@
 - No two shades share a name, whatever its capitals. A shade that no request or batch names can be removed. Any other can be retired, unless it has an open invitation.
 - A retired shade leaves the board and can't be added to a request, but a request that already has it may keep it. If the mill retires or removes a shade that's ticked in an open form, and isn't saved yet, the tick goes with it.
 - The search on the mill's Requests screen reads each row's label, purpose, kilos and shade names, including retired ones.
+- A vat is drawn in its shade up to its weight, with favorites solid and compromises striped. On a batch's screen, committed kilos are solid and those yet to answer are faint. Requests that are too small to draw apart have no lines between them.
 - Every label sees each request's kilos and favorite, beside "Another label", and that's all it sees of who has to compromise.
 - The suggested group is everyone whose favorite the shade is, and then the fewest other requests that fill the vat, largest first and then oldest. The planner may choose another group.
 - The invitation form starts with the suggested group ticked, and its ticks stay as they are when the suggestion changes. Of the requests that can be ticked, just those that are ticked and prefer another shade read "Has to compromise", also when inviting more. The heading above the form is about the suggested group.

@@ -105,5 +105,5 @@ function tab(send) {
   }
 
   const visit = path => send("Page.navigate", { url: new URL(path, site).href })
-  return { visit, run, box, pixels }
+  return { visit, box, pixels }
 }

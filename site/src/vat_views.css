@@ -12,7 +12,8 @@
   clip-path: inset(0 -6px -6px); /* This takes the lid off. */
 }
 
-.layer { flex: none; background: var(--shade); box-shadow: inset 0 1px light-dark(#fffc, #fff6) }
+.layer { flex: none; background: var(--shade) }
+.layer.lined:not(:last-child) { box-shadow: inset 0 1px light-dark(#fffc, #fff6) }
 
 .layer.compromise {
   background: repeating-linear-gradient(135deg, #0001 0 4px, #fff8 4px 7px), var(--shade);
@@ -30,7 +31,7 @@
 .legend { --shade: #8c8078; display: flex; flex-wrap: wrap; gap: 0.25rem 1.25rem }
 .legend span { display: flex; gap: 0.4rem; align-items: center }
 .legend i { position: static; width: 1.25rem }
-.legend .layer { height: 0.85rem; border-radius: 2px; box-shadow: none }
+.legend .layer { height: 0.85rem; border-radius: 2px }
 
 .weight { color: var(--muted-foreground) }
 .weight strong { color: var(--foreground); font: 500 1.75rem / 1.1 var(--font-heading) }

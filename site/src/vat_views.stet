@@ -16,16 +16,34 @@ pub view VatDrawing(vat: Vat) {
   <Layers shade={vat.shade} minimum={vat.shade.minimum} layers={@layers}/>
 }
 
-// Each request is a layer of dye, and the line is the minimum. The words beside it say the same, so
-// a screen reader skips it.
+// The share of a vat's height that a layer needs to have a line on it. That's 8 pixels in the
+// smallest drawing, so lines never hide more than an eighth of the dye.
+const thinnest_lined = 0.08
+
+// Joins each look's thin layers into one, since a browser rounds each layer's height and starts
+// its stripes afresh.
+fn with_thin_ones_joined(layers: [Layer], thinnest: F64) -> List<Layer> {
+  Look.all.flat_map(look => {
+    alike = layers.filter(layer => layer.look == look)
+    var joined = alike.filter(layer => F64(layer.kilos) >= thinnest)
+    rest = alike.filter(layer => F64(layer.kilos) < thinnest).sum(layer => layer.kilos)
+    if rest > 0 { joined.push(Layer { kilos: rest, look }) }
+    joined
+  })
+}
+
+// Each request is a layer of dye, if there's room to tell them apart, and the dashed line is the
+// minimum. The words beside it say the same, so a screen reader skips it.
 pub view Layers(shade: Shade, minimum: Int, layers: List<Layer>) {
   live room = max(F64(layers.sum(layer => layer.kilos)) * 1.05, F64(minimum) * 1.25)
+  live thinnest = @room * thinnest_lined
 
   <Dyed shade={shade} class="vat" aria-hidden="true">
     <span class="dye">
-      for i, layer in layers key i {
+      for i, layer in with_thin_ones_joined(layers, @thinnest) key i {
         <span
           class="layer {layer.look.name}"
+          class.lined={F64(layer.kilos) >= @thinnest}
           style.height="{F64(layer.kilos) * 100.0 / @room}%"
         ></span>
       }
