@@ -1,9 +1,10 @@
 // The mill's Requests screen.
-import test_tabs { BrowserTab, css }
+import test_tabs { BrowserTab, css, in_row }
 import unicode
 import server/scenarios { wait }
 import ./account { signed_in }
 import ./main { play }
+import ./people { disable_label, id_of }
 import ./season { Label, Season }
 import ./shades { listed }
 
@@ -15,6 +16,8 @@ fn season_with_flo() -> Season {
   _ = Label("flo", "Coats", 9, season.moss, [])
   season
 }
+
+// ## Searching
 
 // Returns the labels of the rows that are listed.
 fn search(tab: BrowserTab, words: Str) -> List<Text> {
@@ -78,5 +81,36 @@ test "a search lists just the rows that show each of its words" (wishes: Wishes,
 
       expect search(tab, words) == found.map(((name, _)) => copy name)
     }
+  })
+}
+
+// ## Disabled labels
+
+fn mark() -> Text { css(".badge", text: "Label disabled") }
+
+fn says_wanted(tab: BrowserTab, kilos: Int) -> Bool {
+  tab.is_visible("{kilos} kg is wanted and not yet committed.")
+}
+
+test "a disabled label's request is marked and isn't counted, and can still be removed" {
+  play(() => {
+    mill = season_with_flo().mill
+    tab = mill.open_tab("/all-requests")
+    expect says_wanted(tab, 69)
+
+    disable_label(mill, "flo")
+    wait(3s)
+    expect says_wanted(tab, 60) and tab.count(css("tbody tr")) == 5
+    expect tab.count(mark()) == 1 and tab.is_visible(in_row("Coats", mark()))
+
+    mill.send(Server.people.enable(id_of(mill, "flo")))
+    wait(3s)
+    expect says_wanted(tab, 69) and tab.count(mark()) == 0
+
+    disable_label(mill, "flo")
+    wait(3s)
+    tab.click("Remove Coats")
+    tab.click("Remove request")
+    expect says_wanted(tab, 60) and tab.count(css("tbody tr")) == 4
   })
 }
