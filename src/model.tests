@@ -2,6 +2,7 @@
 // and calls none of the server's code. They have to allow and refuse the same actions, and show
 // everyone the same things. No reply or email may have anything of a label's that it shouldn't.
 import calls { Edit, Seen }
+import test_tabs { css }
 import server/scenarios { Reply, TestClient, checkpoint, kill, start, wait }
 import ./account { signed_in }
 import ./answers { Answer, Move, Offer }
@@ -15,7 +16,7 @@ import ./requests { Details }
 import ./sending { sending }
 import ./shades { listed }
 
-with scenarios
+with scenarios, test_tabs
 
 // There are few of each, so that actions often meet.
 type Name = arran | bute | cumbrae
@@ -518,6 +519,21 @@ fn Mill.check_planner(self) {
   }
 }
 
+// It lists every uncommitted request, and counts those that could be invited.
+fn Mill.check_requests_screen(self) {
+  tab = @planner.open_tab("/all-requests")
+  waiting = @wishes.filter(wish => wish.lot is none)
+  kilos = waiting.filter(wish => @can_sign_in(wish.name)).sum(wish => wish.kilos)
+  expect tab.is_visible("{kilos} kg is wanted and not yet committed.")
+  for name in Name.all {
+    (rows, count) = (css("tbody tr", showing: name.name), waiting.count(wish => wish.name == name))
+    expect tab.count(rows) == count
+    expect tab.count(rows, showing: "Label disabled") == if @can_sign_in(name) { 0 } else { count }
+  }
+
+  tab.close()
+}
+
 fn answers_on(batch: batches.Batch) -> List<(Int, Int)> {
   batch.places.map(place => (Int(place.answer), place.kilos)).sorted()
 }
@@ -541,6 +557,7 @@ fn expect_agreement(actions: [Action]) {
     for action in actions {
       mill.act(action)
       mill.check_planner()
+      mill.check_requests_screen()
       for viewer in mill.active() {
         mill.check_board(viewer)
         mill.check_batches(viewer)
