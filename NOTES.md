@@ -57,7 +57,7 @@
 - Labels get an email when they're invited, and when a batch that they committed to is confirmed or called off. No email names a label.
 - Disabling a label frees its commitments in every batch that's neither confirmed nor called off, even if the time to answer has run out. It stays in its confirmed batches, where its partners still see its name. Nobody is emailed. A start does the same for any label that an earlier release disabled.
 - If a label has kilos to free, the mill is asked before disabling it, and told the kilos in each lot. If those have changed by the time that it answers, nothing happens and it has to choose again.
-- A disabled label gets no emails. Its uncommitted requests stay in the planner's list, but count toward no shade and can't be invited.
+- A disabled label gets no emails. Its uncommitted requests count toward no shade and can't be invited. They stay in the planner's list, where they read "Label disabled", are left out of the kilos that are wanted, and can still be removed.
 - While a label is disabled, a batch doesn't show or count its unanswered or freed requests as yet to answer. The mill reads "Label disabled". Other labels read "Declined", as they would if it had withdrawn.
 - Enabling a label commits nothing. Its freed requests count toward their shades again, are still invited, and can be committed while the invitation is open.
 

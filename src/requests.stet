@@ -22,7 +22,7 @@ pub data Details {
 
 pub data Request { key id: Text, details: Details, batch_id: Text? }
 
-pub data Posting { label: Text, request: Request }
+pub data Posting { label: Text, is_label_disabled: Bool, request: Request }
 
 pub Details is fields.Fields
 pub Request is fields.Fields
@@ -43,6 +43,7 @@ export query uncommitted(staff: Staff, db: State) -> List<Posting> {
   planner = User.of_staff(staff)
   db.requests.all_by(it => it.uncommitted).to_list().map(((id, saved)) => Posting {
     label: access.profile(db, planner, saved.label_id)?.name else "",
+    is_label_disabled: db.disabled.has(saved.label_id),
     request: Request(planner, id, saved),
   })
 }

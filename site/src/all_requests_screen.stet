@@ -26,7 +26,9 @@ fn rows_of(postings: [Posting], card: [Shade]) -> List<Row> {
 view AllRequests() at "/all-requests" in Shell {
   live postings = await Server.requests.uncommitted()
   live card = await Server.shades.list()
-  live kilos = @postings.sum(posting => posting.request.details.kilos)
+  live kilos = @postings
+    .filter(posting => not posting.is_label_disabled)
+    .sum(posting => posting.request.details.kilos)
   live columns = [
     data_table.column("posting.label", "Label"),
     data_table.column("posting.request.details.purpose", "For", cell_class: "wrap"),
@@ -55,6 +57,9 @@ view AllRequests() at "/all-requests" in Shell {
     view cell(row, field) {
       details = row.posting.request.details
       match field {
+        "posting.label" if row.posting.is_label_disabled => <span>
+          "{row.posting.label} "<span class="badge muted">"Label disabled"</span>
+        </span>
         "favorite" => <ShadeTags ids={[details.favorite]} card={@card}/>
         "alternatives" => <ShadeTags ids={details.alternatives} card={@card}/>
         "actions" => <RemoveButton request={row.posting.request}/>
