@@ -510,6 +510,12 @@ fn Mill.checked_plan(self, leaving_out: Color?) -> Plan {
 
 fn Mill.check_planner(self) {
   _ = @checked_plan(leaving_out: none)
+  postings = @planner.send(Server.requests.uncommitted())
+  expect postings.map(it => (copy it.request.id, it.is_label_disabled)).sorted()
+    == @wishes
+      .filter(it => it.lot is none)
+      .map(it => (copy it.id, not @can_sign_in(it.name)))
+      .sorted()
   expect @planner.send(Server.batches.list()).size == @lots.size
   for at, lot in @lots {
     batch = @planner.send(Server.batches.one(lot.id))
@@ -557,7 +563,9 @@ fn expect_agreement(actions: [Action]) {
     for action in actions {
       mill.act(action)
       mill.check_planner()
-      mill.check_requests_screen()
+
+      // Opening a tab takes far longer than all the other checks.
+      if action is :disable_or_enable(_) { mill.check_requests_screen() }
       for viewer in mill.active() {
         mill.check_board(viewer)
         mill.check_batches(viewer)
