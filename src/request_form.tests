@@ -86,3 +86,65 @@ test "a new shade isn't taken for an edit, so an untouched form follows another 
     expect saved.kilos == 12 and saved.alternatives == [moss]
   })
 }
+
+// ## The limit of 30 other shades
+
+const too_many = "Choose up to 30 other shades."
+
+// Lists shades that are numbered from 1, and returns their ids.
+fn numbered_shades(count: Int) -> List<Text> {
+  mill = signed_in("admin")
+  List.filled_by(count, at => listed(mill, "Shade {at + 1}"))
+}
+
+fn filled_in(label: TestClient, path: Str) -> BrowserTab {
+  tab = label.open_tab(path)
+  tab.type("What's it for?", "Socks")
+  tab.type("Kilos", "12")
+  tab
+}
+
+// Gives the favorite and the other shades of each of the label's requests, by their numbers.
+fn saved_shades(label: TestClient, ids: [Text]) -> List<(Int, List<Int>)> {
+  label.send(Server.requests.mine()).map(request => {
+    Details { favorite, alternatives, .. } = request.details
+    numbers = ([favorite] + alternatives).map(id => (ids.find(id) else panic("it's listed")) + 1)
+    (numbers[0], numbers[1..].sorted())
+  })
+}
+
+fn from_to(first: Int, last: Int) -> List<Int> {
+  List.filled_by(last - first + 1, at => first + at)
+}
+
+test "a favorite that was ticked first isn't one of the 30, in posting or in editing" {
+  play(() => {
+    (ids, ann) = (numbered_shades(31), joined("ann"))
+    tab = filled_in(ann, "/requests/new")
+    for number in 1..=31 { tab.click("Would accept Shade {number}") }
+    tab.click("Favorite: Shade 1")
+    tab.click("Post request")
+    expect saved_shades(ann, ids) == [(1, from_to(2, 31))]
+
+    tab.click("Edit Socks")
+    tab.click("Favorite: Shade 2")
+    tab.click("Would accept Shade 1")
+    tab.click("Save")
+    expect saved_shades(ann, ids) == [(2, from_to(1, 1) + from_to(3, 31))]
+  })
+}
+
+test "31 other shades are refused, and saved once one is unticked" {
+  play(() => {
+    (ids, ann) = (numbered_shades(32), joined("ann"))
+    tab = filled_in(ann, "/requests/new")
+    for number in 1..=32 { tab.click("Would accept Shade {number}") }
+    tab.click("Favorite: Shade 1")
+    tab.click("Post request")
+    expect tab.is_visible(too_many) and saved_shades(ann, ids) == []
+
+    tab.click("Would accept Shade 32")
+    tab.click("Post request")
+    expect saved_shades(ann, ids) == [(1, from_to(2, 31))]
+  })
+}
