@@ -148,3 +148,48 @@ test "31 other shades are refused, and saved once one is unticked" {
     expect saved_shades(ann, ids) == [(1, from_to(2, 31))]
   })
 }
+
+type Number = Int where 1 <= it <= 4
+type Click = accept(Number) | favor(Number)
+type Clicks = List<Click> where 3 <= it.size <= 8
+
+// Shades 5 to 33 are always ticked, so the clicks leave from 29 to 32 others.
+test "whatever was clicked first, the form saves a choice just if it has up to 30 other shades" (
+  clicks: Clicks,
+  is_new: Bool,
+) {
+  set_time_limit(5m)
+  play(() => {
+    (ids, ann) = (numbered_shades(33), joined("ann"))
+    path: Text = if is_new {
+      "/requests/new"
+    } else {
+      "/requests/{posted(ann, 5, ids[0], ids[4..])}/edit"
+    }
+
+    (tab, before) = (filled_in(ann, path), saved_shades(ann, ids))
+    if is_new {
+      tab.click("Favorite: Shade 1")
+      for number in 5..=33 { tab.click("Would accept Shade {number}") }
+    }
+
+    var favorite = 1, accepted = Set.of(from_to(5, 33))
+    for click in clicks {
+      match click {
+        :accept(number) => if number != favorite {
+          tab.click("Would accept Shade {number}")
+          if accepted.swap_remove(number) == false { accepted.add(number) }
+        }
+        :favor(number) => {
+          tab.click("Favorite: Shade {number}")
+          favorite = number
+        }
+      }
+    }
+
+    tab.click(if is_new { "Post request" } else { "Save" })
+    others = from_to(1, 33).filter(number => accepted.has(number) and number != favorite)
+    expect tab.is_visible(too_many) == (others.size > 30)
+    expect saved_shades(ann, ids) == if others.size > 30 { before } else { [(favorite, others)] }
+  })
+}
