@@ -22,6 +22,7 @@
 16. Only a label moves its own kilos, and only to a batch that the request is invited to, in a shade that it accepts.
 17. An invitation goes to exactly the requests that the planner saw ticked, and each of those that has to compromise was marked so.
 18. A vat's drawing agrees with the kilos beside it, for any number of requests.
+19. The request form saves every choice of shades that the rules allow.
 
 ### Who may see and do what
 | Person | Sees | Does |
@@ -35,7 +36,7 @@
 - Anyone may join as a label, under any name.
 - The mill may invite again, under any name, or delete someone who hasn't accepted.
 - Kilos are whole numbers from 1 to 5,000, and a request is never split between batches.
-- A request names one favorite and up to 30 other shades. A label can have 25 uncommitted requests before it's refused another.
+- A request names one favorite and up to 30 other shades. The favorite never counts among them, even if its "Would accept" is ticked. A label can have 25 uncommitted requests before it's refused another.
 - The mill's own people can't post requests, and a label that has requests can't be given a role at the mill.
 - No two shades share a name, whatever its capitals. A shade that no request or batch names can be removed. Any other can be retired, unless it has an open invitation.
 - A retired shade leaves the board and can't be added to a request, but a request that already has it may keep it. If the mill retires or removes a shade that's ticked in an open form, and isn't saved yet, the tick goes with it.

@@ -13,11 +13,12 @@ const max_uncommitted = 25
 
 pub type Favorite = Text where not it.is_empty(), "Choose your favorite shade."
 
+// A form's `alternatives` are its ticks, which may include the favorite. So `checked` counts them.
 pub data Details {
   purpose: Purpose,
   kilos: Kilos,
   favorite: Favorite,
-  alternatives: Alternatives = [],
+  alternatives: List<Text> = [],
 }
 
 pub data Request { key id: Text, details: Details, batch_id: Text? }
@@ -123,17 +124,17 @@ fn check_uncommitted(saved: rows.Request) {
   }
 }
 
-// Drops any shade that's named twice, and refuses one that the mill doesn't offer, unless the
-// request already had it.
+// Drops any shade that's named twice, and refuses too many of the rest. It also refuses one that
+// the mill doesn't offer, unless the request already had it.
 fn checked(db: State, details: Details, previous: rows.Request?) -> Details {
+  claim if succeeds { result.alternatives.size <= 30 }
   claim if succeeds {
     db.shades.has(result.favorite) and every id in result.alternatives { db.shades.has(id) }
   }
 
-  var alternatives = List<Text>()
-  for id in details.alternatives {
-    if id != details.favorite and not alternatives.has(id) { alternatives.push(id) }
-  }
+  others = Set.of(details.alternatives).into_list().filter(id => id != details.favorite)
+  alternatives = Alternatives.of(others)
+    else fail calls.invalid("Choose up to 30 other shades.", field: "alternatives")
 
   for id in alternatives + [details.favorite] {
     shade =

@@ -36,6 +36,19 @@ test "a shade that's named twice is kept once" {
   })
 }
 
+test "the server counts a request's other shades without its favorite" {
+  play(() => {
+    (mill, ann) = (signed_in("admin"), joined("ann"))
+    ids = List.filled_by(32, at => listed(mill, "Shade {at}"))
+    id = posted(ann, 12, ids[0], ids[..31])
+    expect ann.send(Server.requests.one(id)).details.alternatives == ids[1..31]
+    expect posted(ann, 12, ids[0], ids[1..]) fails e
+      and e.message == "Choose up to 30 other shades."
+    expect edit_request(ann, id, details => { details.alternatives = ids }) fails e
+      and e.message == "Choose up to 30 other shades."
+  })
+}
+
 test "a retired shade can be kept in a request, but not added to one" {
   play(() => {
     (mill, ann) = (signed_in("admin"), joined("ann"))
