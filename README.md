@@ -22,6 +22,7 @@ The admin can do all that a planner does, and invites planners on the People scr
 - **Anyone may join, under any name.** A rival can take another label's name, or commit 1 kg to learn who is in a batch once it's confirmed. A stranger with many addresses can slow the board until each account is disabled. share/joining.stet can make joining by invitation only.
 - **Kilos and favorites are shown to every label.** So someone who has met a partner, or knows what a rival wants, may recognize its request under another shade or on another batch. Someone who watches the board may also guess that a label which reads "Declined" was disabled, since its kilos leave every other shade too.
 - **Keeping names out of the terms is up to the planner,** who gets only a hint under the field. Every invited label reads the terms, and they can't be changed, so a name that's typed there gets out before confirmation.
+- **A confirmed batch shows a partner's name and contact details as they are now,** so a partner can change or clear them afterwards.
 - **A plan is always the best with up to 8 shades and 14 requests.** Shades that couldn't be filled even by themselves don't count toward that, nor do requests for only those. Beyond it the plan comes from a search with a fixed number of steps, and the screen says that it may not be the best. It doesn't say so if every plan could still be tried, or if this one dyes all that could be dyed, gives everyone whose favorite could be filled that favorite, and has no other vat.
 - **A plan takes two seconds at most for 30 shades and 2,000 requests.** The server took about 0.1 s for that, and Chromium had drawn it in 1 s. Larger ones aren't refused, and 20,000 requests that each accept 30 shades took the server 0.7 s. A plan with over some 55,000 requests in its vats is too large to send, so leave out some shades and send it in parts.
 

@@ -3,6 +3,8 @@
 ## 2027-01-08, of 1a76454
 One small bug was found. Nothing broke the three rules of SPEC.md.
 
+*Since then, the bug has been fixed, and the owner has let all five questions stand as built.*
+
 ### Bug: the request form refuses a favorite with exactly 30 other shades
 - **Input.** The mill lists 31 shades. On "Post a request", a label ticks "Would accept" on all 31, picks Shade 1 as its favorite, and posts. Or it edits a request that has Shade 1 as its favorite and the other 30 ticked: it picks Shade 2 as the favorite, ticks Shade 1, and saves.
 - **Right answer.** It's saved. That's one favorite and 30 other shades, which NOTES.md allows.
@@ -29,6 +31,8 @@ A plan that's too large to send, and a start on an earlier release's data, weren
 
 ## 2027-01-08, a second review, of 082c72c
 The code is the same as at 1a76454, so the bug above stands. Two more small bugs were found, both on the page and both seen in Chromium on the built server. Nothing broke the three rules of SPEC.md.
+
+*Since then, both bugs have been fixed, and the owner has answered both questions, as NOTES.md says.*
 
 ### Bug 1: searching the mill's requests for a shade doesn't find them
 - **Input.** Ann, Bo and Cy have Oat as their favorite, and Ed would accept it. Di has Moss, and Flo wants Moss for "Coats". The planner opens Requests, and types "Oat" in Search, and then "Moss".
