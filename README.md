@@ -90,6 +90,9 @@ Nothing is proved about how good a plan is, and an empty one would meet all of t
 Everything else, including these:
 - That allowed actions succeed, and what the board, the batches and the reminders show. src/model.tests compares generated seasons with a plain model.
 - That no label is sent another's email address, account id or request ids, or can tell what its yarn is for in some other way. The model test searches replies for them, and src/access.tests plays scenes twice with a different secret.
+- That an invitation goes to just the ticked requests, and is refused if it has a compromise that wasn't marked. src/invite_form.tests compares generated ticks and changes with a model.
+- That the request form saves every choice of shades that's allowed, and that the mill's Requests screen finds the right rows and leaves disabled labels out of its total.
+- That a vat's drawing agrees with its kilos. test/vat_drawings.mjs reads the pixels in Chromium, for vats of 1 to 400 requests.
 - That the mill is asked before kilos are freed, and is told the right lots and kilos.
 - That the mill's people have no requests, and who may change accounts and roles.
 - How long a plan takes. test/largest_plan.mjs plans and sends 2,000 requests on the built server.
