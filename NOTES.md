@@ -63,7 +63,7 @@ None.
 - Enabling a label commits nothing. Its freed requests count toward their shades again, are still invited, and can be committed while the invitation is open.
 
 ### Moving kilos
-- An open invitation offers to move a request's kilos to it from another batch, unless that batch is confirmed or the request no longer accepts this shade. Kilos never move out of a confirmed batch. Plain committing refuses such kilos.
+- An open invitation offers to move a request's kilos to it from another batch, unless that batch is confirmed or the request no longer accepts this shade. Plain committing refuses such kilos. Kilos never move out of a confirmed batch.
 - The label is asked first. The question names the shade and lot that the kilos would leave, and warns that the others there may be left short.
 - A move changes nothing else about the request, and nobody is emailed. The batch that it leaves may fall below its minimum, and may have run out of time.
 - On the batch that it left, the request reads "In another batch", and can be moved back while that invitation is open. If its kilos are later freed, it's as if it had withdrawn from there, so it reads "Declined".
