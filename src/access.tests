@@ -4,19 +4,22 @@ import server/access_test { Customer }
 import server/request_search
 import server/scenarios { Reply, TestClient, anonymous, checkpoint }
 import server/two_worlds
-import ./account { joined, mailed_code, signed_in }
+import ./account
 import ./answers { Lot, Move }
 import ./batches
 import ./main { play }
-import ./people { departure_of, id_of, invited }
+import ./people
 import ./plan { Proposal, VatTerms }
 import ./planning { Tally }
-import ./requests { Details, posted }
-import ./roles { Role }
-import ./season { Label, Season }
-import ./sending { sending }
-import ./shades { listed }
+import ./requests { Details }
 import ./reset
+import ./roles { Role }
+import ./shades
+import ./helpers/accounts { departure_of, id_of, invited, joined, signed_in }
+import ./helpers/labels { Label, posted }
+import ./helpers/mail { mailed_code }
+import ./helpers/mill { listed, sending }
+import ./helpers/season { Season }
 
 // This fails if a user can see or change what's another's, or use what's only for staff. It finds
 // each export by itself, and what the app is meant to share is listed here.

@@ -2,11 +2,13 @@
 import test_tabs { BrowserTab, css, in_row }
 import unicode
 import server/scenarios { wait }
-import ./account { signed_in }
 import ./main { play }
-import ./people { disable_label, id_of }
-import ./season { Label, Season }
-import ./shades { listed }
+import ./people
+import ./shades
+import ./helpers/accounts { disable_label, id_of, signed_in }
+import ./helpers/labels { Label }
+import ./helpers/mill { listed }
+import ./helpers/season { Season }
 
 with scenarios, test_tabs
 

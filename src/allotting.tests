@@ -1,47 +1,8 @@
-import random
 import sim
 import tasks
 import ./drafting { Draft }
 import ./matching { Candidate }
-
-// ## Seasons to plan
-
-pub data Demand { dyes: List<Dye>, wishes: List<Wish> }
-
-// Each pair is the least and the most that can be drawn.
-pub data Shape {
-  shades: Int,
-  requests: Int,
-  minimums: (Int, Int),
-  kilos: (Int, Int),
-  alternatives: (Int, Int),
-}
-
-// Requests also name a shade that isn't planned with, as they would a retired one.
-pub fn drawn(seed: Int, shape: Shape) -> Demand {
-  var rng = random.new(seed)
-  ids = List.filled_by(shape.shades + 1, at => Text("shade {at.zero_pad(3)}"))
-  var dyes = List<Dye>(), wishes = List<Wish>()
-  for id in ids[..shape.shades] {
-    dyes.push(Dye { id, minimum: within(edit rng, shape.minimums) })
-  }
-
-  for at in 0..shape.requests {
-    named = rng.sample(ids, min(1 + within(edit rng, shape.alternatives), ids.size))
-    wishes.push(Wish {
-      id: "request {at.zero_pad(5)}",
-      kilos: within(edit rng, shape.kilos),
-      favorite: named[0],
-      alternatives: named[1..],
-    })
-  }
-
-  Demand { dyes, wishes }
-}
-
-fn within(edit rng: random.Rng, range: (Int, Int)) -> Int {
-  range.0 + rng.below(range.1 - range.0 + 1)
-}
+import ./helpers/demand { busy_season, Demand, drawn, Shape }
 
 // ## The ticket's rules, which call none of the planner's code
 
@@ -68,7 +29,7 @@ fn dyed_by_the_board(demand: Demand) -> Int {
   }
 }
 
-pub fn expect_the_rules_for_any_size(demand: Demand, plan: Allotment) {
+fn expect_the_rules_for_any_size(demand: Demand, plan: Allotment) {
   Allotment { groups, left_over, .. } = plan
   placed = groups.flat_map(group => copy group.members)
   expect (placed + left_over).sorted_by(it => copy it.id)
@@ -275,14 +236,6 @@ test "a large plan is known to be the best if everyone can have their favorite" 
   plan = allot(dyes, wishes + [wanting("odd", 9, "ink"), wanting("easy", 5, "ink", ["ecru"])])
   expect plan.is_known_best and worth(plan.groups) == (45, -1, -2)
   expect not allot(dyes, wishes[1..]).is_known_best
-}
-
-pub const busy_season = Shape {
-  shades: 30,
-  requests: 500,
-  minimums: (150, 400),
-  kilos: (4, 20),
-  alternatives: (0, 4),
 }
 
 // A test counts CPU time in steps, so this doesn't depend on the machine.

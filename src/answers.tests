@@ -1,8 +1,9 @@
 import tasks
 import server/scenarios { kill, start, wait }
 import ./main { play }
-import ./requests { edit_request }
-import ./season { Season }
+import ./requests
+import ./helpers/labels { edit_request }
+import ./helpers/season { Season }
 
 with scenarios
 

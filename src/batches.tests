@@ -2,8 +2,8 @@ import calls { Edit }
 import test_tabs { css }
 import server/scenarios { becomes_true, wait }
 import ./main { play }
-import ./requests { edit_request }
-import ./season { Season }
+import ./helpers/labels { edit_request }
+import ./helpers/season { Season }
 
 with scenarios
 

@@ -3,12 +3,12 @@ import test_tabs { css }
 import server/backend { fake_user }
 import server/private_rows { Private }
 import server/scenarios { becomes_true }
-import ./account { joined, signed_in }
 import ./main { play }
-import ./people { disable_label, invited }
-import ./requests { posted }
-import ./season { Season }
+import ./people
 import ./planning
+import ./helpers/accounts { disable_label, invited, joined, signed_in }
+import ./helpers/labels { posted }
+import ./helpers/season { Season }
 
 with scenarios
 

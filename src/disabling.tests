@@ -8,18 +8,17 @@ import server/rules
 import server/saved_state
 import server/scenarios { TestClient, becomes_true, main_host, start, wait }
 import server/store
-import ./account { signed_in }
 import ./answers
 import ./batches
 import ./board
 import ./main { play }
-import ./people { departure_of, disable_label, id_of, invited, person_named }
+import ./people
 import ./planning { Tally }
-import ./requests { edit_request, posted }
 import ./rows { Batch, Invitation, Profile, Purpose, Request, Shade }
-import ./season { Label }
-import ./shades { listed }
 import ./state { store_options }
+import ./helpers/accounts { departure_of, disable_label, id_of, invited, person_named, signed_in }
+import ./helpers/labels { edit_request, Label, posted }
+import ./helpers/mill { listed }
 
 with scenarios
 

@@ -1,14 +1,13 @@
 // The invitation form keeps its ticks while requests change, and has to tell the truth about them.
 import test_tabs { BrowserTab, css, in_row }
 import server/scenarios { TestClient, wait }
-import ./account { signed_in }
 import ./batches
 import ./board
 import ./main { play }
 import ./planning
-import ./requests { edit_request }
-import ./season { Label }
-import ./shades { listed }
+import ./helpers/accounts { signed_in }
+import ./helpers/labels { edit_request, Label }
+import ./helpers/mill { listed }
 
 with scenarios, test_tabs
 

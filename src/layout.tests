@@ -2,13 +2,15 @@
 import calls { Edit, Seen }
 import test_tabs { css }
 import server/scenarios { TestClient }
-import ./account { Profile, joined, signed_in }
-import ./main { play }
-import ./requests { posted }
-import ./season { Label, Season }
-import ./shades { listed }
-import ./planning
+import ./account { Profile }
 import ./batches
+import ./main { play }
+import ./planning
+import ./shades
+import ./helpers/accounts { joined, signed_in }
+import ./helpers/labels { Label, posted }
+import ./helpers/mill { listed }
+import ./helpers/season { Season }
 
 with scenarios, test_tabs
 

@@ -4,17 +4,17 @@
 import calls { Edit, Seen }
 import test_tabs { css }
 import server/scenarios { Reply, TestClient, checkpoint, kill, start, wait }
-import ./account { signed_in }
 import ./answers { Answer, Move, Offer }
 import ./batches
 import ./board
 import ./main { play }
-import ./people { departure_of, invited }
+import ./people
 import ./plan { Plan }
 import ./planning { Tally }
 import ./requests { Details }
-import ./sending { sending }
-import ./shades { listed }
+import ./shades
+import ./helpers/accounts { departure_of, invited, signed_in }
+import ./helpers/mill { listed, sending }
 
 with scenarios, test_tabs
 

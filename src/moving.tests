@@ -9,15 +9,15 @@ import calls { Seen }
 import tasks
 import test_tabs { BrowserTab, css }
 import server/scenarios { TestClient, becomes_true, checkpoint, kill, start, wait }
-import ./account { signed_in }
 import ./answers { Answer, Lot, Move }
 import ./batches
 import ./main { play }
-import ./people { departure_of, disable_label }
+import ./people
 import ./planning { Tally }
-import ./requests { edit_request }
-import ./season { Label }
-import ./shades { listed }
+import ./requests
+import ./helpers/accounts { departure_of, disable_label, signed_in }
+import ./helpers/labels { edit_request, Label }
+import ./helpers/mill { listed }
 
 with scenarios
 

@@ -1,9 +1,9 @@
 import server/scenarios { Checkpoint, checkpoint, set_peer, wait }
 import ./main { play }
-import ./people { disable_label }
 import ./planning
-import ./requests { posted }
-import ./season { Label, Season }
+import ./helpers/accounts { disable_label }
+import ./helpers/labels { Label, posted }
+import ./helpers/season { Season }
 
 with scenarios
 

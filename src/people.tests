@@ -2,37 +2,13 @@ import calls { Edit }
 import system { FakeDisk, FakeEnv }
 import test_tabs { open_tab }
 import server/saved_state
-import server/scenarios { TestClient, anonymous, checkpoint, stored_rows }
-import ./account { joined, mailed_code, signed_in }
+import server/scenarios { anonymous, checkpoint, stored_rows }
+import ./account
 import ./main { play }
 import ./people
 import ./reset
-import ./roles { Role }
-
-// Returns someone whom the admin has invited, and their account's id.
-pub fn invited(name: Str, role: Role = :designer) -> (TestClient, Text) {
-  (admin, since) = (signed_in("admin"), checkpoint())
-  admin.send(Server.people.invite(name, "{name}@example.com", role))
-  anonymous().send(Server.reset.set_password(mailed_code(name, since), "a-password"))
-  (signed_in(name), id_of(admin, name))
-}
-
-pub fn person_named(staff: TestClient, name: Str) -> Person {
-  everyone = staff.send(Server.people.list())
-  copy (everyone.first_where(it => it.email == "{name}@example.com") else panic("not listed"))
-}
-
-pub fn id_of(staff: TestClient, name: Str) -> Text { person_named(staff, name).id }
-
-// Returns what the People screen would send to disable them.
-pub fn departure_of(staff: TestClient, name: Str) -> Seen<Departure> {
-  Person { id, commitments: shown, .. } = person_named(staff, name)
-  Seen.of(Departure { account_id: id, commitments: shown })
-}
-
-pub fn disable_label(staff: TestClient, name: Str) {
-  staff.send(Server.people.disable(departure_of(staff, name)))
-}
+import ./helpers/accounts { departure_of, id_of, invited, joined, person_named, signed_in }
+import ./helpers/mail { mailed_code }
 
 test "an admin invites someone as a planner, demotes them, and disables them"
     with scenarios, test_tabs {

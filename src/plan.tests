@@ -1,64 +1,20 @@
 // What the mill's plan has in it. The weights are worked out by hand.
-import calls { Seen }
 import server/scenarios { TestClient, anonymous, wait }
-import ./account { signed_in }
 import ./board
 import ./main { play }
-import ./people { disable_label, id_of }
+import ./people
 import ./planning
-import ./requests { edit_request, posted }
-import ./season { Label }
-import ./shades { listed }
-import ./batches
+import ./requests
+import ./shades
+import ./helpers/accounts { disable_label, id_of }
+import ./helpers/labels { edit_request, Label, posted }
+import ./helpers/mill { listed, outline }
+import ./helpers/six_labels { SixLabels }
 
 with scenarios
 
-//   Label  Kilos  Favorite  Would accept      Shade  Minimum
-//   ann    20     Oat       Moss              Oat    30
-//   bo     18     Oat                         Moss   25
-//   cy     12     Oat                         Rust   40
-//   di     10     Moss
-//   ed      6     Rust      Oat
-//   flo     9     Rust
-pub data SixLabels {
-  mill: TestClient,
-  oat: Text,
-  moss: Text,
-  rust: Text,
-  ann: Label,
-  bo: Label,
-  cy: Label,
-  di: Label,
-  ed: Label,
-  flo: Label,
-}
-
-pub fn SixLabels.new() -> SixLabels {
-  mill = signed_in("admin")
-  (oat, moss, rust) = (listed(mill, "Oat", 30), listed(mill, "Moss", 25), listed(mill, "Rust", 40))
-  ann = Label("ann", "Scarves", 20, oat, [moss])
-  bo = Label("bo", "Hats", 18, oat, [])
-  cy = Label("cy", "Cardigans", 12, oat, [])
-  di = Label("di", "Gloves", 10, moss, [])
-  ed = Label("ed", "Socks", 6, rust, [oat])
-  flo = Label("flo", "Vests", 9, rust, [])
-  SixLabels { mill, oat, moss, rust, ann, bo, cy, di, ed, flo }
-}
-
-pub fn SixLabels.plan(self, left_out: List<Text> = []) -> Plan {
-  @mill.send(Server.plan.work_out(left_out))
-}
-
-pub fn SixLabels.invite(self, shade: Str, labels: [Label]) -> Text {
-  @mill.send(Server.planning.invite(shade, labels.map(label => copy label.request), 7, ""))
-}
-
-pub fn SixLabels.tally(self, batch: Str) -> Seen<planning.Tally> {
-  Seen.of(@mill.send(Server.batches.one(batch)).tally else panic("the batch has ended"))
-}
-
 // Makes a proposal whose hash is right, whether or not the planner would have made it.
-pub fn SixLabels.proposal(self, shade_id: Str, labels: [Label]) -> Proposal {
+pub fn proposal_for(mill: TestClient, shade_id: Str, labels: [Label]) -> Proposal {
   members = labels.map(label => {
     details = label.client.send(Server.requests.one(label.request)).details
     Wish {
@@ -69,25 +25,10 @@ pub fn SixLabels.proposal(self, shade_id: Str, labels: [Label]) -> Proposal {
     }
   })
 
-  Proposal(Group { dye: dye_of(@mill.send(Server.board.vat(shade_id)).shade), members })
+  Proposal(Group { dye: dye_of(mill.send(Server.board.vat(shade_id)).shade), members })
 }
 
-// A label that compromises has its favorite in brackets.
-pub fn outline(plan: Plan) -> Text {
-  vats = plan.vats.map(vat => {
-    labels = vat.shares.map(share => match share.prefers {
-      some(favorite) => Text("{share.who?.label else "?"} ({favorite.name})")
-      none => Text(share.who?.label else "?")
-    })
-
-    Text("{vat.shade.name} {vat.kilos}: {labels.join(" ")}; ")
-  })
-
-  left_over = plan.left_over.map(it => Text(" {it.label}"))
-  "{vats.join("")}left:{left_over.join("")}; aside: {plan.set_aside}"
-}
-
-pub const first_plan = "Moss 30: di ann (Oat); Oat 36: bo cy ed (Rust); left: flo; aside: 0"
+const first_plan = "Moss 30: di ann (Oat); Oat 36: bo cy ed (Rust); left: flo; aside: 0"
 
 test "the plan fills two vats where the board's group would fill one" {
   play(() => {

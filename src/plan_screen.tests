@@ -1,16 +1,16 @@
-// The Plan screen, with the labels of plan.tests.
+// The Plan screen.
 import calls { Edit }
 import test_tabs { BrowserTab, css }
 import server/scenarios { checkpoint, wait }
-import ./account { signed_in }
-import ./main { play }
-import ./people { disable_label, invited }
-import ./plan { SixLabels }
-import ./requests { edit_request, posted }
-import ./sending { emails_since, lots }
-import ./shades
 import ./batches
+import ./main { play }
 import ./planning
+import ./shades
+import ./helpers/accounts { disable_label, invited, signed_in }
+import ./helpers/labels { edit_request, posted }
+import ./helpers/mail { emails_since }
+import ./helpers/mill { lots }
+import ./helpers/six_labels { SixLabels }
 
 with scenarios, test_tabs
 
@@ -90,7 +90,7 @@ test "shades are left out and put back, and keep their terms" {
     for name in ["Oat", "Moss"] { tab.click("Plan with {name}") }
     expect totals(tab) == ["66 of 75 kg", "2"] and vats(tab) == both_vats
     tab.click("Send invitations")
-    expect lots(six) == both_lots
+    expect lots(six.mill) == both_lots
   })
 }
 
@@ -99,7 +99,7 @@ test "terms last through a look at another screen, until they're sent" {
     six = SixLabels()
     tab = with_terms_typed(six)
     for link in ["Shades", "Plan", "Send invitations"] { tab.click(link) }
-    expect lots(six) == both_lots
+    expect lots(six.mill) == both_lots
 
     _ = posted(six.flo.client, 50, six.oat)
     oat_lot = copy six.mill.send(Server.batches.list())[0].id
@@ -132,7 +132,7 @@ test "a planner sends the plan once, and a second who has it open is refused" {
     second.click("Send invitations")
     expect second.is_visible(refusal) and second.is_visible(no_vat) and left_over(second) == ["flo"]
     expect second.is_visible("5 requests set aside, as yet to answer an invitation.")
-    expect lots(six) == both_lots
+    expect lots(six.mill) == both_lots
   })
 }
 
@@ -158,11 +158,12 @@ test "a plan that's out of date gives way to a fresh one, which keeps the terms"
     wait(each(0s, 1m))
     tab.click("Send invitations")
     expect tab.is_visible(refusal) and totals(tab)[0] == kilos and vats(tab) == fresh
-    expect lots(six) == [] and emails_since(since) == 0
+    expect lots(six.mill) == [] and emails_since(since) == 0
     expect tab.value("Terms for Oat") == "£85 a kilo"
 
     tab.click("Send invitations")
-    expect lots(six).size == fresh.size and lots(six).any(lot => lot.contains("Oat, £85 a kilo"))
+    expect lots(six.mill).size == fresh.size
+      and lots(six.mill).any(lot => lot.contains("Oat, £85 a kilo"))
   })
 }
 
@@ -174,7 +175,7 @@ test "a new request changes neither the plan on the screen nor what's sent" {
     wait(1m)
     expect vats(tab) == both_vats
     tab.click("Send invitations")
-    expect lots(six) == both_lots
+    expect lots(six.mill) == both_lots
   })
 }
 
@@ -215,11 +216,11 @@ test "terms may be blank, and ones that are too long stop every vat" {
     tab.type("Terms for Oat", "w".repeat(501))
     tab.click("Send invitations")
     expect tab.has_text(css("[aria-label=Oat]"), "Keep the terms to 500 characters.")
-    expect lots(six) == []
+    expect lots(six.mill) == []
 
     tab.type("Terms for Oat", "Soon")
     tab.click("Send invitations")
-    expect lots(six) == ["1 Moss, : ann di", "2 Oat, Soon: bo cy ed"]
+    expect lots(six.mill) == ["1 Moss, : ann di", "2 Oat, Soon: bo cy ed"]
   })
 }
 

@@ -5,8 +5,9 @@ import ./answers
 import ./batches
 import ./main { play }
 import ./requests
-import ./season { Label, Season }
 import ./shades
+import ./helpers/labels { Label }
+import ./helpers/season { Season }
 
 with scenarios
 

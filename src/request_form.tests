@@ -2,10 +2,12 @@
 // happened, the form has to save just the choices that it shows.
 import test_tabs { BrowserTab }
 import server/scenarios { TestClient, wait }
-import ./account { joined, signed_in }
 import ./main { play }
-import ./requests { Details, edit_request, posted }
-import ./shades { listed }
+import ./requests { Details }
+import ./shades
+import ./helpers/accounts { joined, signed_in }
+import ./helpers/labels { edit_request, posted }
+import ./helpers/mill { listed }
 
 with scenarios, test_tabs
 

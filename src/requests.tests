@@ -1,31 +1,17 @@
 import tasks
 import test_tabs { css }
-import server/scenarios { TestClient, anonymous, wait }
-import ./account { joined, signed_in }
+import server/scenarios { anonymous, wait }
+import ./account
 import ./batches
 import ./main { play }
-import ./people { invited }
-import ./season { Season }
-import ./shades { listed }
+import ./people
+import ./shades
+import ./helpers/accounts { invited, joined, signed_in }
+import ./helpers/labels { edit_request, posted }
+import ./helpers/mill { listed }
+import ./helpers/season { Season }
 
 with scenarios
-
-pub fn posted(
-  label: TestClient,
-  kilos: Int,
-  favorite: Str,
-  alternatives: List<Text> = [],
-  purpose: Str = "Scarves",
-) -> Text {
-  label.send(Server.requests.post(Details { purpose, kilos, favorite, alternatives }))
-}
-
-pub fn edit_request(label: TestClient, id: Str, change: fn(edit Details)) {
-  was = label.send(Server.requests.one(id)).details
-  var now = copy was
-  change(edit now)
-  _ = label.send(Server.requests.update(id, Edit.of(was, now)))
-}
 
 test "a shade that's named twice is kept once" {
   play(() => {

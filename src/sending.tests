@@ -1,41 +1,23 @@
 // Sending the mill's plan.
-import calls { Edit, ExportCall, Seen }
+import calls { Edit, Seen }
 import tasks
-import server/scenarios { Checkpoint, checkpoint, kill, start, wait }
-import ./account { joined }
-import ./allotting { busy_season, drawn }
+import server/scenarios { checkpoint, kill, start, wait }
 import ./batches
 import ./main { play }
-import ./people { disable_label, invited }
-import ./plan { outline, Plan, Proposal, SixLabels, VatTerms }
-import ./requests { edit_request, posted }
-import ./season { Label }
-import ./shades { listed }
+import ./plan { Proposal, proposal_for, VatTerms }
 import ./planning
+import ./requests
+import ./shades
+import ./helpers/accounts { disable_label, invited, joined }
+import ./helpers/demand { busy_season, drawn }
+import ./helpers/labels { edit_request, Label, posted }
+import ./helpers/mail { emails_since }
+import ./helpers/mill { listed, lots, outline, sending }
+import ./helpers/six_labels { SixLabels }
 
 with scenarios
 
-// Each vat's terms name its shade. They're given backwards, since their order mustn't matter.
-pub fn sending(plan: Plan, days: Int = 7) -> ExportCall<List<Text>> {
-  terms = plan.vats.map(vat => VatTerms { shade_id: vat.shade.id, terms: "For {vat.shade.name}" })
-  Server.plan.send(Seen.of(plan.proposals), terms.reversed(), days)
-}
-
-// Gives each lot's number, shade, terms and invited labels, oldest first.
-pub fn lots(six: SixLabels) -> List<Text> {
-  six.mill.send(Server.batches.list()).reversed().map(summary => {
-    batch = six.mill.send(Server.batches.one(summary.id))
-    labels = batch.places.map(place => Text(place.who?.label else "?")).sorted()
-    Text("{summary.lot} {summary.shade.name}, {batch.terms}: {labels.join(" ")}")
-  })
-}
-
 const both_lots: List<Text> = ["1 Moss, For Moss: ann di", "2 Oat, For Oat: bo cy ed"]
-
-pub fn emails_since(since: Checkpoint, to: Str = "") -> Int {
-  wait(30s)
-  since.outgoing_calls(if to.is_empty() { "MAIL" } else { "MAIL {to}@example.com" }).size
-}
 
 test "sending makes an ordinary batch of each vat, whose labels meet only each other" {
   play(() => {
@@ -47,7 +29,7 @@ test "sending makes an ordinary batch of each vat, whose labels meet only each o
     sent_at = Clock.now()
     _ = mill.send(sending(plan, days))
     expect clerk.send(sending(plan)) fails e and e.code == "changed_elsewhere"
-    expect lots(six) == both_lots and outline(six.plan()) == "left: flo; aside: 5"
+    expect lots(six.mill) == both_lots and outline(six.plan()) == "left: flo; aside: 5"
     expect ["ann", "bo", "cy", "di", "ed", "flo"].map(name => emails_since(since, name))
       == [1, 1, 1, 1, 1, 0]
 
@@ -114,9 +96,9 @@ test "nothing is sent if one of the plan's requests or shades has changed" {
     plan = six.plan()
     upset(six, each(Upset.all))
     wait(30s)
-    (before, since) = (lots(six), checkpoint())
+    (before, since) = (lots(six.mill), checkpoint())
     expect six.mill.send(sending(plan)) fails e and e.code == "changed_elsewhere"
-    expect lots(six) == before and emails_since(since) == 0
+    expect lots(six.mill) == before and emails_since(since) == 0
   })
 }
 
@@ -137,7 +119,7 @@ test "other changes don't stop a plan, and add nobody to it" {
     _ = listed(mill, "Ink")
     disable_label(mill, "flo")
     _ = mill.send(sending(plan))
-    expect lots(six) == both_lots
+    expect lots(six.mill) == both_lots
   })
 }
 
@@ -157,15 +139,15 @@ test "a made-up plan is refused whole, even if each vat's hash is right" {
       and e.message == "There's no vat to send."
 
     for (forged, why) in [
-      (six.proposal(six.oat, [six.bo, six.ed]), "comes to 24 kg"),
-      (six.proposal(six.oat, [six.bo, six.cy, six.flo]), "doesn't accept this shade"),
-      (six.proposal(six.moss, [six.bo, six.cy]), "already has an open invitation"),
+      (proposal_for(six.mill, six.oat, [six.bo, six.ed]), "comes to 24 kg"),
+      (proposal_for(six.mill, six.oat, [six.bo, six.cy, six.flo]), "doesn't accept this shade"),
+      (proposal_for(six.mill, six.moss, [six.bo, six.cy]), "already has an open invitation"),
     ] {
       expect six.mill.send(Server.plan.send(Seen.of([moss, forged]), terms, 7)) fails e
         and e.message.contains(why)
     }
 
-    expect lots(six) == [] and emails_since(since) == 0
+    expect lots(six.mill) == [] and emails_since(since) == 0
   })
 }
 
@@ -179,7 +161,7 @@ test "if two planners send plans that share a request at once, only one is sent"
     first = each(0, 1)
     replies = simulate(only: [], () => tasks.map_index(2, i => both[(first + i) % 2].send()))
     expect replies.count(reply => reply.status() == 200) == 1
-    expect lots(six) is ["1 Moss, For Moss: ann di"] | ["1 Oat, For Oat: ann bo cy ed"]
+    expect lots(six.mill) is ["1 Moss, For Moss: ann di"] | ["1 Oat, For Oat: ann bo cy ed"]
   })
 }
 
@@ -190,14 +172,14 @@ test "a crash while sending leaves both lots or neither" {
     call = sending(six.plan())
     same_call = six.mill.with_header("idempotency-key", "only-once")
     _ = simulate(() => same_call.post_call(call))
-    made = lots(six)
+    made = lots(six.mill)
     expect made == both_lots or made == []
 
     // The page sends it again if it had no answer.
     _ = same_call.send(call)
     kill()
     start([])
-    expect lots(six) == both_lots
+    expect lots(six.mill) == both_lots
   })
 }
 
@@ -218,7 +200,7 @@ test "a busy season's plan is the same each time, and makes one lot for each vat
     plan = six.plan([six.oat, six.moss, six.rust])
     expect plan == six.plan([six.oat, six.moss, six.rust]) and plan.vats.size >= 15
     _ = six.mill.send(sending(plan))
-    expect lots(six) == List.filled_by(plan.vats.size, at => {
+    expect lots(six.mill) == List.filled_by(plan.vats.size, at => {
       (name, shares) = (plan.vats[at].shade.name, plan.vats[at].shares)
       labels = shares.map(share => Text(share.who?.label else "?")).sorted()
       Text("{at + 1} {name}, For {name}: {labels.join(" ")}")

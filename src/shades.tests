@@ -1,13 +1,10 @@
 import test_tabs { BrowserTab, css, open_tab }
-import server/scenarios { TestClient }
-import ./account { join_by_form, joined, signed_in }
+import server/scenarios
 import ./main { play }
+import ./helpers/accounts { join_by_form, joined, signed_in }
+import ./helpers/mill { listed }
 
 with scenarios
-
-pub fn listed(mill: TestClient, name: Str, minimum: Int = 30) -> Text {
-  mill.send(Server.shades.add(name, "#aabbcc", minimum))
-}
 
 fn add_by_form(tab: BrowserTab, name: Str, minimum: Str) {
   tab.type("Name", name)

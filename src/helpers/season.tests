@@ -7,14 +7,11 @@
 //   di      5     Moss      Oat, Ink          Rust   20
 import calls { Seen }
 import server/scenarios { TestClient }
-import ./account { joined, signed_in }
-import ./answers { Move, Offer }
-import ./batches
-import ./planning { Tally }
-import ./requests { posted }
-import ./shades { listed }
-
-pub data Label { client: TestClient, request: Text }
+import ../batches
+import ../planning { Tally }
+import ./accounts { signed_in }
+import ./labels { Label }
+import ./mill { listed }
 
 pub data Season {
   mill: TestClient,
@@ -37,18 +34,6 @@ pub fn Season.new() -> Season {
   bo = Label("bo", "Hats", 12, moss, [oat])
   cy = Label("cy", "Cardigans", 25, ink, [])
   Season { mill, oat, ink, moss, rust, ann, bo, cy, di }
-}
-
-pub fn Label.new(
-  name: Str,
-  purpose: Str,
-  kilos: Int,
-  favorite: Str,
-  alternatives: List<Text>,
-) -> Label {
-  client = joined(name)
-  request = posted(client, kilos, favorite, alternatives, purpose)
-  Label { client, request }
 }
 
 // Invites the labels' requests for a week, and returns the batch's id.
@@ -75,23 +60,3 @@ pub fn Season.fill_oat(self) -> Text {
   @bo.commit(batch)
   batch
 }
-
-// Returns the label's invitation as it is now.
-pub fn Label.offer(self, batch: Str) -> Seen<Offer> {
-  offers = @client.send(Server.batches.one(batch)).places.filter_map(place => copy place.offer)
-  Seen.of(offers.first_where(offer => offer.request_id == @request) else panic("not invited"))
-}
-
-// Returns the move that the label would be asked about on this batch, if there is one.
-pub fn Label.possible_move(self, batch: Str) -> Move? {
-  moves = @client.send(Server.batches.one(batch)).places.filter_map(place => copy place.move)
-  moves.first_where(move => move.request_id == @request)
-}
-
-pub fn Label.question(self, batch: Str) -> Seen<Move> {
-  Seen.of(@possible_move(batch) else panic("there's nothing to move"))
-}
-
-pub fn Label.move(self, batch: Str) { @client.send(Server.answers.move(@question(batch))) }
-pub fn Label.commit(self, batch: Str) { @client.send(Server.answers.commit(@offer(batch))) }
-pub fn Label.decline(self, batch: Str) { @client.send(Server.answers.decline(@offer(batch))) }
