@@ -4,7 +4,6 @@ import server/access_test { Customer }
 import server/request_search
 import server/scenarios { Reply, TestClient, anonymous, checkpoint }
 import server/two_worlds
-import ./account
 import ./answers { Lot, Move }
 import ./batches
 import ./main { play }
@@ -15,10 +14,10 @@ import ./requests { Details }
 import ./reset
 import ./roles { Role }
 import ./shades
-import ./helpers/accounts { departure_of, id_of, invited, joined, signed_in }
+import ./helpers/accounts { departure_of, id_of, invited, joined, set_profile, signed_in }
+import ./helpers/emails { mailed_code }
 import ./helpers/labels { Label, posted }
-import ./helpers/mail { mailed_code }
-import ./helpers/mill { listed, sending }
+import ./helpers/mill { call_off_batch, confirm_batch, invite_to, listed, sending }
 import ./helpers/season { Season }
 
 // This fails if a user can see or change what's another's, or use what's only for staff. It finds
@@ -86,29 +85,18 @@ fn pry(season: Season, outsider: TestClient, batch: Str) {
   outsider.send(Server.reset.set_password(mailed_code(guest, since), "a-password"))
 }
 
-fn rename(label: Label, name: Str) -> Reply {
-  was = label.client.send(Server.account.my_profile())
-  label.client.post_call(Server.account.update_profile(Edit.of(was, account.Profile {
-    name,
-    contact: name,
-  })))
-}
-
 test "until a batch is confirmed, nothing tells its labels who the others are" with scenarios {
   set_time_limit(5m)
   is_called_off = each(false, true)
   two_worlds.run(play, worlds => {
     season = Season()
     batch = season.fill_oat()
-    if is_called_off {
-      season.mill.send(Server.planning.call_off(season.tally(batch)))
-    }
-
+    if is_called_off { call_off_batch(season.mill, batch) }
     _ = worlds.secretly_either(
       owner: season.mill,
       outsiders: [season.bo.client],
-      () => rename(season.ann, "Arran"),
-      () => rename(season.ann, "Ailsa"),
+      () => set_profile(season.ann.client, "Arran", contact: "Arran"),
+      () => set_profile(season.ann.client, "Ailsa", contact: "Ailsa"),
     )
     pry(season, season.bo.client, batch)
   })
@@ -119,12 +107,12 @@ test "a label that was invited but didn't commit learns no names" with scenarios
   two_worlds.run(play, worlds => {
     season = Season()
     batch = season.fill_oat()
-    season.confirm(batch)
+    confirm_batch(season.mill, batch)
     _ = worlds.secretly_either(
       owner: season.bo.client,
       outsiders: [season.di.client],
-      () => rename(season.ann, "Arran"),
-      () => rename(season.ann, "Ailsa"),
+      () => set_profile(season.ann.client, "Arran", contact: "Arran"),
+      () => set_profile(season.ann.client, "Ailsa", contact: "Ailsa"),
     )
     pry(season, season.di.client, batch)
   })
@@ -141,7 +129,7 @@ test "not even a partner learns what a label's yarn is for" with scenarios {
       () => set_purpose(season.ann, "Vests"),
     )
     batch = season.fill_oat()
-    season.confirm(batch)
+    confirm_batch(season.mill, batch)
     pry(season, season.bo.client, batch)
   })
 }
@@ -153,7 +141,7 @@ test "not even a partner learns who is behind a request on the board" with scena
     season = Season()
     Season { mill, oat, ink, ann, bo, cy, .. } = season
     batch = season.fill_oat()
-    season.confirm(batch)
+    confirm_batch(mill, batch)
     posting = Server.requests.post(Details {
       purpose: "Socks",
       kilos: 25,
@@ -181,7 +169,7 @@ test "a batch's labels can't tell whether another was disabled or withdrew" with
     worlds => {
       season = Season()
       Season { mill, ink, cy, di, .. } = season
-      batch = season.invite(ink, [cy, di])
+      batch = invite_to(mill, ink, [cy, di])
       cy.commit(batch)
       leaving = Server.people.disable(departure_of(mill, "cy"))
       withdrawing = Server.answers.decline(cy.offer(batch))
@@ -208,10 +196,10 @@ fn set_purpose(label: Label, purpose: Str) -> Reply {
 test "partners in one batch are strangers in the next" with scenarios {
   play(() => {
     season = Season()
-    Season { rust, ann, bo, .. } = season
-    season.confirm(season.fill_oat())
+    Season { mill, rust, ann, bo, .. } = season
+    confirm_batch(mill, season.fill_oat())
     again = [ann, bo].map(label => Label { ..label, request: posted(label.client, 10, rust) })
-    batch = season.invite(rust, again)
+    batch = invite_to(mill, rust, again)
     for label in again { label.commit(batch) }
     anns = copy bo.client.send(Server.batches.one(batch)).places[0]
     expect anns.who is none and anns.partner is none and anns.offer is none
@@ -221,17 +209,13 @@ test "partners in one batch are strangers in the next" with scenarios {
 test "a partner isn't named on another batch that the same request was invited to" with scenarios {
   play(() => {
     season = Season()
-    Season { ink, ann, cy, di, .. } = season
-    (gathering, confirmed) = (season.invite(ink, [ann, cy, di]), season.fill_oat())
+    Season { mill, ink, ann, cy, di, .. } = season
+    (gathering, confirmed) = (invite_to(mill, ink, [ann, cy, di]), season.fill_oat())
     di.commit(confirmed)
-    season.confirm(confirmed)
-    expect partners_shown(di, confirmed) == ["ann", "bo", "di"]
-    expect partners_shown(di, gathering) == ["?", "?", "?"]
+    confirm_batch(mill, confirmed)
+    expect di.partners_shown(confirmed) == ["ann", "bo", "di"]
+    expect di.partners_shown(gathering) == ["?", "?", "?"]
   })
-}
-
-fn partners_shown(label: Label, batch: Str) -> List<Text> {
-  label.client.send(Server.batches.one(batch)).places.map(place => place.partner?.name else "?")
 }
 
 test "no run of requests breaks a rule or panics" (seed: request_search.Seed) with scenarios {
@@ -304,9 +288,8 @@ fn set_up_batch(mill: TestClient, client: TestClient, name: Str) {
     label = Label { client, request: group[0] }
     label.decline(batch)
     label.commit(batch)
-    tally = Seen.of(mill.send(Server.batches.one(batch)).tally else panic("it's still open"))
-    if ending == "confirmed" { mill.send(Server.planning.confirm(tally)) }
-    if ending == "called off" { mill.send(Server.planning.call_off(tally)) }
+    if ending == "confirmed" { confirm_batch(mill, batch) }
+    if ending == "called off" { call_off_batch(mill, batch) }
   }
 }
 
@@ -315,7 +298,7 @@ fn set_up_move(mill: TestClient, client: TestClient, name: Str) {
   (from, to) =
     (listed(mill, "From {name.first_bytes(1)}"), listed(mill, "To {name.first_bytes(1)}"))
   label = Label { client, request: posted(client, 30, from, [to], "{name}'s gloves") }
-  both = [from, to].map(shade => mill.send(Server.planning.invite(shade, [label.request], 7, "")))
+  both = [from, to].map(shade => invite_to(mill, shade, [label]))
   label.commit(both[0])
   label.move(both[1])
 }
@@ -329,8 +312,5 @@ fn set_up_plan(mill: TestClient, client: TestClient, name: Str) {
   var own = mill.send(Server.plan.work_out([]))
   own.vats.retain(vat => vat.shade.id == shade)
   own.proposals.retain(proposal => proposal.shade_id == shade)
-  for batch in mill.send(sending(own)) {
-    tally = Seen.of(mill.send(Server.batches.one(batch)).tally else panic("it's still open"))
-    mill.send(Server.planning.call_off(tally))
-  }
+  for batch in mill.send(sending(own)) { call_off_batch(mill, batch) }
 }

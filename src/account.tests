@@ -4,7 +4,8 @@ import ./batches
 import ./main { play }
 import ./people
 import ./helpers/accounts { joined, post_join, sign_in_by_form }
-import ./helpers/mail { mailed_code }
+import ./helpers/emails { mailed_code }
+import ./helpers/mill { confirm_batch }
 import ./helpers/season { Season }
 
 test "signing in takes the right password, which its owner can change" with scenarios, test_tabs {
@@ -52,7 +53,7 @@ test "a label isn't told that the mill has its contact details, since it hasn't"
     tab.type("Contact details for partners", "01770 302000")
     tab.click("Save")
     batch = season.fill_oat()
-    season.confirm(batch)
+    confirm_batch(season.mill, batch)
     expect not season.mill.post_call(Server.batches.one(batch)).contains("01770")
     expect not season.mill.post_call(Server.people.list()).contains("01770")
     expect tab.screen().contains("The mill sees your name, but not your contact details.")

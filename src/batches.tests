@@ -1,17 +1,18 @@
-import calls { Edit }
+import calls
 import test_tabs { css }
 import server/scenarios { becomes_true, wait }
 import ./main { play }
+import ./helpers/accounts { set_profile }
 import ./helpers/labels { edit_request }
+import ./helpers/mill { confirm_batch, invite_to, kilos_in }
 import ./helpers/season { Season }
 
 with scenarios
 
 test "a label finds its invitation, commits, withdraws and changes its mind" with test_tabs {
   play(() => {
-    season = Season()
-    Season { oat, ann, bo, di, .. } = season
-    ann.commit(season.invite(oat, [ann, bo, di]))
+    Season { mill, oat, ann, bo, di, .. } = Season()
+    ann.commit(invite_to(mill, oat, [ann, bo, di]))
     tab = bo.client.open_tab("/batches")
     expect tab.texts(css("tbody td"))[..6]
       == ["Oat", "1", "Gathering commitments", "None", "18 kg", "30 kg"]
@@ -37,19 +38,14 @@ test "a label finds its invitation, commits, withdraws and changes its mind" wit
 test "partners meet when the batch is confirmed, and nobody else does" with test_tabs {
   play(() => {
     season = Season()
-    Season { ann, bo, di, .. } = season
-    was = ann.client.send(Server.account.my_profile())
-    _ = ann.client.send(Server.account.update_profile(Edit.of(was, Profile {
-      name: "Arran",
-      contact: "arran.example",
-    })))
-
+    Season { mill, ann, bo, di, .. } = season
+    _ = set_profile(ann.client, "Arran", contact: "arran.example")
     batch = season.fill_oat()
     (partner, bystander) =
       (bo.client.open_tab("/batches/{batch}"), di.client.open_tab("/batches/{batch}"))
     expect not partner.screen().contains("rran")
 
-    season.confirm(batch)
+    confirm_batch(mill, batch)
     wait(15s)
     expect partner.texts(css(".who strong")) == ["Arran", "You"]
       and partner.is_visible("arran.example")
@@ -64,9 +60,8 @@ test "partners meet when the batch is confirmed, and nobody else does" with test
 
 test "a commitment that's overtaken by one from another device is refused in words" with test_tabs {
   play(() => {
-    season = Season()
-    Season { oat, ink, ann, bo, cy, .. } = season
-    (first, second) = (season.invite(oat, [ann, bo]), season.invite(ink, [ann, cy]))
+    Season { mill, oat, ink, ann, bo, cy, .. } = Season()
+    (first, second) = (invite_to(mill, oat, [ann, bo]), invite_to(mill, ink, [ann, cy]))
     tab = ann.client.open_tab("/batches/{first}")
     tab.set_network(:late_request(2s))
     tab.click("Commit 18 kg")
@@ -75,15 +70,14 @@ test "a commitment that's overtaken by one from another device is refused in wor
       10s,
       () => tab.is_visible("Those kilos are already committed to another batch."),
     )
-    expect season.kilos_in(first) == 0
+    expect kilos_in(mill, first) == 0
   })
 }
 
 test "a planner can confirm once the vat is full" with test_tabs {
   play(() => {
-    season = Season()
-    Season { mill, oat, ann, bo, .. } = season
-    batch = season.invite(oat, [ann, bo])
+    Season { mill, oat, ann, bo, .. } = Season()
+    batch = invite_to(mill, oat, [ann, bo])
     ann.commit(batch)
     expect not ann.client.open_tab("/batches/{batch}").is_visible("Confirm batch")
     tab = mill.open_tab("/batches/{batch}")
@@ -101,7 +95,7 @@ test "a planner can confirm once the vat is full" with test_tabs {
 test "a planner gives an overdue batch longer, and then calls it off" with test_tabs {
   play(() => {
     season = Season()
-    batch = season.invite(season.oat, [season.ann, season.bo])
+    batch = invite_to(season.mill, season.oat, [season.ann, season.bo])
     wait(24h * 8)
     expect not season.ann.client.open_tab("/batches/{batch}").is_visible("Commit 18 kg")
     tab = season.mill.open_tab("/batches/{batch}")
@@ -118,7 +112,7 @@ test "the board reminds each person of just what's waiting for them" with test_t
   play(() => {
     season = Season()
     Season { mill, ink, bo, cy, di, .. } = season
-    (_, _) = (season.fill_oat(), season.invite(ink, [cy, di]))
+    (_, _) = (season.fill_oat(), invite_to(mill, ink, [cy, di]))
     expect bo.client.open_tab("/").count(css(".reminder")) == 0
     expect di.client.open_tab("/").texts(css("nav .badge")) == ["2"]
     expect mill.send(Server.batches.to_do()).size == 1
@@ -132,7 +126,7 @@ test "the board reminds each person of just what's waiting for them" with test_t
 test "a batch that has run out of time waits for the planner, and not its labels" with test_tabs {
   play(() => {
     season = Season()
-    (_, _) = (season.fill_oat(), season.invite(season.ink, [season.cy]))
+    (_, _) = (season.fill_oat(), invite_to(season.mill, season.ink, [season.cy]))
     wait(24h * 8)
     expect season.cy.client.send(Server.batches.to_do()).is_empty()
     expect season.mill.open_tab("/").texts(css(".reminder p"))
@@ -142,10 +136,9 @@ test "a batch that has run out of time waits for the planner, and not its labels
 
 test "a batch says which of its invited requests can no longer join" with test_tabs {
   play(() => {
-    season = Season()
-    Season { mill, oat, ink, ann, bo, cy, di, .. } = season
-    batch = season.invite(oat, [ann, bo, di])
-    ann.commit(season.invite(ink, [ann, cy]))
+    Season { mill, oat, ink, ann, bo, cy, di, .. } = Season()
+    batch = invite_to(mill, oat, [ann, bo, di])
+    ann.commit(invite_to(mill, ink, [ann, cy]))
     edit_request(bo.client, bo.request, it => { it.alternatives = [] })
     tab = mill.open_tab("/batches/{batch}")
     expect tab.texts(css(".standing")) == ["No answer yet", "In another batch", "Dropped the shade"]

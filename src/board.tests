@@ -8,6 +8,7 @@ import ./people
 import ./planning
 import ./helpers/accounts { disable_label, invited, joined, signed_in }
 import ./helpers/labels { posted }
+import ./helpers/mill { confirm_batch, invite_to }
 import ./helpers/season { Season }
 
 with scenarios
@@ -83,7 +84,7 @@ test "committed kilos count toward one shade, and leave the board once confirmed
     season.di.decline(batch)
     tab.reload()
     expect tab.texts(css(".weight strong")) == ["30", "30", "5", "0"]
-    season.confirm(batch)
+    confirm_batch(season.mill, batch)
     tab.reload()
     expect tab.texts(css(".vat-card h3")) == ["Ink", "Oat", "Moss", "Rust"]
     expect tab.texts(css(".weight strong")) == ["30", "5", "5", "0"]
@@ -103,9 +104,8 @@ test "a label sees who would have to compromise, but no names" with test_tabs {
 
 test "a shade shows who has answered, and links to the batch for those invited" with test_tabs {
   play(() => {
-    season = Season()
-    Season { oat, ann, bo, di, .. } = season
-    ann.commit(season.invite(oat, [ann, bo]))
+    Season { mill, oat, ann, bo, di, .. } = Season()
+    ann.commit(invite_to(mill, oat, [ann, bo]))
     tab = di.client.open_tab("/vats/{oat}")
     expect tab.texts(css(".standing .badge")) == ["Committed", "Invited"]
     expect not tab.is_visible("See the invitation")

@@ -1,5 +1,4 @@
 // What disabling a label does to its batches.
-import calls { Seen }
 import tasks
 import test_tabs { BrowserTab, css }
 import server/members
@@ -13,12 +12,12 @@ import ./batches
 import ./board
 import ./main { play }
 import ./people
-import ./planning { Tally }
+import ./planning
 import ./rows { Batch, Invitation, Profile, Purpose, Request, Shade }
 import ./state { store_options }
 import ./helpers/accounts { departure_of, disable_label, id_of, invited, person_named, signed_in }
 import ./helpers/labels { edit_request, Label, posted }
-import ./helpers/mill { listed }
+import ./helpers/mill { confirm_batch, invite_to, kilos_in, listed, tally_of }
 
 with scenarios
 
@@ -32,26 +31,13 @@ fn FirstLot.new() -> FirstLot {
   ann = Label("ann", "Scarves", 18, oat, [])
   bo = Label("bo", "Hats", 12, oat, [])
   cy = Label("cy", "Gloves", 12, oat, [])
-  lot = mill.send(Server.planning.invite(oat, [ann.request, bo.request, cy.request], 7, ""))
+  lot = invite_to(mill, oat, [ann, bo, cy])
   ann.commit(lot)
   bo.commit(lot)
   FirstLot { mill, lot, ann, bo, cy }
 }
 
-fn FirstLot.kilos(self) -> Int { @mill.send(Server.batches.one(@lot)).summary.kilos }
-
 fn FirstLot.open(self, client: TestClient) -> BrowserTab { client.open_tab("/batches/{@lot}") }
-
-fn FirstLot.tally(self) -> Seen<Tally> {
-  Seen.of(@mill.send(Server.batches.one(@lot)).tally else panic("the batch has ended"))
-}
-
-fn FirstLot.confirm(self) { @mill.send(Server.planning.confirm(@tally())) }
-
-// The names that a label is shown on lot 1, which include its own.
-fn FirstLot.met_by(self, label: Label) -> List<Text> {
-  label.client.send(Server.batches.one(@lot)).places.filter_map(place => place.partner?.name)
-}
 
 const twelve_short = "Only 18 kg is committed, and Oat needs 30 kg."
 
@@ -59,12 +45,13 @@ test "a disabled label's kilos leave the batch, which is short until another lab
   play(() => {
     first = FirstLot()
     disable_label(first.mill, "bo")
-    expect first.kilos() == 18
-    expect first.confirm() fails e and e.message == twelve_short
+    expect kilos_in(first.mill, first.lot) == 18
+    expect confirm_batch(first.mill, first.lot) fails e and e.message == twelve_short
 
     first.cy.commit(first.lot)
-    first.confirm()
-    expect first.kilos() == 30 and first.met_by(first.ann) == ["ann", "cy"]
+    confirm_batch(first.mill, first.lot)
+    expect kilos_in(first.mill, first.lot) == 30
+      and first.ann.partners_shown(first.lot) == ["ann", "cy"]
   })
 }
 
@@ -73,12 +60,12 @@ test "disabling a label that committed far too much lets the batch go ahead with
     first = FirstLot()
     edit_request(first.cy.client, first.cy.request, it => { it.kilos = 5_000 })
     first.cy.commit(first.lot)
-    expect first.kilos() == 5_030
+    expect kilos_in(first.mill, first.lot) == 5_030
 
     disable_label(first.mill, "cy")
-    expect first.kilos() == 30
-    first.confirm()
-    expect first.met_by(first.ann) == ["ann", "bo"]
+    expect kilos_in(first.mill, first.lot) == 30
+    confirm_batch(first.mill, first.lot)
+    expect first.ann.partners_shown(first.lot) == ["ann", "bo"]
   })
 }
 
@@ -113,7 +100,7 @@ test "enabling a label commits nothing, and it can commit again" with test_tabs 
     expect tab.is_visible("18 of 30 kg") and tab.is_visible("24 kg yet to answer")
     expect first.mill.send(Server.board.vats())[0].kilos == 42
     tab.click("Commit 12 kg")
-    expect first.kilos() == 30
+    expect kilos_in(first.mill, first.lot) == 30
   })
 }
 
@@ -139,7 +126,7 @@ test "if a label is disabled as its batch is confirmed, only one of them succeed
   play(() => {
     (first, (planner, _)) = (FirstLot(), invited("pat", :planner))
     both = [
-      planner.new_call(Server.planning.confirm(first.tally())),
+      planner.new_call(Server.planning.confirm(tally_of(first.mill, first.lot))),
       first.mill.new_call(Server.people.disable(departure_of(first.mill, "bo"))),
     ]
     leader = each(0, 1)
@@ -161,11 +148,11 @@ test "the mill is told what disabling a label would free, and can cancel" with t
     tab.click("Disable bo@example.com")
     expect tab.is_visible("Disable bo?") and tab.is_visible("12 kg will leave lot 1. {no_way_back}")
     tab.click("Cancel")
-    expect first.kilos() == 30 and not person_named(planner, "bo").is_disabled
+    expect kilos_in(first.mill, first.lot) == 30 and not person_named(planner, "bo").is_disabled
 
     tab.click("Disable bo@example.com")
     tab.click("Disable")
-    expect first.kilos() == 18 and tab.is_visible("Enable bo@example.com")
+    expect kilos_in(first.mill, first.lot) == 18 and tab.is_visible("Enable bo@example.com")
 
     // Cy has nothing to free, so there's no question.
     tab.click("Disable cy@example.com")
@@ -178,16 +165,16 @@ test "the mill is told what disabling a label would free, and can cancel" with t
 // Lists a shade, and has the label fill a batch of it with new requests. Returns the batch's id.
 fn FirstLot.fill_another(self, shade_name: Str, label: Label, weights: [Int]) -> Text {
   shade = listed(@mill, shade_name, weights.sum())
-  group = weights.map(kilos => posted(label.client, kilos, shade))
-  batch = @mill.send(Server.planning.invite(shade, group, 7, ""))
-  for request in group { Label { ..label, request }.commit(batch) }
+  group = weights.map(kilos => Label { ..label, request: posted(label.client, kilos, shade) })
+  batch = invite_to(@mill, shade, group)
+  for member in group { member.commit(batch) }
   batch
 }
 
 test "an overdue batch loses a disabled label, and a confirmed one keeps it" with test_tabs {
   play(() => {
     first = FirstLot()
-    first.confirm()
+    confirm_batch(first.mill, first.lot)
     second = first.fill_another("Moss", first.bo, [25])
     wait(24h * 8)
     tab = first.mill.open_tab("/people")
@@ -228,7 +215,7 @@ test "no kilos are freed that the mill wasn't asked about" with test_tabs {
     first.cy.commit(first.lot)
     tab.set_network(:ok)
     wait(15s)
-    expect first.kilos() == 42 and not person_named(first.mill, "cy").is_disabled
+    expect kilos_in(first.mill, first.lot) == 42 and not person_named(first.mill, "cy").is_disabled
 
     // And joins another lot while the question is open.
     tab.click("Disable cy@example.com")
@@ -236,7 +223,7 @@ test "no kilos are freed that the mill wasn't asked about" with test_tabs {
     _ = first.fill_another("Moss", first.cy, [25])
     wait(15s)
     tab.click("Disable")
-    expect first.kilos() == 42 and not person_named(first.mill, "cy").is_disabled
+    expect kilos_in(first.mill, first.lot) == 42 and not person_named(first.mill, "cy").is_disabled
     expect tab.screen().contains("this has changed since you saw it")
 
     tab.click("Disable cy@example.com")
@@ -254,7 +241,8 @@ test "if a label commits as it's disabled, only one of them succeeds" {
     leader = each(0, 1)
     replies = simulate(only: [], () => tasks.map_index(2, i => both[(leader + i) % 2].send()))
     expect replies.count(reply => reply.status() == 200) == 1
-    expect (person_named(first.mill, "cy").is_disabled, first.kilos()) is (true, 30) | (false, 42)
+    is_disabled = person_named(first.mill, "cy").is_disabled
+    expect (is_disabled, kilos_in(first.mill, first.lot)) is (true, 30) | (false, 42)
   })
 }
 
@@ -318,11 +306,8 @@ test "a start frees the kilos of a label that an earlier release disabled" {
     for _ in 0..2 {
       start(["DATA=earlier"])
       mill = signed_in("admin")
-      batch = mill.send(Server.batches.one("first"))
-      expect batch.summary.kilos == 18
-      tally = batch.tally else panic("it's still gathering")
-      expect mill.send(Server.planning.confirm(Seen.of(tally))) fails e
-        and e.message == twelve_short
+      expect kilos_in(mill, "first") == 18
+      expect confirm_batch(mill, "first") fails e and e.message == twelve_short
     }
   })
 }

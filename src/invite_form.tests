@@ -4,10 +4,9 @@ import server/scenarios { TestClient, wait }
 import ./batches
 import ./board
 import ./main { play }
-import ./planning
 import ./helpers/accounts { signed_in }
 import ./helpers/labels { edit_request, Label }
-import ./helpers/mill { listed }
+import ./helpers/mill { invite_to, listed }
 
 with scenarios, test_tabs
 
@@ -173,9 +172,7 @@ test "the form marks just the ticked compromises, and invites just those ticked,
 
     // Zed keeps the vat fillable, and so the form open, whatever the others ask for.
     (bo, zed) = (Label("bo", "Socks", 10, oat, [moss]), Label("zed", "Socks", 25, oat, [moss]))
-    if not is_first {
-      _ = mill.send(Server.planning.invite(moss, [zed.request], 7, ""))
-    }
+    if not is_first { _ = invite_to(mill, moss, [zed]) }
 
     var wishes: List<Wish> = [
       Wish { name: "ann", label: ann, kilos: 20 },

@@ -1,31 +1,23 @@
 // These run in Chromium, since the simulated browser has no layout.
-import calls { Edit, Seen }
+import calls { Edit }
 import test_tabs { css }
 import server/scenarios { TestClient }
-import ./account { Profile }
-import ./batches
 import ./main { play }
-import ./planning
 import ./shades
-import ./helpers/accounts { joined, signed_in }
+import ./helpers/accounts { joined, set_profile, signed_in }
 import ./helpers/labels { Label, posted }
-import ./helpers/mill { listed }
+import ./helpers/mill { confirm_batch, invite_to, listed }
 import ./helpers/season { Season }
 
 with scenarios, test_tabs
-
-fn set_profile(client: TestClient, profile: Profile) {
-  was = client.send(Server.account.my_profile())
-  _ = client.send(Server.account.update_profile(Edit.of(was, profile)))
-}
 
 test "a partner's contact details can be read to their end" {
   play(() => {
     season = Season()
     contact = "Ask for Morag: studio@arranknits.example or +44 1770 302 000, weekdays 9 to 5"
-    set_profile(season.ann.client, Profile { name: "Arran Knits", contact })
+    _ = set_profile(season.ann.client, "Arran Knits", contact: contact)
     batch = season.fill_oat()
-    season.confirm(batch)
+    confirm_batch(season.mill, batch)
     tab = season.bo.client.open_tab("/batches/{batch}")
     tab.resize(each(390, 1280), 800)
     expect tab.is_visible(contact) and not tab.overflows_horizontally(css(".who small"))
@@ -46,7 +38,7 @@ test "no screen cuts off the longest text that people can enter" {
     (oat, ink) =
       (listed(mill, longest("o{piece}", 40), 2), listed(mill, longest("i{piece}", 40), 2))
     for client in [ann, bo] {
-      set_profile(client, Profile { name: longest(piece, 100), contact: longest(piece, 200) })
+      _ = set_profile(client, longest(piece, 100), contact: longest(piece, 200))
     }
 
     var paths: List<Text> = ["/", "/vats/{oat}", "/batches", "/shades", "/account"]
@@ -56,14 +48,11 @@ test "no screen cuts off the longest text that people can enter" {
         request: posted(client, 1, ink, [oat], longest(piece, 80)),
       })
 
-      batch = mill.send(
-        Server.planning.invite(oat, labels.map(label => copy label.request), 7, longest(piece, 500))
-      )
+      batch = invite_to(mill, oat, labels, terms: longest(piece, 500))
       paths.push("/batches/{batch}")
       if not is_confirmed { continue }
       for label in labels { label.commit(batch) }
-      tally = mill.send(Server.batches.one(batch)).tally else panic("it's still open")
-      mill.send(Server.planning.confirm(Seen.of(tally)))
+      confirm_batch(mill, batch)
     }
 
     // The plan then has a vat with a compromise, and a request that's left over.
@@ -99,7 +88,8 @@ test "the question before a move fits the longest shade name" {
     season = Season()
     shade = listed(season.mill, longest("w", 40), 2)
     ann = Label { ..season.ann, request: posted(season.ann.client, 5_000, shade, [season.oat]) }
-    (first, second) = (season.invite(shade, [ann]), season.invite(season.oat, [ann]))
+    (first, second) =
+      (invite_to(season.mill, shade, [ann]), invite_to(season.mill, season.oat, [ann]))
     ann.commit(first)
     tab = ann.client.open_tab("/batches/{second}")
     tab.resize(each(390, 1280), 800)
@@ -111,7 +101,7 @@ test "the question before a move fits the longest shade name" {
 test "the mill's links fit in the bar at any width" {
   play(() => {
     mill = signed_in("admin")
-    set_profile(mill, Profile { name: longest("w", 100), contact: "" })
+    _ = set_profile(mill, longest("w", 100))
     tab = mill.open_tab("/plan")
     for width in [360, 768, 769, 820, 1151, 1152] {
       tab.resize(width, 800)

@@ -14,7 +14,8 @@ import ./planning { Tally }
 import ./requests { Details }
 import ./shades
 import ./helpers/accounts { departure_of, invited, signed_in }
-import ./helpers/mill { listed, sending }
+import ./helpers/emails { emails_since }
+import ./helpers/mill { kilos_in, listed, sending }
 
 with scenarios, test_tabs
 
@@ -572,10 +573,9 @@ fn expect_agreement(actions: [Action]) {
       }
     }
 
-    wait(30s)
-    emails = since.outgoing_calls("MAIL")
+    emails = emails_since(since)
     expect not emails.is_empty()
-    expect emails.all(email => not Name.all.any(name => email.body.contains(name.name)))
+    expect emails.all(email => not Name.all.any(name => email.contains(name.name)))
   })
 }
 

@@ -13,11 +13,12 @@ import ./answers { Answer, Lot, Move }
 import ./batches
 import ./main { play }
 import ./people
-import ./planning { Tally }
+import ./planning
 import ./requests
 import ./helpers/accounts { departure_of, disable_label, signed_in }
+import ./helpers/emails { emails_since }
 import ./helpers/labels { edit_request, Label }
-import ./helpers/mill { listed }
+import ./helpers/mill { call_off_batch, confirm_batch, invite_to, kilos_in, listed, tally_of }
 
 with scenarios
 
@@ -40,24 +41,17 @@ fn TwoLots.new() -> TwoLots {
   bo = Label("bo", "Hats", 18, oat, [])
   cy = Label("cy", "Cardigans", 12, oat, [])
   di = Label("di", "Gloves", 10, moss, [])
-  first = mill.send(Server.planning.invite(oat, [ann.request, bo.request, cy.request], 3, ""))
-  second = mill.send(Server.planning.invite(moss, [ann.request, di.request], 7, ""))
+  first = invite_to(mill, oat, [ann, bo, cy], days: 3)
+  second = invite_to(mill, moss, [ann, di])
   for label in [ann, bo, cy] { label.commit(first) }
   di.commit(second)
   TwoLots { mill, oat, first, second, ann, bo, cy, di }
 }
 
 fn TwoLots.kilos(self) -> (Int, Int) {
-  [second, first] = @mill.send(Server.batches.list()) else panic("there are two")
-  (first.kilos, second.kilos)
+  expect @mill.send(Server.batches.list()).size == 2
+  (kilos_in(@mill, @first), kilos_in(@mill, @second))
 }
-
-fn TwoLots.tally(self, batch: Str) -> Seen<Tally> {
-  Seen.of(@mill.send(Server.batches.one(batch)).tally else panic("the batch has ended"))
-}
-
-fn TwoLots.confirm(self, batch: Str) { @mill.send(Server.planning.confirm(@tally(batch))) }
-fn TwoLots.call_off(self, batch: Str) { @mill.send(Server.planning.call_off(@tally(batch))) }
 
 // What Ann's request reads on each lot.
 fn TwoLots.anns_answers(self) -> (Answer, Answer) {
@@ -133,7 +127,7 @@ test "kilos aren't moved out of a confirmed batch, or into one" {
       (first, "Lot 1 has been confirmed, so those kilos can't leave it."),
       (second, "That batch has already been confirmed."),
     )
-    lots.confirm(confirmed)
+    confirm_batch(lots.mill, confirmed)
     expect ann.possible_move(second) is none
     expect ann.client.send(moving) fails e and e.message == reason
     expect lots.kilos() == (50, 25)
@@ -152,7 +146,7 @@ test "kilos aren't moved to where they are, or from a batch that the question di
     ink = listed(mill, "Ink", 20)
     ann.decline(first)
     edit_request(ann.client, ann.request, it => { it.alternatives = [oat, ink] })
-    ann.commit(mill.send(Server.planning.invite(ink, [ann.request], 7, "")))
+    ann.commit(invite_to(mill, ink, [ann]))
     expect ann.client.send(Server.answers.move(asked)) fails e
       and e.message == "Those kilos are no longer in lot 1."
     expect mill.send(Server.batches.list()).map(it => it.kilos) == [20, 10, 30]
@@ -215,9 +209,9 @@ test "of a move and something that it clashes with, sent at once, only one succe
     (rival, kilos_otherwise) = each(
       (ann.client.new_call(moving), (30, 30)),
       (ann.client.new_call(Server.answers.decline(ann.offer(first))), (30, 10)),
-      (mill.new_call(Server.planning.confirm(lots.tally(first))), (50, 10)),
-      (mill.new_call(Server.planning.call_off(lots.tally(first))), (0, 10)),
-      (mill.new_call(Server.planning.call_off(lots.tally(second))), (50, 0)),
+      (mill.new_call(Server.planning.confirm(tally_of(mill, first))), (50, 10)),
+      (mill.new_call(Server.planning.call_off(tally_of(mill, first))), (0, 10)),
+      (mill.new_call(Server.planning.call_off(tally_of(mill, second))), (50, 0)),
       (mill.new_call(Server.people.disable(departure_of(mill, "ann"))), (30, 10)),
     )
     (both, leader) = ([ann.client.new_call(moving), rival], each(0, 1))
@@ -257,8 +251,7 @@ test "a label is asked first, and its move fills both lots without an email" wit
     tab.click("Move them")
     expect tab.is_visible("30 of 25 kg") and tab.is_visible("Ready to confirm")
     expect tab.is_visible("Withdraw") and not tab.is_visible(button)
-    wait(30s)
-    expect since.outgoing_calls("MAIL").is_empty()
+    expect emails_since(since).is_empty()
 
     bos = open(bo, first)
     expect bos.is_visible("30 of 30 kg") and bos.is_visible("Ready to confirm")
@@ -267,7 +260,7 @@ test "a label is asked first, and its move fills both lots without an email" wit
     expect bos.texts(css(".shares .number")) == ["18 kg", "12 kg", "20 kg"]
     expect not bos.is_visible(button)
 
-    for batch in [first, second] { lots.confirm(batch) }
+    for batch in [first, second] { confirm_batch(lots.mill, batch) }
     expect open(ann, second).texts(css(".who strong")) == ["You", "di"]
     expect open(ann, first).texts(css(".who strong")) == ["Another label", "Another label"]
   })
@@ -304,7 +297,7 @@ test "other labels' answers don't stop a move, though it leaves a lot short" wit
     if each(false, true) { wait(15s) }
     tab.click("Move them")
     expect lots.kilos() == (18, 30)
-    expect lots.confirm(lots.first) fails e
+    expect confirm_batch(lots.mill, lots.first) fails e
       and e.message == "Only 18 kg is committed, and Oat needs 30 kg."
   })
 }
@@ -353,10 +346,10 @@ test "a move that's overtaken while its question is open is refused in words" wi
     if not has_heard { tab.set_network(:offline) }
     match mishap {
       :out_of_time => wait(1m)
-      :called_off => lots.call_off(lots.second)
+      :called_off => call_off_batch(lots.mill, lots.second)
       :withdrawn => lots.ann.decline(lots.first)
       :reweighed => lots.recommit_ann(it => { it.kilos = 22 })
-      :confirmed => lots.confirm(lots.first)
+      :confirmed => confirm_batch(lots.mill, lots.first)
     }
 
     if has_heard { wait(15s) }
@@ -374,7 +367,7 @@ test "a label whose new lot is called off has declined the old, and can commit" 
   play(() => {
     lots = TwoLots()
     lots.ann.move(lots.second)
-    lots.call_off(lots.second)
+    call_off_batch(lots.mill, lots.second)
     tab = open(lots.ann, lots.first)
     expect tab.is_visible("30 of 30 kg") and not tab.screen().contains("yet to answer")
     expect tab.texts(css(".who strong")) == ["Another label", "Another label", "You"]

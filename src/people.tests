@@ -1,4 +1,3 @@
-import calls { Edit }
 import system { FakeDisk, FakeEnv }
 import test_tabs { open_tab }
 import server/saved_state
@@ -7,8 +6,10 @@ import ./account
 import ./main { play }
 import ./people
 import ./reset
-import ./helpers/accounts { departure_of, id_of, invited, joined, person_named, signed_in }
-import ./helpers/mail { mailed_code }
+import ./helpers/accounts {
+  departure_of, id_of, invited, joined, person_named, set_profile, signed_in,
+}
+import ./helpers/emails { mailed_code }
 
 test "an admin invites someone as a planner, demotes them, and disables them"
     with scenarios, test_tabs {
@@ -58,9 +59,8 @@ test "nothing that the mill does changes the name or contact details of someone 
   play(() => {
     (admin, (planner, _)) = (signed_in("admin"), invited("pat", :planner))
     di = if each(true, false) { joined("di") } else { invited("di").0 }
-    was = di.send(Server.account.my_profile())
     profile = account.Profile { name: "Di", contact: "07700 900123" }
-    _ = di.send(Server.account.update_profile(Edit.of(was, profile)))
+    _ = set_profile(di, profile.name, contact: profile.contact)
     (id, saved) = (id_of(admin, "di"), stored_rows("profiles"))
     expect saved.any(row => row.value.contains("07700 900123"))
 

@@ -8,7 +8,7 @@ import ./requests
 import ./shades
 import ./helpers/accounts { disable_label, id_of }
 import ./helpers/labels { edit_request, Label, posted }
-import ./helpers/mill { listed, outline }
+import ./helpers/mill { invite_to, listed, outline, tally_of }
 import ./helpers/six_labels { SixLabels }
 
 with scenarios
@@ -66,7 +66,7 @@ test "a retired shade isn't planned with, but is still a favorite to give up" {
 test "a request is set aside until it answers, however late that is" {
   play(() => {
     six = SixLabels()
-    batch = six.invite(six.oat, [six.ann, six.bo, six.cy])
+    batch = invite_to(six.mill, six.oat, [six.ann, six.bo, six.cy])
     wait(each(0s, 24h * 8))
     expect outline(six.plan()) == "left: di ed flo; aside: 3"
     six.ann.decline(batch)
@@ -77,7 +77,8 @@ test "a request is set aside until it answers, however late that is" {
 test "a request that declines one batch is still set aside for another" {
   play(() => {
     six = SixLabels()
-    (oat, _) = (six.invite(six.oat, [six.ann, six.bo]), six.invite(six.moss, [six.ann, six.di]))
+    oat = invite_to(six.mill, six.oat, [six.ann, six.bo])
+    _ = invite_to(six.mill, six.moss, [six.ann, six.di])
     six.ann.decline(oat)
     expect outline(six.plan()) == "left: cy ed flo; aside: 3"
   })
@@ -86,7 +87,7 @@ test "a request that declines one batch is still set aside for another" {
 test "a request that has dropped a batch's shade has nothing to answer" {
   play(() => {
     six = SixLabels()
-    _ = six.invite(six.oat, [six.ann, six.bo, six.cy])
+    _ = invite_to(six.mill, six.oat, [six.ann, six.bo, six.cy])
     edit_request(six.ann.client, six.ann.request, it => {
       (it.favorite, it.alternatives) = (copy six.moss, [])
     })
@@ -98,13 +99,14 @@ test "a request that has dropped a batch's shade has nothing to answer" {
 test "committed kilos are out of the plan, and a batch that has ended holds nobody else" {
   play(() => {
     six = SixLabels()
-    batch = six.invite(six.oat, [six.ann, six.bo, six.cy])
+    batch = invite_to(six.mill, six.oat, [six.ann, six.bo, six.cy])
     for label in [six.bo, six.cy] { label.commit(batch) }
     expect outline(six.plan()) == "left: di ed flo; aside: 1"
 
+    tally = tally_of(six.mill, batch)
     (ending, after) = each(
-      (Server.planning.confirm(six.tally(batch)), "Moss 30: di ann (Oat); left: ed flo; aside: 0"),
-      (Server.planning.call_off(six.tally(batch)), first_plan),
+      (Server.planning.confirm(tally), "Moss 30: di ann (Oat); left: ed flo; aside: 0"),
+      (Server.planning.call_off(tally), first_plan),
     )
     six.mill.send(ending)
     expect outline(six.plan()) == after and six.plan().shades.size == 3
@@ -114,7 +116,7 @@ test "committed kilos are out of the plan, and a batch that has ended holds nobo
 test "a disabled label's request is neither planned with nor waited for" {
   play(() => {
     six = SixLabels()
-    _ = six.invite(six.oat, [six.bo, six.cy])
+    _ = invite_to(six.mill, six.oat, [six.bo, six.cy])
     for name in ["bo", "di"] { disable_label(six.mill, name) }
     expect outline(six.plan()) == "left: ann ed flo; aside: 1"
     for name in ["bo", "di"] { six.mill.send(Server.people.enable(id_of(six.mill, name))) }

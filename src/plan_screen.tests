@@ -4,12 +4,11 @@ import test_tabs { BrowserTab, css }
 import server/scenarios { checkpoint, wait }
 import ./batches
 import ./main { play }
-import ./planning
 import ./shades
 import ./helpers/accounts { disable_label, invited, signed_in }
+import ./helpers/emails { emails_since }
 import ./helpers/labels { edit_request, posted }
-import ./helpers/mail { emails_since }
-import ./helpers/mill { lots }
+import ./helpers/mill { call_off_batch, invite_to, lots }
 import ./helpers/six_labels { SixLabels }
 
 with scenarios, test_tabs
@@ -103,7 +102,7 @@ test "terms last through a look at another screen, until they're sent" {
 
     _ = posted(six.flo.client, 50, six.oat)
     oat_lot = copy six.mill.send(Server.batches.list())[0].id
-    six.mill.send(Server.planning.call_off(six.tally(oat_lot)))
+    call_off_batch(six.mill, oat_lot)
     tab.click("Plan")
     expect tab.value("Terms for Oat") == ""
   })
@@ -158,7 +157,7 @@ test "a plan that's out of date gives way to a fresh one, which keeps the terms"
     wait(each(0s, 1m))
     tab.click("Send invitations")
     expect tab.is_visible(refusal) and totals(tab)[0] == kilos and vats(tab) == fresh
-    expect lots(six.mill) == [] and emails_since(since) == 0
+    expect lots(six.mill) == [] and emails_since(since).is_empty()
     expect tab.value("Terms for Oat") == "£85 a kilo"
 
     tab.click("Send invitations")
@@ -182,7 +181,7 @@ test "a new request changes neither the plan on the screen nor what's sent" {
 test "the plan is worked out again when the planner asks" {
   play(() => {
     six = SixLabels()
-    batch = six.invite(six.oat, [six.ann, six.bo, six.cy])
+    batch = invite_to(six.mill, six.oat, [six.ann, six.bo, six.cy])
     tab = six.mill.open_tab("/plan")
     expect tab.is_visible(no_vat) and left_over(tab) == ["di", "ed", "flo"]
     expect tab.is_visible("3 requests set aside, as yet to answer an invitation.")

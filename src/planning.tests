@@ -7,18 +7,19 @@ import ./main { play }
 import ./requests
 import ./shades
 import ./helpers/labels { Label }
+import ./helpers/mill { call_off_batch, confirm_batch, invite_to, kilos_in, tally_of }
 import ./helpers/season { Season }
 
 with scenarios
 
 test "a group has to accept the shade, and be able to fill its vat" {
   play(() => {
-    season = Season()
-    Season { mill, oat, ann, cy, di, .. } = season
-    expect season.invite(oat, [ann, di]) fails e
+    Season { mill, oat, ann, cy, di, .. } = Season()
+    expect invite_to(mill, oat, [ann, di]) fails e
       and e.message == "That group comes to 23 kg, and Oat needs 30 kg."
-    expect season.invite(oat, [ann, ann]) fails e and e.message.contains("comes to 18 kg")
-    expect season.invite(oat, [ann, cy]) fails e and e.message.contains("doesn't accept this shade")
+    expect invite_to(mill, oat, [ann, ann]) fails e and e.message.contains("comes to 18 kg")
+    expect invite_to(mill, oat, [ann, cy]) fails e
+      and e.message.contains("doesn't accept this shade")
     expect mill.send(Server.planning.invite(oat, ["gone"], 7, "")) fails e
       and e.message.contains("has been removed")
     expect mill.send(Server.batches.list()).is_empty()
@@ -27,24 +28,22 @@ test "a group has to accept the shade, and be able to fill its vat" {
 
 test "a shade has one open invitation, and can't be retired meanwhile" {
   play(() => {
-    season = Season()
-    Season { mill, oat, ink, ann, bo, cy, .. } = season
-    _ = season.invite(oat, [ann, bo])
-    expect season.invite(oat, [ann, bo]) fails e
+    Season { mill, oat, ink, ann, bo, cy, .. } = Season()
+    _ = invite_to(mill, oat, [ann, bo])
+    expect invite_to(mill, oat, [ann, bo]) fails e
       and e.message == "Oat already has an open invitation."
     expect mill.send(Server.shades.set_retired(oat, true)) fails e
       and e.message.contains("open invitation")
 
     mill.send(Server.shades.set_retired(ink, true))
-    expect season.invite(ink, [cy]) fails e and e.message == "The mill no longer offers Ink."
+    expect invite_to(mill, ink, [cy]) fails e and e.message == "The mill no longer offers Ink."
   })
 }
 
 test "a label sees a batch only once it's invited, which only a planner can do" {
   play(() => {
-    season = Season()
-    Season { mill, oat, ann, bo, di, .. } = season
-    batch = season.invite(oat, [ann, bo])
+    Season { mill, oat, ann, bo, di, .. } = Season()
+    batch = invite_to(mill, oat, [ann, bo])
     inviting_di = Server.planning.invite_more(batch, [di.request])
     expect di.client.send(inviting_di) fails e and e.kind is :forbidden
     expect di.client.send(Server.batches.one(batch)) fails e and e.kind is :not_found
@@ -66,11 +65,11 @@ test "a batch is confirmed only at the minimum that's in force, which it then ke
     Season { mill, oat, .. } = season
     batch = season.fill_oat()
     _ = mill.send(Server.shades.set_minimum(oat, calls.Edit.of(30, 31)))
-    expect season.confirm(batch) fails e
+    expect confirm_batch(mill, batch) fails e
       and e.message == "Only 30 kg is committed, and Oat needs 31 kg."
 
     _ = mill.send(Server.shades.set_minimum(oat, calls.Edit.of(31, 30)))
-    season.confirm(batch)
+    confirm_batch(mill, batch)
     _ = mill.send(Server.shades.set_minimum(oat, calls.Edit.of(30, 99)))
     expect mill.send(Server.batches.one(batch)).summary.minimum == 30
   })
@@ -80,7 +79,7 @@ test "a planner can't decide on a group that has changed since they saw it" {
   play(() => {
     season = Season()
     batch = season.fill_oat()
-    seen = season.tally(batch)
+    seen = tally_of(season.mill, batch)
     season.di.commit(batch)
     for decision in [Server.planning.confirm(seen), Server.planning.call_off(seen)] {
       expect season.mill.send(decision) fails e and e.code == "changed_elsewhere"
@@ -97,11 +96,11 @@ test "nobody joins, leaves or calls off a confirmed batch" {
     late_calls = [
       (copy ann.client, Server.answers.decline(ann.offer(batch))),
       (copy di.client, Server.answers.commit(di.offer(batch))),
-      (copy mill, Server.planning.call_off(season.tally(batch))),
+      (copy mill, Server.planning.call_off(tally_of(mill, batch))),
       (copy mill, Server.planning.invite_more(batch, [di.request])),
       (copy mill, Server.planning.give_another_week(batch)),
     ]
-    season.confirm(batch)
+    confirm_batch(mill, batch)
     for (client, call) in late_calls {
       expect client.send(call) fails e and e.message == "That batch has already been confirmed."
     }
@@ -113,7 +112,7 @@ test "if a label withdraws as the planner confirms, only one of them succeeds" {
     season = Season()
     batch = season.fill_oat()
     both = [
-      season.mill.new_call(Server.planning.confirm(season.tally(batch))),
+      season.mill.new_call(Server.planning.confirm(tally_of(season.mill, batch))),
       season.bo.client.new_call(Server.answers.decline(season.bo.offer(batch))),
     ]
     first = each(0, 1)
@@ -129,18 +128,17 @@ test "calling a batch off frees its requests, and its shade" {
     season = Season()
     first = season.fill_oat()
     late_commit = Server.answers.commit(season.di.offer(first))
-    season.mill.send(Server.planning.call_off(season.tally(first)))
+    call_off_batch(season.mill, first)
     expect season.di.client.send(late_commit) fails e and e.message.contains("called off")
-    expect season.kilos_in(first) == 0 and season.kilos_in(season.fill_oat()) == 30
+    expect kilos_in(season.mill, first) == 0 and kilos_in(season.mill, season.fill_oat()) == 30
   })
 }
 
 test "a shade that a batch has had can't be removed, even once nobody wants it" {
   play(() => {
-    season = Season()
-    Season { mill, rust, .. } = season
+    Season { mill, rust, .. } = Season()
     ed = Label("ed", "Socks", 20, rust, [])
-    mill.send(Server.planning.call_off(season.tally(season.invite(rust, [ed]))))
+    call_off_batch(mill, invite_to(mill, rust, [ed]))
     ed.client.send(Server.requests.remove(Seen.of(ed.client.send(Server.requests.one(ed.request)))))
     expect mill.send(Server.shades.remove(rust)) fails e and e.message.contains("Retire it instead")
   })
@@ -158,7 +156,7 @@ test "another week lets a late label commit" {
     season.di.commit(batch)
     wait(1m)
     expect not season.mill.send(Server.batches.one(batch)).summary.is_open
-    season.confirm(batch)
+    confirm_batch(season.mill, batch)
   })
 }
 

@@ -3,7 +3,7 @@ import server/scenarios { anonymous, checkpoint }
 import ./account
 import ./main { play }
 import ./helpers/accounts { joined, sign_in_by_form }
-import ./helpers/mail { mailed_code }
+import ./helpers/emails { mailed_code }
 
 test "a mailed link replaces a forgotten password, and works once" with scenarios, test_tabs {
   play(() => {

@@ -5,14 +5,13 @@ import server/scenarios { checkpoint, kill, start, wait }
 import ./batches
 import ./main { play }
 import ./plan { Proposal, proposal_for, VatTerms }
-import ./planning
 import ./requests
 import ./shades
 import ./helpers/accounts { disable_label, invited, joined }
 import ./helpers/demand { busy_season, drawn }
+import ./helpers/emails { emails_since }
 import ./helpers/labels { edit_request, Label, posted }
-import ./helpers/mail { emails_since }
-import ./helpers/mill { listed, lots, outline, sending }
+import ./helpers/mill { confirm_batch, invite_to, listed, lots, outline, sending }
 import ./helpers/six_labels { SixLabels }
 
 with scenarios
@@ -30,7 +29,7 @@ test "sending makes an ordinary batch of each vat, whose labels meet only each o
     _ = mill.send(sending(plan, days))
     expect clerk.send(sending(plan)) fails e and e.code == "changed_elsewhere"
     expect lots(six.mill) == both_lots and outline(six.plan()) == "left: flo; aside: 5"
-    expect ["ann", "bo", "cy", "di", "ed", "flo"].map(name => emails_since(since, name))
+    expect ["ann", "bo", "cy", "di", "ed", "flo"].map(name => emails_since(since, to: name).size)
       == [1, 1, 1, 1, 1, 0]
 
     [oat, moss] = mill.send(Server.batches.list()) else panic("there are two lots")
@@ -38,16 +37,12 @@ test "sending makes an ordinary batch of each vat, whose labels meet only each o
     expect 0s <= oat.reply_by - (sent_at + 24h * days) < 1m
     for label in [ann, di] { label.commit(moss.id) }
     for label in [bo, cy, ed] { label.commit(oat.id) }
-    expect names_shown(ann, moss.id) == []
+    expect ann.partners_shown(moss.id) == ["?", "?"]
 
-    for lot in [moss, oat] { mill.send(Server.planning.confirm(six.tally(lot.id))) }
-    expect names_shown(ann, moss.id) == ["ann", "di"]
+    for lot in [moss, oat] { confirm_batch(mill, lot.id) }
+    expect ann.partners_shown(moss.id) == ["ann", "di"]
     expect ann.client.send(Server.batches.one(oat.id)) fails e and e.kind is :not_found
   })
-}
-
-fn names_shown(label: Label, batch: Str) -> List<Text> {
-  label.client.send(Server.batches.one(batch)).places.filter_map(place => place.partner?.name)
 }
 
 // Most of these leave both vats full, and are to the one that's sent last.
@@ -80,13 +75,13 @@ fn upset(six: SixLabels, how: Upset) {
       mill.send(Server.requests.remove(Seen.of(ed.client.send(Server.requests.one(ed.request)))))
     :disabled => disable_label(mill, "ed")
     :invited_elsewhere | :committed_elsewhere => {
-      batch = six.invite(rust, [ed, Label { ..flo, request: posted(flo.client, 40, rust) }])
+      batch = invite_to(mill, rust, [ed, Label { ..flo, request: posted(flo.client, 40, rust) }])
       if how is :committed_elsewhere { ed.commit(batch) }
     }
     :higher_minimum => _ = mill.send(Server.shades.set_minimum(oat, Edit.of(30, 31)))
     :lower_minimum => _ = mill.send(Server.shades.set_minimum(oat, Edit.of(30, 29)))
     :retired => mill.send(Server.shades.set_retired(oat, true))
-    :gathering => _ = six.invite(oat, [Label { ..flo, request: posted(flo.client, 40, oat) }])
+    :gathering => _ = invite_to(mill, oat, [Label { ..flo, request: posted(flo.client, 40, oat) }])
   }
 }
 
@@ -98,7 +93,7 @@ test "nothing is sent if one of the plan's requests or shades has changed" {
     wait(30s)
     (before, since) = (lots(six.mill), checkpoint())
     expect six.mill.send(sending(plan)) fails e and e.code == "changed_elsewhere"
-    expect lots(six.mill) == before and emails_since(since) == 0
+    expect lots(six.mill) == before and emails_since(since).is_empty()
   })
 }
 
@@ -147,7 +142,7 @@ test "a made-up plan is refused whole, even if each vat's hash is right" {
         and e.message.contains(why)
     }
 
-    expect lots(six.mill) == [] and emails_since(since) == 0
+    expect lots(six.mill) == [] and emails_since(since).is_empty()
   })
 }
 

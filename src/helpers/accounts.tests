@@ -1,13 +1,13 @@
 // Gives a scene its users. Someone called "ann" has the address ann@example.com.
-import calls { Seen }
+import calls { Edit, Seen }
 import test_tabs { BrowserTab }
 import server/scenarios { Reply, TestClient, anonymous, as_user, checkpoint }
 import ../../share/joining { anyone_may_join }
-import ../account
+import ../account { Profile }
 import ../people { Departure, Person }
 import ../reset
 import ../roles { Role }
-import ./mail { mailed_code }
+import ./emails { mailed_code }
 
 // `Server.FILE.NAME(…)` makes the call that the page would. A client's `send` sends it and returns
 // the result, or fails as it would on the page. `post_call` returns the whole reply.
@@ -57,6 +57,16 @@ pub fn sign_in_by_form(tab: BrowserTab, name: Str, password: Str) {
   tab.type("Password", password)
   tab.click("Sign in")
 }
+
+// Returns the whole reply, which `two_worlds` needs.
+pub fn set_profile(client: TestClient, name: Str, contact: Str = "") -> Reply {
+  was = client.send(Server.account.my_profile())
+  reply = client.post_call(Server.account.update_profile(Edit.of(was, Profile { name, contact })))
+  expect reply.status() == 200
+  reply
+}
+
+// ## The People screen
 
 pub fn person_named(staff: TestClient, name: Str) -> Person {
   everyone = staff.send(Server.people.list())

@@ -57,3 +57,8 @@ pub fn Label.question(self, batch: Str) -> Seen<Move> {
 pub fn Label.move(self, batch: Str) { @client.send(Server.answers.move(@question(batch))) }
 pub fn Label.commit(self, batch: Str) { @client.send(Server.answers.commit(@offer(batch))) }
 pub fn Label.decline(self, batch: Str) { @client.send(Server.answers.decline(@offer(batch))) }
+
+// Gives the name on each of the batch's places, or "?" where the label is shown none.
+pub fn Label.partners_shown(self, batch: Str) -> List<Text> {
+  @client.send(Server.batches.one(batch)).places.map(place => place.partner?.name else "?")
+}

@@ -5,13 +5,10 @@
 //   bo     12     Moss      Oat               Ink    25
 //   cy     25     Ink                         Moss   40
 //   di      5     Moss      Oat, Ink          Rust   20
-import calls { Seen }
 import server/scenarios { TestClient }
-import ../batches
-import ../planning { Tally }
 import ./accounts { signed_in }
 import ./labels { Label }
-import ./mill { listed }
+import ./mill { invite_to, listed }
 
 pub data Season {
   mill: TestClient,
@@ -36,26 +33,9 @@ pub fn Season.new() -> Season {
   Season { mill, oat, ink, moss, rust, ann, bo, cy, di }
 }
 
-// Invites the labels' requests for a week, and returns the batch's id.
-pub fn Season.invite(self, shade: Str, labels: [Label]) -> Text {
-  @mill.send(
-    Server.planning.invite(shade, labels.map(label => copy label.request), 7, "£120 a kilo")
-  )
-}
-
-pub fn Season.kilos_in(self, batch: Str) -> Int {
-  @mill.send(Server.batches.one(batch)).summary.kilos
-}
-
-pub fn Season.tally(self, batch: Str) -> Seen<Tally> {
-  Seen.of(@mill.send(Server.batches.one(batch)).tally else panic("the batch has ended"))
-}
-
-pub fn Season.confirm(self, batch: Str) { @mill.send(Server.planning.confirm(@tally(batch))) }
-
 // Ann and Bo fill Oat exactly. Di is invited too, and hasn't answered.
 pub fn Season.fill_oat(self) -> Text {
-  batch = @invite(@oat, [@ann, @bo, @di])
+  batch = invite_to(@mill, @oat, [@ann, @bo, @di])
   @ann.commit(batch)
   @bo.commit(batch)
   batch

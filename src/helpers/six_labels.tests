@@ -7,11 +7,8 @@
 //   di     10     Moss
 //   ed      6     Rust      Oat
 //   flo     9     Rust
-import calls { Seen }
 import server/scenarios { TestClient }
-import ../batches
 import ../plan { Plan }
-import ../planning
 import ./accounts { signed_in }
 import ./labels { Label }
 import ./mill { listed }
@@ -43,12 +40,4 @@ pub fn SixLabels.new() -> SixLabels {
 
 pub fn SixLabels.plan(self, left_out: List<Text> = []) -> Plan {
   @mill.send(Server.plan.work_out(left_out))
-}
-
-pub fn SixLabels.invite(self, shade: Str, labels: [Label]) -> Text {
-  @mill.send(Server.planning.invite(shade, labels.map(label => copy label.request), 7, ""))
-}
-
-pub fn SixLabels.tally(self, batch: Str) -> Seen<planning.Tally> {
-  Seen.of(@mill.send(Server.batches.one(batch)).tally else panic("the batch has ended"))
 }

@@ -10,7 +10,9 @@ pub fn mailed_code(name: Str, since: Checkpoint) -> Text {
   Text(line.cut('#').1 else line)
 }
 
-pub fn emails_since(since: Checkpoint, to: Str = "") -> Int {
+// Waits until what's queued has been sent. Gives the text of each email, or of each to one person.
+pub fn emails_since(since: Checkpoint, to: Str = "") -> List<Text> {
   wait(30s)
-  since.outgoing_calls(if to.is_empty() { "MAIL" } else { "MAIL {to}@example.com" }).size
+  heading: Text = if to.is_empty() { "MAIL" } else { "MAIL {to}@example.com" }
+  since.outgoing_calls(heading).map(call => copy call.body)
 }
