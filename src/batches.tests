@@ -108,6 +108,29 @@ test "a planner gives an overdue batch longer, and then calls it off" with test_
   })
 }
 
+test "a batch that's out of time can be declined or left, and still holds its shade"
+    with test_tabs {
+  play(() => {
+    season = Season()
+    Season { mill, oat, ann, di, .. } = season
+    batch = season.fill_oat()
+    wait(24h * 8)
+    tab = di.client.open_tab("/batches/{batch}")
+    expect tab.is_visible("It's too late to commit, unless the mill gives this batch longer.")
+    expect tab.texts(css("main .card button")) == ["Decline"]
+    tab.click("Decline")
+    expect tab.texts(css(".standing")) == ["Committed", "Committed", "Declined"]
+    expect tab.count(css("main .card button")) == 0
+
+    anns = ann.client.open_tab("/batches/{batch}")
+    anns.click("Withdraw")
+    anns.click("Take them back")
+    expect anns.is_visible("12 of 30 kg") and anns.is_visible("Out of time")
+    expect invite_to(mill, oat, [ann, season.bo]) fails e
+      and e.message == "Oat already has an open invitation."
+  })
+}
+
 test "the board reminds each person of just what's waiting for them" with test_tabs {
   play(() => {
     season = Season()

@@ -1,3 +1,4 @@
+import calls { Edit }
 import tasks
 import test_tabs { css }
 import server/backend { fake_user }
@@ -6,6 +7,7 @@ import server/scenarios { becomes_true }
 import ./main { play }
 import ./people
 import ./planning
+import ./shades
 import ./helpers/accounts { disable_label, invited, joined, signed_in }
 import ./helpers/labels { posted }
 import ./helpers/mill { confirm_batch, invite_to }
@@ -99,6 +101,27 @@ test "a label sees who would have to compromise, but no names" with test_tabs {
     expect tab.texts(css(".shares .number")) == ["18 kg", "12 kg", "5 kg"]
     expect tab.has_text(css(".shares li:nth-child(2)"), "Has to compromise")
     expect not tab.is_visible("Send invitations")
+  })
+}
+
+test "a shade's screen says what it would take to fill its vat" with test_tabs {
+  play(() => {
+    Season { mill, oat, ink, moss, rust, cy, .. } = Season()
+    for (shade, words) in [
+      (ink, "The labels whose favorite this is can fill a vat, so nobody has to compromise."),
+      (oat, "This fills a vat if one request settles for it over its favorite."),
+      (moss, "Even with everyone who would accept it, this needs another 23 kg."),
+      (rust, "Nobody is asking for this shade."),
+    ] {
+      expect cy.client.open_tab("/vats/{shade}").is_visible(words)
+    }
+
+    _ = mill.send(Server.shades.set_minimum(oat, Edit.of(30, 35)))
+    tab = cy.client.open_tab("/vats/{oat}")
+    expect tab.is_visible("This fills a vat if 2 requests settle for it over their favorites.")
+    expect tab.is_visible("Fills with 2 compromises")
+    expect tab.texts(css(".shares li .number")) == ["18 kg", "12 kg", "5 kg"]
+    expect tab.texts(css(".shares li .standing")) == ["", "Has to compromise", "Has to compromise"]
   })
 }
 

@@ -204,6 +204,37 @@ test "a label leaves every lot that it's in, and each lot's kilos are added up" 
   })
 }
 
+test "a label that has moved one of two requests leaves both lots, and has declined only one place"
+    with test_tabs {
+  play(() => {
+    mill = signed_in("admin")
+    (oat, ink) = (listed(mill, "Oat", 30), listed(mill, "Ink", 20))
+    scarves = Label("ann", "Scarves", 18, oat, [ink])
+    hats = Label { ..scarves, request: posted(scarves.client, 12, oat, [ink], "Hats") }
+    both = [oat, ink].map(shade => invite_to(mill, shade, [scarves, hats]))
+    for request in [scarves, hats] { request.commit(both[0]) }
+
+    // The list has the newest lot first.
+    (anns, yours) = (scarves.client.open_tab("/batches"), css("tbody td:nth-child(4)"))
+    expect anns.texts(yours) == ["None", "30 kg"]
+    hats.move(both[1])
+    anns.reload()
+    expect anns.texts(yours) == ["12 kg", "18 kg"]
+
+    tab = mill.open_tab("/people")
+    tab.click("Disable ann@example.com")
+    expect tab.is_visible("18 kg will leave lot 1, and 12 kg will leave lot 2. {no_way_back}")
+    tab.click("Disable")
+    expect both.map(batch => kilos_in(mill, batch)) == [0, 0]
+
+    tab.visit("/batches/{both[0]}")
+    expect tab.texts(css(".who small")) == ["Hats", "Scarves"]
+    expect tab.texts(css(".standing")) == ["Declined", "Label disabled"]
+    tab.visit("/batches/{both[1]}")
+    expect tab.texts(css(".standing")) == ["Label disabled", "Label disabled"]
+  })
+}
+
 test "no kilos are freed that the mill wasn't asked about" with test_tabs {
   play(() => {
     first = FirstLot()

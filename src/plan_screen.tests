@@ -7,8 +7,8 @@ import ./main { play }
 import ./shades
 import ./helpers/accounts { disable_label, invited, signed_in }
 import ./helpers/emails { emails_since }
-import ./helpers/labels { edit_request, posted }
-import ./helpers/mill { call_off_batch, invite_to, lots }
+import ./helpers/labels { edit_request, Label, posted }
+import ./helpers/mill { call_off_batch, invite_to, listed, lots }
 import ./helpers/six_labels { SixLabels }
 
 with scenarios, test_tabs
@@ -52,6 +52,29 @@ test "the screen shows each vat, who compromises and who is left over" {
     expect tab.texts(css("tbody td")) == ["flo", "Vests", "9", "Rust"]
     expect tab.is_visible("0 requests set aside, as yet to answer an invitation.")
     expect not tab.is_visible(may_not_be_best)
+  })
+}
+
+test "a vat's requests are in its own screen's order, and each screen marks its own group" {
+  play(() => {
+    mill = signed_in("admin")
+    (oat, moss) = (listed(mill, "Oat", 30), listed(mill, "Moss", 40))
+    _ = Label("ann", "Socks", 5, oat, [])
+    _ = Label("ed", "Socks", 3, moss, [oat])
+    _ = Label("bo", "Socks", 10, oat, [])
+    _ = Label("di", "Socks", 12, moss, [oat])
+    _ = Label("cy", "Socks", 5, oat, [])
+    names: List<Text> = ["bo", "ann", "cy", "di", "ed"]
+    mark = "Has to compromise"
+
+    tab = mill.open_tab("/vats/{oat}")
+    expect tab.texts(css(".who strong")) == names and tab.is_visible("32 kg chosen")
+    expect names.filter(name => not tab.is_checked("Invite {name} for Socks")) == ["ed"]
+    expect tab.texts(css(".standing")) == ["", "", "", mark, ""]
+
+    tab.click("Plan")
+    expect vats(tab) == ["Oat, 35 of 30 kg: bo ann cy di ed"]
+    expect tab.texts(css(".standing")) == ["", "", "", mark, mark]
   })
 }
 

@@ -1,13 +1,14 @@
 import tasks
 import test_tabs { css }
-import server/scenarios { wait }
+import server/scenarios { checkpoint, wait }
 import ./answers
 import ./batches
 import ./main { play }
 import ./requests
 import ./shades
+import ./helpers/emails { emails_since }
 import ./helpers/labels { Label }
-import ./helpers/mill { call_off_batch, confirm_batch, invite_to, kilos_in, tally_of }
+import ./helpers/mill { call_off_batch, confirm_batch, invite_to, kilos_in, lots, tally_of }
 import ./helpers/season { Season }
 
 with scenarios
@@ -23,6 +24,45 @@ test "a group has to accept the shade, and be able to fill its vat" {
     expect mill.send(Server.planning.invite(oat, ["gone"], 7, "")) fails e
       and e.message.contains("has been removed")
     expect mill.send(Server.batches.list()).is_empty()
+  })
+}
+
+const unmarked = "One of those requests now prefers another shade, so nothing was sent."
+
+test "an unmarked compromise stops an invitation, but any other fault is told first" {
+  play(() => {
+    (Season { mill, oat, ann, bo, cy, di, .. }, since) = (Season(), checkpoint())
+    (short, unwilling) = ([ann.request, di.request], [ann.request, bo.request, cy.request])
+    expect mill.send(Server.planning.invite(oat, short, 7, "", marked: [])) fails e
+      and e.message == "That group comes to 23 kg, and Oat needs 30 kg."
+    expect mill.send(Server.planning.invite(oat, unwilling, 7, "", marked: [])) fails e
+      and e.message == "One of those requests doesn't accept this shade."
+
+    group = [ann.request, bo.request]
+    expect mill.send(Server.planning.invite(oat, group, 7, "", marked: [])) fails e
+      and e.message == unmarked
+    expect lots(mill) == [] and emails_since(since).is_empty()
+
+    _ = mill.send(Server.planning.invite(oat, group, 7, "Soon", marked: [bo.request]))
+    expect lots(mill) == ["1 Oat, Soon: ann bo"] and emails_since(since).size == 2
+  })
+}
+
+test "inviting more is refused in the same order, and asks nothing of those already invited" {
+  play(() => {
+    Season { mill, oat, ann, bo, cy, di, .. } = Season()
+    batch = invite_to(mill, oat, [ann, bo], terms: "Soon")
+    unwilling = [di.request, cy.request]
+    expect mill.send(Server.planning.invite_more(batch, unwilling, marked: [])) fails e
+      and e.message == "One of those requests doesn't accept this shade."
+
+    (group, since) = ([bo.request, di.request, di.request], checkpoint())
+    expect mill.send(Server.planning.invite_more(batch, group, marked: [])) fails e
+      and e.message == unmarked
+    expect emails_since(since, to: "di").is_empty()
+
+    mill.send(Server.planning.invite_more(batch, group, marked: [di.request]))
+    expect lots(mill) == ["1 Oat, Soon: ann bo di"] and emails_since(since, to: "di").size == 1
   })
 }
 

@@ -7,8 +7,8 @@ import ./main { play }
 import ./people
 import ./shades
 import ./helpers/accounts { invited, joined, signed_in }
-import ./helpers/labels { edit_request, posted }
-import ./helpers/mill { listed }
+import ./helpers/labels { edit_request, Label, posted }
+import ./helpers/mill { invite_to, listed }
 import ./helpers/season { Season }
 
 with scenarios
@@ -79,6 +79,24 @@ test "a label can't flood the board, or join the mill's staff while it has reque
     expect posted(ann, 1, oat) fails e and e.message.contains("already have 25 requests")
     expect mill.send(Server.people.set_role(ann_id, :planner)) fails e
       and e.message.contains("has requests")
+  })
+}
+
+test "committed requests don't count toward the 25, and a withdrawal can pass it" {
+  play(() => {
+    mill = signed_in("admin")
+    oat = listed(mill, "Oat", 30)
+    ann = Label("ann", "Coats", 30, oat, [])
+    too_many = "You already have 25 requests on the board. Remove one first."
+    for _ in 0..24 { _ = posted(ann.client, 1, oat) }
+    expect posted(ann.client, 1, oat) fails e and e.message == too_many
+
+    batch = invite_to(mill, oat, [ann])
+    ann.commit(batch)
+    _ = posted(ann.client, 1, oat)
+    ann.decline(batch)
+    expect ann.client.send(Server.requests.mine()).count(it => it.batch_id is none) == 26
+    expect posted(ann.client, 1, oat) fails e and e.message == too_many
   })
 }
 
@@ -207,5 +225,24 @@ test "a request can still be posted once the mill has dropped a shade that it ti
     tab.click("Post request")
     expect ann.send(Server.requests.mine()).map(request => copy request.details)
       == [Details { purpose: "Socks", kilos: 12, favorite: oat }]
+  })
+}
+
+test "the form shows a retired shade only to a request that has it, and limits the purpose"
+    with test_tabs {
+  play(() => {
+    Season { mill, ink, ann, bo, .. } = Season()
+    mill.send(Server.shades.set_retired(ink, true))
+    anns = ann.client.open_tab("/requests/{ann.request}/edit")
+    expect anns.texts(css(".choice strong")) == ["Ink", "Moss", "Oat", "Rust"]
+    expect anns.is_checked("Would accept Ink")
+    expect anns.texts(css(".choice small"))[0] == "No longer offered"
+
+    bos = bo.client.open_tab("/requests/{bo.request}/edit")
+    expect bos.texts(css(".choice strong")) == ["Moss", "Oat", "Rust"]
+    bos.type("What's it for?", "w".repeat(81))
+    bos.click("Save")
+    expect bos.is_visible("Say what it's for, in up to 80 characters.")
+    expect bo.client.send(Server.requests.one(bo.request)).details.purpose == "Hats"
   })
 }
