@@ -6,7 +6,9 @@ import ./account
 import ./main { play }
 import ./people
 import ./reset
-import ./helpers/accounts { departure_of, id_of, invited, joined, person_named, set_profile, signed_in }
+import ./helpers/accounts {
+  departure_of, id_of, invited, joined, person_named, set_profile, signed_in,
+}
 import ./helpers/emails { mailed_code }
 
 test "an admin invites someone as a planner, demotes them, and disables them"

@@ -1,2 +1,1 @@
 .knock-on { display: flex; gap: 0.4em; align-items: center }
-select { max-width: 12rem }

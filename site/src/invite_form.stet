@@ -3,7 +3,8 @@ import router
 import ../../src/board { Share, Vat }
 import ../../src/planning
 import ../../src/shades { Shade }
-import ./vat_screen { ShareCells }
+import ./invitation_fields { DaysField, terms_hint }
+import ./share_list { ShareCells }
 import ./yarn { kg, ShadeTag }
 
 pub view InviteForm(vat: Vat) {
@@ -15,8 +16,10 @@ pub view InviteForm(vat: Vat) {
   // A ticked request may have gone since, or been invited by another planner.
   live chosen = vat.shares.filter(share => can_invite(share) and is_among(share, @ticked))
   live group = request_ids(@chosen)
-  live marked = request_ids(@chosen.filter(share => share.prefers is not none))
   live kilos = @chosen.sum(share => share.kilos)
+
+  // The badges are drawn from this, and it's sent too, so the server is told just what was shown.
+  live marked = Set.of(request_ids(@chosen.filter(share => share.prefers is not none)))
 
   fn tick(request_id: Str, is_ticked: Bool) {
     @ticked.retain(other => other != request_id)
@@ -28,16 +31,15 @@ pub view InviteForm(vat: Vat) {
     <ul class="list shares">
       for share in vat.shares key share.who?.request_id else "" {
         who = share.who else continue
-        is_ticked = @ticked.has(who.request_id)
         <li>
           <input
             type="checkbox"
             aria-label="Invite {who.label} for {who.purpose}"
             disabled={not can_invite(share)}
-            checked={not can_invite(share) or is_ticked}
+            checked={not can_invite(share) or @ticked.has(who.request_id)}
             on.change={tick(who.request_id, checked)}
           />
-          <ShareCells share={share} is_in_group={is_ticked}/>
+          <ShareCells share={share} is_marked={@marked.has(who.request_id)}/>
         </li>
       }
     </ul>
@@ -96,14 +98,14 @@ fn shortfall(vat: Vat, without: [Text]) -> Int {
 view FirstInvitation(
   shade: Shade,
   group: List<Text>,
-  marked: List<Text>,
+  marked: Set<Text>,
   kilos: Int,
   is_suggested: Bool,
   on.tick_suggested,
 ) {
   <form
     on.submit={
-      batch_id = await Server.planning.invite(shade.id, group, form, marked: copy marked)
+      batch_id = await Server.planning.invite(shade.id, group, form, marked: marked.into_list())
       router.push("/batches/{batch_id}")
     }
   >
@@ -135,27 +137,13 @@ view FirstInvitation(
   </form>
 }
 
-pub const terms_hint =
-  "Every invited label reads this, so leave out their names. It can't be changed later."
-
-pub view DaysField() {
-  <label>
-    "Time to answer"
-    <select name="days" value="7">
-      <option value="3">"3 days"</option>
-      <option value="7">"A week"</option>
-      <option value="14">"Two weeks"</option>
-    </select>
-  </label>
-}
-
-view InviteMore(batch_id: Text, group: List<Text>, marked: List<Text>, kilos: Int) {
+view InviteMore(batch_id: Text, group: List<Text>, marked: Set<Text>, kilos: Int) {
   <div class="row">
     <button
       class="primary"
       disabled={group.is_empty()}
       on.click={
-        await Server.planning.invite_more(batch_id, group, marked: copy marked)
+        await Server.planning.invite_more(batch_id, group, marked: marked.into_list())
         router.push("/batches/{batch_id}")
       }
     >

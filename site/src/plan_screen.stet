@@ -6,9 +6,9 @@ import ../../src/board { Vat }
 import ../../src/plan { LeftOver, Plan, VatTerms }
 import ../../src/planning { ReplyDays }
 import ../../src/shades { Shade }
-import ./invite_form { DaysField, terms_hint }
+import ./invitation_fields { DaysField, terms_hint }
 import ./layout { Shell }
-import ./vat_screen { ShareCells }
+import ./share_list { ShareList }
 import ./vat_views { Legend, VatDrawing, Weight }
 import ./yarn { kg, ShadeTag }
 
@@ -145,11 +145,7 @@ view PlannedVat(vat: Vat, row: Int) {
       <div><Weight kilos={vat.kilos} minimum={vat.shade.minimum}/></div>
     </aside>
     <div class="stack">
-      <ul class="list shares">
-        for share in vat.shares key share.who?.request_id else "" {
-          <li><ShareCells share={share} is_in_group={true}/></li>
-        }
-      </ul>
+      <ShareList shares={vat.shares}/>
       <input type="hidden" name="written[{row}].shade_id" value={vat.shade.id}/>
       <div>
         <label>

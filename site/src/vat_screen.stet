@@ -1,9 +1,10 @@
 // One shade, with the requests that could fill its vat.
 import ../../src/account
-import ../../src/board { Outlook, Share }
+import ../../src/board { Outlook }
 import ./invite_form { InviteForm }
 import ./layout { Shell }
-import ./vat_views { Legend, OutlookStatus, Preference, VatDrawing, Weight, WhoIs }
+import ./share_list { ShareList }
+import ./vat_views { Legend, OutlookStatus, VatDrawing, Weight }
 import ./yarn { Dyed, kg }
 
 view VatScreen(id: Text) at "/vats/{id}" in Shell {
@@ -37,11 +38,7 @@ view VatScreen(id: Text) at "/vats/{id}" in Shell {
     } else {
       <div class="stack">
         <h2>"Who would take it"</h2>
-        <ul class="list shares">
-          for i, share in @vat.shares key i {
-            <li><ShareCells share={share} is_in_group={share.standing is :suggested}/></li>
-          }
-        </ul>
+        <ShareList shares={@vat.shares}/>
       </div>
     }
   </div>
@@ -56,22 +53,4 @@ fn explanation(outlook: Outlook) -> Text {
     :short(kilos) => "Even with everyone who would accept it, this needs another {kg(kilos)}."
     :unwanted => "Nobody is asking for this shade."
   }
-}
-
-// `is_in_group` says whether it's among those that this screen would have invited.
-pub view ShareCells(share: Share, is_in_group: Bool) {
-  <WhoIs who={share.who}/>
-  <Preference prefers={share.prefers}/>
-  <span class="standing">
-    match share.standing {
-      :committed => <span class="badge success">"Committed"</span>
-      :invited => <span class="badge">"Invited"</span>
-      :suggested | :spare
-        if is_in_group and share.prefers is not none => <span class="badge warning">
-          "Has to compromise"
-        </span>
-      :suggested | :spare => {}
-    }
-  </span>
-  <span class="number">{kg(share.kilos)}</span>
 }
