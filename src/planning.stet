@@ -28,18 +28,7 @@ export mutation invite(
   terms: Terms,
   marked: List<Text>? = none,
 ) -> Text {
-  batch_id = start_batch(edit db, edit tx, shade_id, group, days, terms)
-  check_marked(db, shade_id, group, marked)
-  batch_id
-}
-
-// A label may have changed its favorite since the form was drawn. `marked` is none from a tab that
-// an earlier release opened, which doesn't say what it showed.
-fn check_marked(db: State, shade_id: Str, group: [Text], marked: List<Text>?) {
-  shown = Set.of(marked else return)
-  if group.any(id => db.requests.get(id)?.favorite != shade_id and not shown.has(id)) {
-    fail calls.invalid("One of those requests now prefers another shade, so nothing was sent.")
-  }
+  start_batch(edit db, edit tx, shade_id, group, days, terms, marked: marked)
 }
 
 pub fn start_batch(
@@ -49,6 +38,7 @@ pub fn start_batch(
   group: [Text],
   days: ReplyDays,
   terms: Terms,
+  marked: List<Text>? = none,
 ) -> Text {
   claim if succeeds {
     (old db.batches).row(result) is none
@@ -75,6 +65,13 @@ pub fn start_batch(
     fail calls.invalid("{shade.name} already has an open invitation.")
   }
 
+  kilos = invitable_kilos(db, shade_id, group)
+  if kilos < shade.minimum {
+    fail calls.invalid("That group comes to {kilos} kg, and {shade.name} needs {shade.minimum} kg.")
+  }
+
+  check_marked(db, shade_id, group, marked)
+
   batch_id = tx.new_id()
   db.batches.insert(batch_id, Batch {
     lot: db.batches.size() + 1,
@@ -83,23 +80,7 @@ pub fn start_batch(
     reply_by: tx.now + 24h * days,
   })
 
-  var kilos = 0
-  for done, request_id in group {
-    invariant every ids: (Text, Text) {
-      if ids.0 == batch_id and group[..done].has(ids.1) and (old db.invitations).row(ids) is none {
-        db.invitations.row(ids) == Invitation {}
-      } else {
-        identical(db.invitations.row(ids), (old db.invitations).row(ids))
-      }
-    }
-
-    kilos += add_invitation(edit db, batch_id, shade_id, request_id)
-  }
-
-  if kilos < shade.minimum {
-    fail calls.invalid("That group comes to {kilos} kg, and {shade.name} needs {shade.minimum} kg.")
-  }
-
+  add_invitations(edit db, batch_id, group)
   notices.tell(db, edit tx, group, batch_id, :invited)
   batch_id
 }
@@ -118,33 +99,61 @@ export mutation invite_more(
   }
 
   newcomers = group.filter(request_id => not db.invitations.has((batch_id, request_id)))
-  notices.tell(db, edit tx, newcomers, batch_id, :invited)
-  for request_id in newcomers {
-    _ = add_invitation(edit db, batch_id, batch.shade_id, request_id)
-  }
-
+  _ = invitable_kilos(db, batch.shade_id, newcomers)
   check_marked(db, batch.shade_id, newcomers, marked)
+  add_invitations(edit db, batch_id, newcomers)
+  notices.tell(db, edit tx, newcomers, batch_id, :invited)
 }
 
-// Returns the kilos that it adds, which are none for a request that was already invited.
-fn add_invitation(edit db: State, batch_id: Str, shade_id: Str, request_id: Str) -> Int {
-  if db.invitations.has((batch_id, request_id)) { return 0 }
-  request =
-    db.requests.get(request_id) else fail calls.invalid("One of those requests has been removed.")
-  if request.batch_id is not none {
-    fail calls.invalid("One of those requests has been committed to another batch.")
+// Refuses a group if one of its requests can't be invited. One that's named twice counts once.
+fn invitable_kilos(db: State, shade_id: Str, group: [Text]) -> Int {
+  var kilos = 0
+  for request_id in Set.of(group) {
+    request =
+      db.requests.get(request_id) else fail calls.invalid("One of those requests has been removed.")
+    if request.batch_id is not none {
+      fail calls.invalid("One of those requests has been committed to another batch.")
+    }
+
+    if not request.accepts(shade_id) {
+      fail calls.invalid("One of those requests doesn't accept this shade.")
+    }
+
+    if db.disabled.has(request.label_id) {
+      fail calls.invalid("One of those labels has been disabled.")
+    }
+
+    kilos += request.kilos
   }
 
-  if not request.accepts(shade_id) {
-    fail calls.invalid("One of those requests doesn't accept this shade.")
-  }
+  kilos
+}
 
-  if db.disabled.has(request.label_id) {
-    fail calls.invalid("One of those labels has been disabled.")
+// A label may have changed its favorite since the form was drawn. This is the last check, since it
+// would also take a request that's gone, or has dropped the shade, for an unmarked compromise.
+//
+// `marked` is none for a plan, which has a check of its own, and from a tab that an earlier release
+// opened, which doesn't say what it showed.
+fn check_marked(db: State, shade_id: Str, group: [Text], marked: List<Text>?) {
+  shown = Set.of(marked else return)
+  if group.any(id => db.requests.get(id)?.favorite != shade_id and not shown.has(id)) {
+    fail calls.invalid("One of those requests now prefers another shade, so nothing was sent.")
   }
+}
 
-  db.invitations.insert((batch_id, request_id), Invitation {})
-  request.kilos
+fn add_invitations(edit db: State, batch_id: Str, group: [Text]) {
+  for done, request_id in group {
+    invariant every ids: (Text, Text) {
+      if ids.0 == batch_id and group[..done].has(ids.1) and (old db.invitations).row(ids) is none {
+        db.invitations.row(ids) == Invitation {}
+      } else {
+        identical(db.invitations.row(ids), (old db.invitations).row(ids))
+      }
+    }
+
+    if db.invitations.has((batch_id, request_id)) { continue }
+    db.invitations.insert((batch_id, request_id), Invitation {})
+  }
 }
 
 export mutation give_another_week(staff: Staff, edit db: State, edit tx: Tx, batch_id: Text) {
