@@ -46,9 +46,9 @@ pub fn possible_move(
 ) -> Move? {
   left_id = try request.batch_id
   if left_id == batch_id or not request.accepts(shade_id) { return none }
-  left = db.batches.get(left_id) else panic("a batch is never removed")
+  left = db.saved_batch(left_id)
   if left.status is not :gathering { return none }
-  shade = db.shades.get(left.shade_id) else panic("a batch's shade is listed")
+  shade = db.saved_shade(left.shade_id)
   leaving = Lot { batch_id: left_id, number: left.lot, shade_name: shade.name }
   Move { batch_id, request_id, kilos: request.kilos, leaving }
 }
@@ -104,7 +104,7 @@ export mutation move(user: User, edit db: State, edit tx: Tx, seen: Seen<Move>) 
   }
 
   if not request.accepts(batch.shade_id) { fail calls.invalid(dropped_shade) }
-  left = db.batches.get(leaving.batch_id) else panic("a batch is never removed")
+  left = db.saved_batch(leaving.batch_id)
   if left.status is not :gathering {
     fail calls.invalid("Lot {left.lot} has been confirmed, so those kilos can't leave it.")
   }

@@ -39,8 +39,8 @@ pub fn send_all() {
 // If this fails, it's called again later.
 fn send(notice: Notice) {
   member = database.members().get(notice.label_id) else return
-  batch = database.state().batches.get(notice.batch_id) else panic("a batch is never removed")
-  shade = database.state().shades.get(batch.shade_id) else panic("a batch's shade isn't removed")
+  batch = database.state().saved_batch(notice.batch_id)
+  shade = database.state().saved_shade(batch.shade_id)
   is_stale = notice.news is :invited and batch.status is not :gathering
   if member.disabled or is_stale { return }
 

@@ -127,7 +127,7 @@ fn commitments(db: State, label_id: Str) -> List<Commitment> {
   var kilos_by_lot = Map<Int, Int>()
   for request in db.requests.all_with_key(it => it.label, label_id).values() {
     batch_id = request.batch_id else continue
-    batch = db.batches.get(batch_id) else panic("a batch is never removed")
+    batch = db.saved_batch(batch_id)
     if batch.status is :gathering { kilos_by_lot.get_or_insert(batch.lot, 0) += request.kilos }
   }
 

@@ -179,7 +179,7 @@ fn availability(db: State, id: Str, request: Request) -> Availability {
 
   if request.batch_id is not none or db.disabled.has(request.label_id) { return :unavailable }
   for (batch_id, _) in db.invitations_for(id) {
-    batch = db.batches.get(batch_id) else panic("a batch is never removed")
+    batch = db.saved_batch(batch_id)
     if batch.status is :gathering
         and Offer(db, batch_id, batch.shade_id, id, request).answer is :waiting {
       return :yet_to_answer

@@ -250,7 +250,7 @@ pub fn free_label(edit db: State, label_id: Str) {
 
     request = db.requests.get(request_id) else panic("the index has just given it")
     batch_id = request.batch_id else continue
-    batch = db.batches.get(batch_id) else panic("a batch is never removed")
+    batch = db.saved_batch(batch_id)
     if batch.status is not :gathering { continue }
     db.batches.put(batch_id, Batch { ..batch, kilos: batch.kilos - request.kilos })
     db.requests.put(request_id, Request { ..request, batch_id: none })

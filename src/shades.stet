@@ -17,9 +17,7 @@ pub fn Shade.new(id: Str, saved: rows.Shade) -> Shade {
 }
 
 // This is for an id from a saved row.
-pub fn Shade.with_id(db: State, id: Str) -> Shade {
-  Shade(id, db.shades.get(id) else panic("a shade that a row names isn't removed"))
-}
+pub fn Shade.with_id(db: State, id: Str) -> Shade { Shade(id, db.saved_shade(id)) }
 
 // Gives the shades in the order that they were added.
 export query list(_user: User, db: State) -> List<Shade> {
