@@ -2,7 +2,8 @@
 import calls { Seen }
 import server/backend { Tx, User }
 import ./access
-import ./rows { Batch, Invitation, Request }
+import ./committing
+import ./rows { Batch, Request }
 import ./state { State }
 
 // A batch lists its places in this order. `disabled` takes the place of `waiting` while a label
@@ -56,36 +57,27 @@ pub fn possible_move(
 export mutation commit(user: User, edit db: State, edit tx: Tx, seen: Seen<Offer>) {
   Offer { batch_id, request_id, .. } = seen.value
   request = access.invited_request(db, user, batch_id, request_id)
-  var batch = access.gathering_batch(db, user, batch_id)
+  batch = access.gathering_batch(db, user, batch_id)
   offer = Offer(db, batch_id, batch.shade_id, request_id, request)
   check_can_answer(offer.answer)
   if offer.answer is :committed { fail calls.invalid(already_committed) }
   check_in_time(batch, tx.now)
   seen.check_unchanged(offer)
-  batch.kilos += request.kilos
-  db.batches.put(batch_id, batch)
-  db.requests.put(request_id, Request { ..request, batch_id })
-  db.invitations.put((batch_id, request_id), Invitation { is_declined: false })
+  committing.accept(edit db, batch_id, request_id)
 }
 
 // This also takes back a commitment.
 export mutation decline(user: User, edit db: State, seen: Seen<Offer>) {
   Offer { batch_id, request_id, .. } = seen.value
   request = access.invited_request(db, user, batch_id, request_id)
-  var batch = access.gathering_batch(db, user, batch_id)
+  batch = access.gathering_batch(db, user, batch_id)
   offer = Offer(db, batch_id, batch.shade_id, request_id, request)
   check_can_answer(offer.answer)
   seen.check_unchanged(offer)
-  if offer.answer is :committed {
-    batch.kilos -= request.kilos
-    db.batches.put(batch_id, batch)
-    db.requests.put(request_id, Request { ..request, batch_id: none })
-  }
-
-  db.invitations.put((batch_id, request_id), Invitation { is_declined: true })
+  committing.decline(edit db, batch_id, request_id)
 }
 
-// Takes committed kilos out of their batch and commits them to another, in one change.
+// A withdrawal from one batch and a commitment to another, in one change.
 export mutation move(user: User, edit db: State, edit tx: Tx, seen: Seen<Move>) {
   claim succeeds == may_move(old db, user.id, tx.now, seen.value)
   claim if succeeds { has_moved(old db, db, seen.value) } else { identical(db, old db) }
@@ -109,15 +101,8 @@ export mutation move(user: User, edit db: State, edit tx: Tx, seen: Seen<Move>) 
     fail calls.invalid("Lot {left.lot} has been confirmed, so those kilos can't leave it.")
   }
 
-  if not db.invitations.has((leaving.batch_id, request_id)) {
-    panic("a committed request is invited")
-  }
-
-  db.batches.put(leaving.batch_id, Batch { ..left, kilos: left.kilos - kilos })
-  db.invitations.put((leaving.batch_id, request_id), Invitation { is_declined: true })
-  db.batches.put(batch_id, Batch { ..batch, kilos: batch.kilos + kilos })
-  db.invitations.put((batch_id, request_id), Invitation { is_declined: false })
-  db.requests.put(request_id, Request { ..request, batch_id })
+  committing.decline(edit db, leaving.batch_id, request_id)
+  committing.accept(edit db, batch_id, request_id)
 }
 
 // No batch's weight or minimum is here, and nor is the time to answer in the one that's left.

@@ -2,6 +2,7 @@
 import calls { Seen }
 import server/backend { Staff, Tx, User }
 import ./access
+import ./committing
 import ./notices
 import ./rows { Batch, Invitation, Request, Terms }
 import ./rules
@@ -182,79 +183,27 @@ export mutation call_off(staff: Staff, edit db: State, edit tx: Tx, seen: Seen<T
   batch = access.gathering_batch(db, User.of_staff(staff), batch_id)
   seen.check_unchanged(Tally(db, batch_id, batch))
   notices.tell(db, edit tx, db.committed_to(batch_id), batch_id, :called_off)
-  freed = free_requests(edit db, batch_id)
-  db.batches.put(batch_id, Batch { ..batch, kilos: batch.kilos - freed, status: :called_off })
+  free_requests(edit db, batch_id)
+  db.batches.put(batch_id, Batch { ..db.saved_batch(batch_id), status: :called_off })
 }
 
-// Returns the kilos that it frees.
-fn free_requests(edit db: State, batch_id: Str) -> Int {
+fn free_requests(edit db: State, batch_id: Str) {
   claim every id: Text { db.requests.row(id)?.batch_id != batch_id }
   claim db.requests.count_by(it => it.batch, batch_id) == 0
 
-  var freed = 0
-  members = db.committed_to(batch_id)
-  for done, request_id in members {
-    invariant every i in 0..done { db.requests.row(members[i])?.batch_id != batch_id }
-    invariant every id: Text {
-      is_same_or_freed((old db.requests).row(id), db.requests.row(id), batch_id)
-    }
-
-    invariant every id: Text {
-      db.requests.sum_change(old db.requests, it => rules.kilos_in(it, id))
-        == if id == batch_id { -freed } else { 0 }
-    }
-
-    request = db.requests.get(request_id) else continue
-    if request.batch_id != batch_id { continue }
-    db.requests.put(request_id, Request { ..request, batch_id: none })
-    freed += request.kilos
-  }
-
-  freed
-}
-
-spec fn is_same_or_freed(before: Request?, after: Request?, batch_id: Str) -> Bool {
-  identical(before, after)
-    or (before is some(was)
-      and was.batch_id == batch_id
-      and after is some(now)
-      and identical(now, Request { ..was, batch_id: none }))
+  committing.free_all(edit db, db.committed_to(batch_id))
 }
 
 // Frees a label's requests from every batch that's gathering. They stay invited.
 pub fn free_label(edit db: State, label_id: Str) {
   claim every id: Text { not has_to_leave(old db, db.requests.row(id), label_id) }
 
-  request_ids = db.requests.all_with_key(it => it.label, label_id).keys()
-  for done, request_id in request_ids {
-    invariant every i in 0..done {
-      not has_to_leave(old db, db.requests.row(request_ids[i]), label_id)
-    }
+  request_ids = db.requests.all_with_key(it => it.label, label_id).keys().filter(id => {
+    db.saved_request(id).batch_id is some(batch_id)
+      and db.saved_batch(batch_id).status is :gathering
+  })
 
-    invariant every id: Text {
-      identical(db.requests.row(id), (old db.requests).row(id))
-        or ((old db.requests).row(id) is some(was)
-          and was.label_id == label_id
-          and was.batch_id is some(left)
-          and (old db.batches).row(left)?.status == :gathering
-          and identical(db.requests.row(id), some(Request { ..was, batch_id: none })))
-    }
-
-    invariant every id: Text {
-      identical(db.batches.row(id), (old db.batches).row(id))
-        or ((old db.batches).row(id) is some(was)
-          and was.status is :gathering
-          and db.batches.row(id) is some(now)
-          and identical(now, Batch { ..was, kilos: now.kilos }))
-    }
-
-    request = db.requests.get(request_id) else panic("the index has just given it")
-    batch_id = request.batch_id else continue
-    batch = db.saved_batch(batch_id)
-    if batch.status is not :gathering { continue }
-    db.batches.put(batch_id, Batch { ..batch, kilos: batch.kilos - request.kilos })
-    db.requests.put(request_id, Request { ..request, batch_id: none })
-  }
+  committing.free_all(edit db, request_ids)
 }
 
 spec fn has_to_leave(db: State, request: Request?, label_id: Str) -> Bool {

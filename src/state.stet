@@ -197,13 +197,17 @@ pub State is saved_state.Stored {
 
 // ## Finding rows
 
-// These two are for an id from a saved row. For one from a caller, ask access.stet.
+// These three are for an id from a saved row. For one from a caller, ask access.stet.
 pub fn State.saved_batch(self, id: Str) -> Batch {
   @batches.get(id) else panic("a batch is never removed")
 }
 
 pub fn State.saved_shade(self, id: Str) -> Shade {
   @shades.get(id) else panic("a shade that a row names is listed")
+}
+
+pub fn State.saved_request(self, id: Str) -> Request {
+  @requests.get(id) else panic("a request is removed with all that names it")
 }
 
 pub fn State.gathering_batch(self, shade_id: Str) -> (Text, Batch)? {
