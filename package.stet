@@ -10,6 +10,8 @@ limits src/main.stet
   nobody may use saved_state.Tx.skip_proof
   // An email address names a label, and accounts aren't private rows.
   only src/account_facts, src/notices, src/people, deps/server may use members.Members.get, members.Members.list, members.Members.by_name, members.Members.any_by_name
+  // Disabling a label has to free its kilos too.
+  only src/disabling, deps/server may use members.disable, members.enable
   // These can undo someone's joining, after which the rules would let the mill change their profile.
   only deps/server may use members.remove_account, members.set_password
 

@@ -2,6 +2,7 @@
 // its profile does, so package.stet lets only this file, people.stet and notices.stet look one up.
 import server/members { Members }
 
+pub fn all_ids(accounts: Members) -> List<Text> { accounts.list().items.map(it => copy it.id) }
 pub fn role(accounts: Members, id: Str) -> Int? { accounts.get(id)?.role }
 pub fn is_disabled(accounts: Members, id: Str) -> Bool { accounts.get(id)?.disabled else false }
 

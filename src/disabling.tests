@@ -1,9 +1,8 @@
 // What disabling a label does to its batches.
+import system { FakeDisk, FakeEnv }
 import tasks
 import test_tabs { BrowserTab, css }
-import server/members
 import server/private_rows { Private }
-import server/rules
 import server/saved_state
 import server/scenarios { TestClient, becomes_true, main_host, start, wait }
 import server/store
@@ -303,7 +302,7 @@ const earlier = saved_state.Database<EarlierState>.new()
 // Saves lot 1 at 30 kg, though Bo has been disabled.
 fn save_earlier_data(folder: Path, lists_disabled: Bool) {
   with saved_state.Store = earlier.open_in(folder, store_options) {
-    earlier.change(rules.no_caller(), (db, tx) => {
+    earlier.change(callers.no_caller(), (db, tx) => {
       db.shades.put("oat", Shade { name: "Oat", color: "#aabbcc", minimum: 30 })
       reply_by = tx.now + 24h * 7
       db.batches.put("first", Batch { lot: 1, shade_id: "oat", terms: "", reply_by, kilos: 30 })
@@ -341,4 +340,25 @@ test "a start frees the kilos of a label that an earlier release disabled" {
       expect confirm_batch(mill, "first") fails e and e.message == twelve_short
     }
   })
+}
+
+test "a start catches up with an account that was disabled or enabled behind its back" {
+  with Fs, Disk = FakeDisk.new(),
+      Env = FakeEnv.new(),
+      saved_state.Store = database.open(store_options) {
+    id = database.change(callers.no_caller(), (_, tx) => {
+      copy members.add_account(edit tx, "ann@example.com", members.no_password(), database).id
+    })
+
+    for is_disabled in [true, false] {
+      database.change(callers.no_caller(), (_, tx) => if is_disabled {
+        members.disable(edit tx, id, members.allowed_by_app(), database)
+      } else {
+        members.enable(edit tx, id, members.allowed_by_app(), database)
+      })
+
+      list_and_free_at_start()
+      expect database.state().disabled.has(id) == is_disabled
+    }
+  }
 }

@@ -16,6 +16,7 @@ import ./access
 import ./account
 import ./batches
 import ./board
+import ./disabling
 import ./people
 import ./plan
 import ./privacy
@@ -52,7 +53,7 @@ fn main() {
     // After a deploy, a returning visitor then downloads only what has changed in the scripts.
     earlier_pages.remember(edit page, database.upload_folder().path)
     people.add_first_admin()
-    people.note_disabled_accounts()
+    disabling.list_and_free_at_start()
 
     // Up to four cores serve requests. They share what's provided above, and each has its own
     // copy of anything that's created inside this call (stet doc SERVICE.cores).

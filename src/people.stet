@@ -9,12 +9,10 @@ import server/backend { After, Staff, Tx, User }
 import server/members
 import server/password_reset
 import server/private_rows { Private }
-import server/rules
 import ./access
 import ./account_facts
 import ./account_mail
-import ./planning
-import ./roles
+import ./disabling { Commitment, Departure }
 import ./roles { Role }
 import ./rows { Profile, UserName }
 import ./state { database, State }
@@ -54,21 +52,21 @@ export query list(staff: Staff) -> List<Person> {
     is_disabled: member.disabled,
     may_change: member.role < staff.role
       or (member.role == staff.role and staff.role >= Role.admin.rank() and member.id != staff.id),
-    commitments: commitments(database.state(), member.id),
+    commitments: disabling.kilos_to_free(database.state(), member.id),
   })
 }
 
 // Adds a member, and mails them a link. Until they've used it, inviting them again sends a new one.
 // Checking the mail settings needs a port, which a transaction can't use. So this returns `After`,
-// and Invitation's `save` is the transaction.
-export mutation invite(_: Staff, name: UserName, email: Text, role: Role) -> After<Invitation, ()> {
+// and Invitee's `save` is the transaction.
+export mutation invite(_: Staff, name: UserName, email: Text, role: Role) -> After<Invitee, ()> {
   account_mail.check_can_send()
-  After(Invitation { name, email, role })
+  After(Invitee { name, email, role })
 }
 
-data Invitation { name: UserName, email: Text, role: Role }
+data Invitee { name: UserName, email: Text, role: Role }
 
-Invitation is backend.Change {
+Invitee is backend.Change {
   fn save(self, staff: Staff, edit db: State, edit tx: Tx) {
     if @role is not :designer { roles.check_at_least(staff.role, :admin) }
     member = password_reset.invite(edit tx, @email, members.as_staff(staff), database)
@@ -105,52 +103,9 @@ export mutation set_role(staff: Staff, edit db: State, edit tx: Tx, id: Text, ro
 // For someone who has left. They're signed out and can't sign in, and their rows stay. Their kilos
 // leave the batches that are gathering, and stop counting toward any shade.
 export mutation disable(staff: Staff, edit db: State, edit tx: Tx, seen: Seen<Departure>) {
-  id = seen.value.account_id
-  members.disable(edit tx, id, members.as_staff(staff), database)
-  seen.check_unchanged(Departure { account_id: id, commitments: commitments(db, id) })
-  note_account(edit db, tx, id)
+  disabling.disable(staff, edit db, edit tx, seen)
 }
 
 export mutation enable(staff: Staff, edit db: State, edit tx: Tx, id: Text) {
-  members.enable(edit tx, id, members.as_staff(staff), database)
-  note_account(edit db, tx, id)
-}
-
-// What the mill was told that disabling someone would free.
-pub data Departure { account_id: Text, commitments: List<Commitment> }
-
-// The kilos that a label has in one batch.
-pub data Commitment { lot: Int, kilos: Int }
-
-// Gives what disabling a label would free, by lot.
-fn commitments(db: State, label_id: Str) -> List<Commitment> {
-  var kilos_by_lot = Map<Int, Int>()
-  for request in db.requests.all_with_key(it => it.label, label_id).values() {
-    batch_id = request.batch_id else continue
-    batch = db.saved_batch(batch_id)
-    if batch.status is :gathering { kilos_by_lot.get_or_insert(batch.lot, 0) += request.kilos }
-  }
-
-  kilos_by_lot.map((lot, kilos) => Commitment { lot, kilos }).sorted_by(it => it.lot)
-}
-
-// Makes `db.disabled` and the batches agree with one account.
-fn note_account(edit db: State, tx: Tx, id: Str) {
-  if account_facts.is_disabled(tx.members, id) {
-    db.disabled.put(id, ())
-    planning.free_label(edit db, id)
-  } else {
-    db.disabled.remove(id)
-  }
-}
-
-// Catches up with the accounts that an earlier release disabled. It may not have listed them, or
-// freed their kilos.
-pub fn note_disabled_accounts() {
-  for member in database.members().list().items {
-    has_kilos_to_free = member.disabled and not commitments(database.state(), member.id).is_empty()
-    is_noted = member.disabled == database.state().disabled.has(member.id)
-    if is_noted and not has_kilos_to_free { continue }
-    database.change(rules.no_caller(), (db, tx) => note_account(edit db, tx, member.id))
-  }
+  disabling.enable(staff, edit db, edit tx, id)
 }

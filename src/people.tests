@@ -1,6 +1,4 @@
-import system { FakeDisk, FakeEnv }
 import test_tabs { open_tab }
-import server/saved_state
 import server/scenarios { anonymous, checkpoint, stored_rows }
 import ./account
 import ./main { play }
@@ -90,25 +88,4 @@ test "the mill can invite again, or delete, someone who hasn't accepted" with sc
     planner.send(Server.people.withdraw(id_of(planner, "ed")))
     expect planner.send(Server.people.list()).size == 2 and stored_rows("profiles").size == 2
   })
-}
-
-test "a start catches up with an account that was disabled or enabled behind its back" {
-  with Fs, Disk = FakeDisk.new(),
-      Env = FakeEnv.new(),
-      saved_state.Store = database.open(state.store_options) {
-    id = database.change(rules.no_caller(), (_, tx) => {
-      copy members.add_account(edit tx, "ann@example.com", members.no_password(), database).id
-    })
-
-    for is_disabled in [true, false] {
-      database.change(rules.no_caller(), (_, tx) => if is_disabled {
-        members.disable(edit tx, id, members.allowed_by_app(), database)
-      } else {
-        members.enable(edit tx, id, members.allowed_by_app(), database)
-      })
-
-      note_disabled_accounts()
-      expect database.state().disabled.has(id) == is_disabled
-    }
-  }
 }

@@ -4,8 +4,7 @@ import server/backend { Staff, Tx, User }
 import ./access
 import ./committing
 import ./notices
-import ./rows { Batch, Invitation, Request, Terms }
-import ./rules
+import ./rows { Batch, Invitation, Terms }
 import ./state { State }
 
 pub type ReplyDays = Int where it is 3 | 7 | 14, "Choose 3, 7 or 14 days."
@@ -192,23 +191,4 @@ fn free_requests(edit db: State, batch_id: Str) {
   claim db.requests.count_by(it => it.batch, batch_id) == 0
 
   committing.free_all(edit db, db.committed_to(batch_id))
-}
-
-// Frees a label's requests from every batch that's gathering. They stay invited.
-pub fn free_label(edit db: State, label_id: Str) {
-  claim every id: Text { not has_to_leave(old db, db.requests.row(id), label_id) }
-
-  request_ids = db.requests.all_with_key(it => it.label, label_id).keys().filter(id => {
-    db.saved_request(id).batch_id is some(batch_id)
-      and db.saved_batch(batch_id).status is :gathering
-  })
-
-  committing.free_all(edit db, request_ids)
-}
-
-spec fn has_to_leave(db: State, request: Request?, label_id: Str) -> Bool {
-  request is some(it)
-    and it.label_id == label_id
-    and it.batch_id is some(batch_id)
-    and not rules.has_ended(db, batch_id)
 }

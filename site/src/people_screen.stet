@@ -2,7 +2,8 @@
 import calls { Seen }
 import widgets/dialog
 import ../../src/account
-import ../../src/people { Departure, Person }
+import ../../src/disabling { Departure }
+import ../../src/people { Person }
 import ../../src/roles { Role }
 import ./layout { Field, Shell }
 import ./yarn { kg }

@@ -4,7 +4,8 @@ import test_tabs { BrowserTab }
 import server/scenarios { Reply, TestClient, anonymous, as_user, checkpoint }
 import ../../share/joining { anyone_may_join }
 import ../account { Profile }
-import ../people { Departure, Person }
+import ../disabling { Departure }
+import ../people { Person }
 import ../reset
 import ../roles { Role }
 import ./emails { mailed_code }
