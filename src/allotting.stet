@@ -13,6 +13,8 @@ pub data Wish { id: Text, kilos: Kilos, favorite: Text, alternatives: List<Text>
 
 pub data Group { dye: Dye, members: List<Wish> }
 
+pub fn Group.ids(self) -> List<Text> { @members.map(wish => copy wish.id) }
+
 // If `is_known_best` is false, there may or may not be a better one.
 pub data Allotment { groups: List<Group>, left_over: List<Wish>, is_known_best: Bool }
 

@@ -51,14 +51,7 @@ pub fn Vat.new(db: State, user: User, shade: Shade) -> Vat {
   batch_id = gathering.map(((id, _)) => copy id)
 
   suggested = Set.of((group else []).map(member => copy member.id))
-  var shares = requests.map(((id, request)) => Share {
-    who: who(db, user, id, request),
-    kilos: request.kilos,
-    prefers: preference(db, request, shade.id),
-    standing: standing(db, id, request, batch_id, suggested),
-  })
-
-  shares.sort_by(share => (share.prefers is not none, -share.kilos))
+  shares = shares_of(db, user, shade.id, requests, batch_id, suggested)
 
   outlook: Outlook = match (gathering, group) {
     (some((_, batch)), _) => :gathering(batch.kilos)
@@ -68,6 +61,33 @@ pub fn Vat.new(db: State, user: User, shade: Shade) -> Vat {
 
   may_open = batch_id is some(id) and access.may_see_batch(db, user, id)
   Vat { shade, outlook, kilos, shares, batch_id: if may_open { batch_id } else { none } }
+}
+
+// A vat of the plan, which suggests all of these requests.
+pub fn Vat.planned(db: State, user: User, shade: Shade, request_ids: [Text]) -> Vat {
+  requests = db.requests.get_all(request_ids)
+  shares = shares_of(db, user, shade.id, requests, none, Set.of(request_ids))
+  outlook: Outlook = :fills(shares.count(share => share.prefers is not none))
+  Vat { shade, outlook, kilos: shares.sum(share => share.kilos), shares, batch_id: none }
+}
+
+fn shares_of(
+  db: State,
+  user: User,
+  shade_id: Str,
+  requests: [(Text, Request)],
+  batch_id: Text?,
+  suggested: Set<Text>,
+) -> List<Share> {
+  var shares = requests.map(((id, request)) => Share {
+    who: who(db, user, id, request),
+    kilos: request.kilos,
+    prefers: preference(db, request, shade_id),
+    standing: standing(db, id, request, batch_id, suggested),
+  })
+
+  shares.sort_by(share => (share.prefers is not none, -share.kilos))
+  shares
 }
 
 fn standing(

@@ -7,7 +7,7 @@ import extra/text_order
 import server/backend { Staff, Tx, User }
 import ./allotting { Dye, Group, Wish }
 import ./answers { Offer }
-import ./board { Share, Vat, Who }
+import ./board { Vat, Who }
 import ./planning { ReplyDays }
 import ./rows { Invitation, Kilos, Request, Terms }
 import ./shades { Shade }
@@ -47,7 +47,9 @@ export query work_out(staff: Staff, db: State, left_out: List<Text>) -> Plan {
   text_order.sort_by(edit offered, shade => shade.name)
   Plan {
     shades: offered,
-    vats: groups.map(group => planned_vat(db, planner, group)),
+    vats: groups.map(
+      group => Vat.planned(db, planner, Shade.with_id(db, group.dye.id), group.ids())
+    ),
     left_over: allotment.left_over.map(wish => LeftOver(db, planner, wish)),
     set_aside,
     is_known_best: allotment.is_known_best,
@@ -144,7 +146,7 @@ fn Proposal.new(group: Group) -> Proposal {
     group.members.map(it => Text("{it.kilos} {it.favorite} {it.alternatives.sorted().join(" ")}"))
   Proposal {
     shade_id: group.dye.id,
-    request_ids: group.members.map(wish => copy wish.id),
+    request_ids: group.ids(),
     basis: codec.hex(sha256.sha256("{group.dye.minimum}\n{asked.join("\n")}")),
   }
 }
@@ -244,25 +246,9 @@ fn wish_of(id: Str, request: Request) -> Wish {
 
 // ## What the planner is shown
 
-fn planned_vat(db: State, planner: User, group: Group) -> Vat {
-  shares = group.members.map(wish => Share {
-    who: who(db, planner, wish.id),
-    kilos: wish.kilos,
-    prefers: if wish.favorite == group.dye.id { none } else { Shade.with_id(db, wish.favorite) },
-    standing: :suggested,
-  })
-
-  Vat {
-    shade: Shade.with_id(db, group.dye.id),
-    outlook: :fills(shares.count(share => share.prefers is not none)),
-    kilos: shares.sum(share => share.kilos),
-    shares: shares.sorted_by(share => (share.prefers is not none, -share.kilos)),
-    batch_id: none,
-  }
-}
-
 fn LeftOver.new(db: State, planner: User, wish: Wish) -> LeftOver {
-  Who { label, purpose, .. } = who(db, planner, wish.id)
+  Who { label, purpose, .. } = board.who(db, planner, wish.id, db.saved_request(wish.id))
+    else panic("the mill sees who made every request")
   LeftOver {
     id: wish.id,
     label,
@@ -270,9 +256,4 @@ fn LeftOver.new(db: State, planner: User, wish: Wish) -> LeftOver {
     kilos: wish.kilos,
     favorite: Shade.with_id(db, wish.favorite),
   }
-}
-
-fn who(db: State, planner: User, request_id: Str) -> Who {
-  request = db.requests.get(request_id) else panic("it has just been planned with")
-  board.who(db, planner, request_id, request) else panic("the mill sees who made every request")
 }
