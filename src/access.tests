@@ -8,16 +8,18 @@ import ./answers { Lot, Move }
 import ./batches
 import ./main { play }
 import ./people
-import ./plan { Proposal, VatTerms }
+import ./plan
 import ./planning { Tally }
+import ./proposals { Proposal }
 import ./requests { Details }
 import ./reset
 import ./roles { Role }
+import ./sending { VatTerms }
 import ./shades
 import ./helpers/accounts { departure_of, id_of, invited, joined, set_profile, signed_in }
 import ./helpers/emails { mailed_code }
 import ./helpers/labels { Label, posted }
-import ./helpers/mill { call_off_batch, confirm_batch, invite_to, listed, sending }
+import ./helpers/mill { call_off_batch, confirm_batch, invite_to, listed, plan_call }
 import ./helpers/season { Season }
 
 // This fails if a user can see or change what's another's, or use what's only for staff. It finds
@@ -312,5 +314,5 @@ fn set_up_plan(mill: TestClient, client: TestClient, name: Str) {
   var own = mill.send(Server.plan.work_out([]))
   own.vats.retain(vat => vat.shade.id == shade)
   own.proposals.retain(proposal => proposal.shade_id == shade)
-  for batch in mill.send(sending(own)) { call_off_batch(mill, batch) }
+  for batch in mill.send(plan_call(own)) { call_off_batch(mill, batch) }
 }

@@ -64,9 +64,10 @@ pub fn Vat.new(db: State, user: User, shade: Shade) -> Vat {
 }
 
 // A vat of the plan, which suggests all of these requests.
-pub fn Vat.planned(db: State, user: User, shade: Shade, request_ids: [Text]) -> Vat {
+pub fn Vat.planned(db: State, user: User, shade_id: Str, request_ids: [Text]) -> Vat {
+  shade = Shade.with_id(db, shade_id)
   requests = db.requests.get_all(request_ids)
-  shares = shares_of(db, user, shade.id, requests, none, Set.of(request_ids))
+  shares = shares_of(db, user, shade_id, requests, none, Set.of(request_ids))
   outlook: Outlook = :fills(shares.count(share => share.prefers is not none))
   Vat { shade, outlook, kilos: shares.sum(share => share.kilos), shares, batch_id: none }
 }

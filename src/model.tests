@@ -15,7 +15,7 @@ import ./requests { Details }
 import ./shades
 import ./helpers/accounts { departure_of, invited, signed_in }
 import ./helpers/emails { emails_since }
-import ./helpers/mill { kilos_in, listed, sending }
+import ./helpers/mill { listed, plan_call }
 
 with scenarios, test_tabs
 
@@ -321,7 +321,8 @@ fn Mill.send_plan(edit self) {
       and wishes.all(wish => not ids.has(wish.id) or @to_plan_with().has(wish))
   })
 
-  if not @went(@planner.post_call(sending(plan)), is_unchanged and not groups.is_empty()) { return }
+  reply = @planner.post_call(plan_call(plan))
+  if not @went(reply, is_unchanged and not groups.is_empty()) { return }
   listed_lots = @planner.send(Server.batches.list()).reversed()
   for (color, ids) in groups {
     @lots.push(Lot { id: listed_lots[@lots.size].id, color, invited: ids })

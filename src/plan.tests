@@ -1,32 +1,16 @@
 // What the mill's plan has in it. The weights are worked out by hand.
-import server/scenarios { TestClient, anonymous, wait }
+import server/scenarios { anonymous, wait }
 import ./board
 import ./main { play }
 import ./people
 import ./planning
-import ./requests
 import ./shades
 import ./helpers/accounts { disable_label, id_of }
-import ./helpers/labels { edit_request, Label, posted }
+import ./helpers/labels { edit_request, posted }
 import ./helpers/mill { invite_to, listed, outline, tally_of }
 import ./helpers/six_labels { SixLabels }
 
 with scenarios
-
-// Makes a proposal whose hash is right, whether or not the planner would have made it.
-pub fn proposal_for(mill: TestClient, shade_id: Str, labels: [Label]) -> Proposal {
-  members = labels.map(label => {
-    details = label.client.send(Server.requests.one(label.request)).details
-    Wish {
-      id: label.request,
-      kilos: details.kilos,
-      favorite: details.favorite,
-      alternatives: details.alternatives,
-    }
-  })
-
-  Proposal(Group { dye: dye_of(mill.send(Server.board.vat(shade_id)).shade), members })
-}
 
 const first_plan = "Moss 30: di ann (Oat); Oat 36: bo cy ed (Rust); left: flo; aside: 0"
 

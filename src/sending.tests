@@ -1,17 +1,20 @@
 // Sending the mill's plan.
 import calls { Edit, Seen }
 import tasks
-import server/scenarios { checkpoint, kill, start, wait }
+import server/scenarios { TestClient, checkpoint, kill, start, wait }
+import ./allotting { Group, Wish }
 import ./batches
+import ./board
 import ./main { play }
-import ./plan { Proposal, proposal_for, VatTerms }
+import ./plan
+import ./plannable { dye_of }
 import ./requests
 import ./shades
 import ./helpers/accounts { disable_label, invited, joined }
 import ./helpers/demand { busy_season, drawn }
 import ./helpers/emails { emails_since }
 import ./helpers/labels { edit_request, Label, posted }
-import ./helpers/mill { confirm_batch, invite_to, listed, lots, outline, sending }
+import ./helpers/mill { confirm_batch, invite_to, listed, lots, outline, plan_call }
 import ./helpers/six_labels { SixLabels }
 
 with scenarios
@@ -24,10 +27,10 @@ test "sending makes an ordinary batch of each vat, whose labels meet only each o
     SixLabels { mill, ann, bo, cy, di, ed, flo, .. } = six
     (plan, since, days) = (six.plan(), checkpoint(), each(3, 7, 14))
     edit_request(flo.client, flo.request, it => { it.kilos = 10 })
-    expect ann.client.send(sending(plan)) fails e and e.kind is :forbidden
+    expect ann.client.send(plan_call(plan)) fails e and e.kind is :forbidden
     sent_at = Clock.now()
-    _ = mill.send(sending(plan, days))
-    expect clerk.send(sending(plan)) fails e and e.code == "changed_elsewhere"
+    _ = mill.send(plan_call(plan, days))
+    expect clerk.send(plan_call(plan)) fails e and e.code == "changed_elsewhere"
     expect lots(six.mill) == both_lots and outline(six.plan()) == "left: flo; aside: 5"
     expect ["ann", "bo", "cy", "di", "ed", "flo"].map(name => emails_since(since, to: name).size)
       == [1, 1, 1, 1, 1, 0]
@@ -92,7 +95,7 @@ test "nothing is sent if one of the plan's requests or shades has changed" {
     upset(six, each(Upset.all))
     wait(30s)
     (before, since) = (lots(six.mill), checkpoint())
-    expect six.mill.send(sending(plan)) fails e and e.code == "changed_elsewhere"
+    expect six.mill.send(plan_call(plan)) fails e and e.code == "changed_elsewhere"
     expect lots(six.mill) == before and emails_since(since).is_empty()
   })
 }
@@ -113,9 +116,24 @@ test "other changes don't stop a plan, and add nobody to it" {
     _ = mill.send(Server.shades.set_minimum(rust, Edit.of(40, 9)))
     _ = listed(mill, "Ink")
     disable_label(mill, "flo")
-    _ = mill.send(sending(plan))
+    _ = mill.send(plan_call(plan))
     expect lots(six.mill) == both_lots
   })
+}
+
+// Makes a proposal whose hash is right, whether or not the planner would have made it.
+fn proposal_for(mill: TestClient, shade_id: Str, labels: [Label]) -> Proposal {
+  members = labels.map(label => {
+    details = label.client.send(Server.requests.one(label.request)).details
+    Wish {
+      id: label.request,
+      kilos: details.kilos,
+      favorite: details.favorite,
+      alternatives: details.alternatives,
+    }
+  })
+
+  Proposal(Group { dye: dye_of(mill.send(Server.board.vat(shade_id)).shade), members })
 }
 
 // The page never sends these, but anyone at the mill could.
@@ -150,8 +168,8 @@ test "if two planners send plans that share a request at once, only one is sent"
   play(() => {
     (six, (clerk, _)) = (SixLabels(), invited("clerk", :planner))
     both = [
-      six.mill.new_call(sending(six.plan([six.oat]))),
-      clerk.new_call(sending(six.plan([six.moss]))),
+      six.mill.new_call(plan_call(six.plan([six.oat]))),
+      clerk.new_call(plan_call(six.plan([six.moss]))),
     ]
     first = each(0, 1)
     replies = simulate(only: [], () => tasks.map_index(2, i => both[(first + i) % 2].send()))
@@ -164,7 +182,7 @@ test "a crash while sending leaves both lots or neither" {
   set_time_limit(5m)
   play(() => {
     six = SixLabels()
-    call = sending(six.plan())
+    call = plan_call(six.plan())
     same_call = six.mill.with_header("idempotency-key", "only-once")
     _ = simulate(() => same_call.post_call(call))
     made = lots(six.mill)
@@ -194,7 +212,7 @@ test "a busy season's plan is the same each time, and makes one lot for each vat
 
     plan = six.plan([six.oat, six.moss, six.rust])
     expect plan == six.plan([six.oat, six.moss, six.rust]) and plan.vats.size >= 15
-    _ = six.mill.send(sending(plan))
+    _ = six.mill.send(plan_call(plan))
     expect lots(six.mill) == List.filled_by(plan.vats.size, at => {
       (name, shares) = (plan.vats[at].shade.name, plan.vats[at].shares)
       labels = shares.map(share => Text(share.who?.label else "?")).sorted()

@@ -3,8 +3,9 @@ import calls { Seen }
 import router
 import extra/data_table
 import ../../src/board { Vat }
-import ../../src/plan { LeftOver, Plan, VatTerms }
+import ../../src/plan { LeftOver, Plan }
 import ../../src/planning { ReplyDays }
+import ../../src/sending { VatTerms }
 import ../../src/shades { Shade }
 import ./invitation_fields { DaysField, terms_hint }
 import ./layout { Shell }

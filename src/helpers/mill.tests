@@ -2,8 +2,9 @@
 import calls { ExportCall, Seen }
 import server/scenarios { TestClient }
 import ../batches
-import ../plan { Plan, VatTerms }
+import ../plan { Plan }
 import ../planning { Tally }
+import ../sending { VatTerms }
 import ../shades
 import ./labels { Label }
 
@@ -52,8 +53,9 @@ pub fn lots(mill: TestClient) -> List<Text> {
 
 // ## The plan
 
-// Each vat's terms name its shade. They're given backwards, since their order mustn't matter.
-pub fn sending(plan: Plan, days: Int = 7) -> ExportCall<List<Text>> {
+// Returns the call that sends a plan. Each vat's terms name its shade. They're given backwards,
+// since their order mustn't matter.
+pub fn plan_call(plan: Plan, days: Int = 7) -> ExportCall<List<Text>> {
   terms = plan.vats.map(vat => VatTerms { shade_id: vat.shade.id, terms: "For {vat.shade.name}" })
   Server.plan.send(Seen.of(plan.proposals), terms.reversed(), days)
 }
