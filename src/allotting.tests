@@ -4,7 +4,7 @@ import ./drafting { Draft }
 import ./matching { Candidate }
 import ./helpers/demand { busy_season, Demand, drawn, Shape }
 
-// ## The ticket's rules, which call none of the planner's code
+// ## The rules in NOTES.md, which call none of the planner's code
 
 fn takes(wish: Wish, dye: Dye) -> Bool { wish.favorite == dye.id or wish.alternatives.has(dye.id) }
 fn weight(wishes: [Wish]) -> Int { wishes.sum(wish => wish.kilos) }

@@ -1,15 +1,12 @@
 // Finds the best plan for a small puzzle, by trying every group in every vat. A set of requests is
 // a number with a bit for each.
-import ./puzzle { Places, Puzzle }
+import ./puzzle { Cost, Places, Puzzle, Worth }
 
 const max_requests = 14
 
 // This is what 8 shades take if all 14 requests accept them all, so a puzzle of that size always
 // fits.
 const max_steps = 8 * Int(3).pow(max_requests)
-
-// The compromises and then the vats that it takes to dye a set of requests.
-type Cost = (Int, Int)
 
 // Returns none if the puzzle is too large.
 pub fn best_places(puzzle: Puzzle) -> Places? {
@@ -26,20 +23,17 @@ pub fn best_places(puzzle: Puzzle) -> Places? {
   // `costs` has the cheapest way to dye exactly each set in the shades so far, and `groups` has
   // which part of the set each shade took for that.
   var costs = List<Cost?>.filled(sets, none), groups = List<List<Int>>()
-  costs[0] = (0, 0)
+  costs[0] = Cost {}
   for shade, minimum in puzzle.minimums {
     takers = set_of(placeable, at => puzzle.requests[at].shades.has(shade))
     compromisers = set_of(placeable, at => puzzle.requests[at].favorite != shade)
     groups.push(add_vat(edit costs, weights, minimum, takers, compromisers))
   }
 
-  var best = 0
+  var best = 0, best_worth = Worth {}
   for set, cost in costs {
-    if cost is some(found)
-        and costs[best] is some(least)
-        and (-weights[set], found) < (-weights[best], least) {
-      best = set
-    }
+    found = Worth { kilos: weights[set], cost: cost else continue }
+    if found.beats(best_worth) { (best, best_worth) = (set, found) }
   }
 
   var places = Places.filled(puzzle.requests.size, none)
@@ -68,12 +62,13 @@ fn add_vat(
 
   // Going down, each set is built on before this vat has been added to it.
   for dyed in reverse 0..costs.size {
-    (compromises, vats) = costs[dyed] else continue
+    Cost { compromises, vats } = costs[dyed] else continue
     free = takers & ~dyed
     var group = free
     while group != 0 {
       if weights[group] >= minimum {
-        cost: Cost = (compromises + (group & compromisers).count_ones(), vats + 1)
+        added = (group & compromisers).count_ones()
+        cost = Cost { compromises: compromises + added, vats: vats + 1 }
         if costs[dyed | group] is not some(least) or cost < least {
           costs[dyed | group] = cost
           group_of[dyed | group] = group

@@ -24,3 +24,15 @@ pub fn Puzzle.shades(self) -> List<Int> { List.filled_by(@minimums.size, shade =
 
 // The shade that each request is dyed in, or none if it's left over.
 pub type Places = List<Int?>
+
+// What plans are ranked by. As it starts, it's the worth of dyeing nothing.
+pub data Worth { kilos: Int = 0, cost: Cost = Cost {} }
+
+// Of two plans that dye as much, the better has fewer compromises, and then fewer vats.
+pub data Cost { compromises: Int = 0, vats: Int = 0 }
+
+pub Cost is Ordered
+
+pub fn Worth.beats(self, other: Worth) -> Bool {
+  @kilos > other.kilos or (@kilos == other.kilos and @cost < other.cost)
+}
