@@ -225,7 +225,7 @@ test "no run of requests breaks a rule or panics" (seed: request_search.Seed) wi
   request_search.run(play, seed, set_up_users, requests: 200)
 }
 
-// List what a lower role may use after `except`, so that a route that's added later is refused too.
+// What a planner may use follows `except`, so a route that's added later has to refuse one too.
 const only_for_admins = """
   /_calls/people/* except /_calls/people/list /_calls/people/invite /_calls/people/withdraw
   /_calls/people/disable /_calls/people/enable
@@ -283,7 +283,7 @@ fn set_up_invitees(admin: TestClient, name: Str) {
 fn set_up_batch(mill: TestClient, client: TestClient, name: Str) {
   // Shades are public, so this one mustn't have the whole name that the test looks for.
   shade = listed(mill, "Shade {name.first_bytes(1)}")
-  for ending in ["confirmed", "called off", "still open"] {
+  for ending in ["confirmed", "called off", "still gathering"] {
     group = List.filled_by(2, _ => posted(client, 30, shade, purpose: "{name}'s scarves"))
     batch = mill.send(Server.planning.invite(shade, group, 7, "Terms for {name}"))
     mill.send(Server.planning.invite_more(batch, group))

@@ -33,7 +33,7 @@ test "the board shows how near each shade is to a batch, nearest first" with tes
   })
 }
 
-test "a vat is drawn with a layer for each request, under a line at its minimum" with test_tabs {
+test "requests that are large enough get a layer each, under a line at the minimum" with test_tabs {
   play(() => {
     tab = Season().mill.open_tab("/")
     expect tab.count(css("#full .vat .layer")) == 6

@@ -66,7 +66,7 @@ test "inviting more is refused in the same order, and asks nothing of those alre
   })
 }
 
-test "a shade has one open invitation, and can't be retired meanwhile" {
+test "a shade has one gathering batch, and can't be retired meanwhile" {
   play(() => {
     Season { mill, oat, ink, ann, bo, cy, .. } = Season()
     _ = invite_to(mill, oat, [ann, bo])

@@ -134,7 +134,7 @@ fn checked(db: State, details: Details, previous: rows.Request?) -> Details {
 
   others = Set.of(details.alternatives).into_list().filter(id => id != details.favorite)
   alternatives = Alternatives.of(others)
-    else fail calls.invalid("Choose up to 30 other shades.", field: "alternatives")
+    else fail calls.invalid(rows.too_many_alternatives, field: "alternatives")
 
   for id in alternatives + [details.favorite] {
     shade =

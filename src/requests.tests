@@ -1,3 +1,4 @@
+import json
 import tasks
 import test_tabs { css }
 import server/scenarios { anonymous, wait }
@@ -33,6 +34,12 @@ test "the server counts a request's other shades without its favorite" {
     expect edit_request(ann, id, details => { details.alternatives = ids }) fails e
       and e.message == "Choose up to 30 other shades."
   })
+}
+
+test "too many other shades are refused in the saved type's own words" {
+  ids = List.filled_by(31, at => Text("shade {at}"))
+  expect json.decode<Alternatives>(json.encode(ids)) fails e
+    and "{e.reason}" == rows.too_many_alternatives
 }
 
 test "a retired shade can be kept in a request, but not added to one" {

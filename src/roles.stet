@@ -4,7 +4,7 @@ import calls
 
 pub type Role = designer | planner | admin
 
-// The gap is for roles that you add later, since a saved rank can't change its meaning.
+// These numbers are saved with the accounts, so they can't change.
 pub table Role.rank(self) -> Int {
   :designer => 0
   :planner  => 1

@@ -1,4 +1,5 @@
-// The rows that the server saves. A form shows the message that follows each `where`.
+// The rows that the server saves. A form shows the message that follows the `where` of each type
+// that one of its fields has.
 import server/private_rows { Private }
 import server/store
 
@@ -23,7 +24,11 @@ pub data Shade { name: ShadeName, color: HexColor, minimum: Kilos, is_retired: B
 pub type Purpose = Text
   where not it.is_blank() and it.char_count() <= 80, "Say what it's for, in up to 80 characters."
 
+// No field has this type, since the form's ticks may include the favorite, so requests.stet refuses
+// too many. Code can't name a `where`'s message, and to edit that would change the saved type. So
+// the constant repeats it, and a test keeps the two the same.
 pub type Alternatives = List<Text> where it.size <= 30, "Choose up to 30 other shades."
+pub const too_many_alternatives = "Choose up to 30 other shades."
 
 // `favorite` and `alternatives` are shades' ids. The purpose is private, since it could give its
 // label away.
@@ -75,7 +80,7 @@ pub data Batch {
   status: Status = :gathering,
 }
 
-// This is by shade id, so a shade has one open invitation at most.
+// This is by shade id, so a shade has one gathering batch at most.
 pub data BatchIndexes { gathering: store.Index<Text> }
 
 pub BatchIndexes is store.Indexes<Text, Batch> {
