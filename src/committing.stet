@@ -6,9 +6,8 @@ import ./state { State }
 
 // Takes an invited request that's in no batch.
 pub fn accept(edit db: State, batch_id: Str, request_id: Str) {
-  request = db.saved_request(request_id)
-  db.requests.put(request_id, Request { ..request, batch_id })
-  add_kilos(edit db, batch_id, request.kilos)
+  kilos = set_batch(edit db, request_id, batch_id)
+  add_kilos(edit db, batch_id, kilos)
   set_answer(edit db, batch_id, request_id, is_declined: false)
 }
 
@@ -28,11 +27,37 @@ pub fn free_all(edit db: State, request_ids: [Text]) {
   }
 }
 
+// Frees all of a batch's requests. There may be thousands, so the batch is written only once.
+pub fn empty(edit db: State, batch_id: Str) {
+  claim every id: Text { db.requests.row(id)?.batch_id != batch_id }
+  claim db.requests.count_by(it => it.batch, batch_id) == 0
+
+  var freed = 0
+  members = db.committed_to(batch_id)
+  for done, request_id in members {
+    invariant are_freed(old db, db, members[..done])
+    invariant every id: Text {
+      db.requests.sum_change(old db.requests, it => rules.kilos_in(it, id))
+        == if id == batch_id { -freed } else { 0 }
+    }
+
+    freed += set_batch(edit db, request_id, none)
+  }
+
+  add_kilos(edit db, batch_id, -freed)
+}
+
 fn free(edit db: State, request_id: Str) {
+  batch_id = db.saved_request(request_id).batch_id else return
+  kilos = set_batch(edit db, request_id, none)
+  add_kilos(edit db, batch_id, -kilos)
+}
+
+// Returns the request's kilos, for the caller to add to a batch or take from one.
+fn set_batch(edit db: State, request_id: Str, batch_id: Text?) -> Int {
   request = db.saved_request(request_id)
-  batch_id = request.batch_id else return
-  db.requests.put(request_id, Request { ..request, batch_id: none })
-  add_kilos(edit db, batch_id, -request.kilos)
+  db.requests.put(request_id, Request { ..request, batch_id })
+  request.kilos
 }
 
 fn add_kilos(edit db: State, batch_id: Str, kilos: Int) {

@@ -182,13 +182,6 @@ export mutation call_off(staff: Staff, edit db: State, edit tx: Tx, seen: Seen<T
   batch = access.gathering_batch(db, User.of_staff(staff), batch_id)
   seen.check_unchanged(Tally(db, batch_id, batch))
   notices.tell(db, edit tx, db.committed_to(batch_id), batch_id, :called_off)
-  free_requests(edit db, batch_id)
+  committing.empty(edit db, batch_id)
   db.batches.put(batch_id, Batch { ..db.saved_batch(batch_id), status: :called_off })
-}
-
-fn free_requests(edit db: State, batch_id: Str) {
-  claim every id: Text { db.requests.row(id)?.batch_id != batch_id }
-  claim db.requests.count_by(it => it.batch, batch_id) == 0
-
-  committing.free_all(edit db, db.committed_to(batch_id))
 }
