@@ -19,6 +19,9 @@ pub fn decline(edit db: State, batch_id: Str, request_id: Str) {
 
 // Takes requests out of their batches without answering for them, so they stay invited.
 pub fn free_all(edit db: State, request_ids: [Text]) {
+  claim are_freed(old db, db, request_ids)
+  claim rules.kilos_move_together(old db, db)
+
   for done, request_id in request_ids {
     invariant are_freed(old db, db, request_ids[..done])
     invariant rules.kilos_move_together(old db, db)

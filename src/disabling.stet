@@ -62,17 +62,39 @@ pub fn kilos_to_free(db: State, label_id: Str) -> List<Commitment> {
 
 fn free_label(edit db: State, label_id: Str) {
   claim every id: Text { not has_to_leave(old db, db.requests.row(id), label_id) }
+  claim rules.kilos_move_together(old db, db)
 
   committing.free_all(edit db, requests_to_free(db, label_id).map(((id, _)) => copy id))
 }
 
 // Gives the id of each of the label's requests that's in a gathering batch, and its kilos there.
 fn requests_to_free(db: State, label_id: Str) -> List<(Text, Commitment)> {
-  db.requests.all_with_key(it => it.label, label_id).to_list().filter_map(((id, request)) => {
-    batch = db.saved_batch(try request.batch_id)
-    if batch.status is not :gathering { return none }
-    (copy id, Commitment { lot: batch.lot, kilos: request.kilos })
-  })
+  claim every (id, _) in result { may_be_freed(db, id, label_id) }
+  claim every id: Text {
+    if has_to_leave(db, db.requests.row(id), label_id) { result.any(it => it.0 == id) }
+  }
+
+  var found = List<(Text, Commitment)>()
+  own = db.requests.all_with_key(it => it.label, label_id).to_list()
+  for done, (id, request) in own {
+    invariant every (found_id, _) in found { may_be_freed(db, found_id, label_id) }
+    invariant every i in 0..done {
+      if has_to_leave(db, db.requests.row(own[i].0), label_id) { found.any(it => it.0 == own[i].0) }
+    }
+
+    batch = db.saved_batch(request.batch_id else continue)
+    if batch.status is not :gathering { continue }
+    found.push((id, Commitment { lot: batch.lot, kilos: request.kilos }))
+  }
+
+  found
+}
+
+spec fn may_be_freed(db: State, request_id: Str, label_id: Str) -> Bool {
+  db.requests.row(request_id) is some(request)
+    and request.label_id == label_id
+    and request.batch_id is some(batch_id)
+    and db.batches.row(batch_id)?.status == :gathering
 }
 
 spec fn has_to_leave(db: State, request: Request?, label_id: Str) -> Bool {
