@@ -31,15 +31,19 @@ pub view InviteForm(vat: Vat) {
     <ul class="list shares">
       for share in vat.shares key share.who?.request_id else "" {
         who = share.who else continue
+        is_ticked = @ticked.has(who.request_id)
+
+        // Only a ticked request is in `marked`, so the other rows needn't follow its changes.
+        is_marked = is_ticked and @marked.has(who.request_id)
         <li>
           <input
             type="checkbox"
             aria-label="Invite {who.label} for {who.purpose}"
             disabled={not can_invite(share)}
-            checked={not can_invite(share) or @ticked.has(who.request_id)}
+            checked={not can_invite(share) or is_ticked}
             on.change={tick(who.request_id, checked)}
           />
-          <ShareCells share={share} is_marked={@marked.has(who.request_id)}/>
+          <ShareCells share={share} is_marked={is_marked}/>
         </li>
       }
     </ul>
