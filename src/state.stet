@@ -197,7 +197,8 @@ pub State is saved_state.Stored {
 
 // ## Finding rows
 
-// These three are for an id from a saved row. For one from a caller, ask access.stet.
+// These three are for an id from a saved row, or one that's been checked. For a caller's id, ask
+// access.stet.
 pub fn State.saved_batch(self, id: Str) -> Batch {
   @batches.get(id) else panic("a batch is never removed")
 }
@@ -207,7 +208,7 @@ pub fn State.saved_shade(self, id: Str) -> Shade {
 }
 
 pub fn State.saved_request(self, id: Str) -> Request {
-  @requests.get(id) else panic("a request is removed with all that names it")
+  @requests.get(id) else panic("that request has just been found")
 }
 
 pub fn State.gathering_batch(self, shade_id: Str) -> (Text, Batch)? {
